@@ -1,6 +1,6 @@
 import json { Json }
 
-// A block is known by its dye alone, so a strip is a list of these.
+// A block is known by its dye alone.
 pub table Dye | label: Str {
   gold        | "Gold"
   green       | "Green"
@@ -11,6 +11,11 @@ pub table Dye | label: Str {
 }
 
 pub Dye is Json
+
+// The longest loom holds this many blocks.
+pub const max_blocks = 18
+
+pub type Strip = List<Dye> where it.size <= max_blocks
 
 pub fn Dye.swapped(self, one: Dye, other: Dye) -> Dye {
   if self == one { other } else if self == other { one } else { self }

@@ -1,8 +1,8 @@
 // The four ways to add to a strip. The page invents strips with them, and the loom's buttons make
 // the same ones.
-import ./dye { Dye }
+import ./dye { Dye, max_blocks }
 
-pub type Count = Int where it >= 1
+pub type Count = Int where 1 <= it <= max_blocks
 
 // A group is always the last so many blocks woven, and a step adds a copy of it.
 pub type Step =
@@ -20,7 +20,7 @@ pub fn Step.group_size(self) -> Int {
 }
 
 // How many blocks the step adds.
-pub fn Step.size(self) -> Count {
+pub fn Step.size(self) -> Int {
   match self {
     :block(_) => 1
     :repeat(group, times) => group * times
@@ -49,6 +49,7 @@ pub fn Step.adds(self, woven: [Dye], added: [Dye]) -> Bool {
 
 // Finds a single step that adds these blocks, if there is one.
 pub fn step_that_adds(woven: [Dye], added: [Dye]) -> Step? {
+  require added.size <= max_blocks
   claim if result is some(step) { step.adds(woven, added) }
   claim if result is none {
     every step: Step { not step.adds(woven, added) }
@@ -64,6 +65,7 @@ pub fn step_that_adds(woven: [Dye], added: [Dye]) -> Step? {
 }
 
 fn repeat_that_adds(woven: [Dye], added: [Dye]) -> Step? {
+  require added.size <= max_blocks
   claim if result is some(step) { step.adds(woven, added) }
   claim if result is none {
     every group: Count {
