@@ -1,0 +1,30 @@
+import ./letters { strip }
+
+// Its recipe is three blocks, a reversal and a repeat.
+const model = "YGR RGY YGRRGY"
+
+// Gives the errors, the blocks carried, and a + or a - for each idea.
+fn judged(answer: Str) -> (Int, Int, Text) {
+  found = score(strip(model), strip(answer))
+  ideas = found.ideas.map(idea => if idea.is_carried { "+" } else { "-" })
+  (found.errors(), found.blocks_carried(), ideas.join(""))
+}
+
+expect judged(model) == (0, 12, "+++++")
+expect judged("") == (12, 0, "-----")
+
+test "one omitted block costs one block, and only the idea that it belongs to" {
+  expect judged("GR RGY YGRRGY") == (1, 11, "-++++")
+  expect judged("YGR RY YGRRGY") == (1, 11, "+++-+")
+  expect judged("YGR RGY YRRGY") == (1, 11, "++++-")
+}
+
+test "a forgotten repeat costs many blocks, but one idea" {
+  expect judged("YGR RGY") == (6, 6, "++++-")
+}
+
+test "an extra block costs no block, but spoils the idea that it interrupts" {
+  expect judged("YGR RKGY YGRRGY") == (1, 12, "+++-+")
+  expect judged("KYGR RGY YGRRGY") == (1, 12, "-++++")
+  expect judged("YGR RGY YGRRGYK") == (1, 12, "++++-")
+}
