@@ -1,0 +1,29 @@
+// A loom's frame, seen from above, with the warp stretched between two beams.
+import ../rules/dye { Dye, max_blocks, spell }
+import ./block { Block }
+
+// Each child takes one of its places. Blocks are the same size on every loom, if there's room.
+pub view Frame(places: Int, children: view(), ...div) {
+  <div class="frame" ...>
+    <div class="warp" style.--places={places} style.--most-places={max_blocks}>children()</div>
+  </div>
+}
+
+pub view Model(blocks: [Dye]) {
+  <Frame
+    places={blocks.size}
+    id="model"
+    role="img"
+    aria-label="The weaver's strip: {spell(blocks)}"
+  >
+    for i, dye in blocks key i { <Block dye={dye}/> }
+  </Frame>
+}
+
+// It's given no blocks, so the page has nothing under the cover to peek at.
+pub view CoveredModel(length: Int, words: Str) {
+  <Frame places={length}>
+    <span class="strut"></span>
+    <p class="cover">{words}</p>
+  </Frame>
+}

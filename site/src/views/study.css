@@ -1,0 +1,48 @@
+.how {
+  display: grid;
+  grid-template-columns: repeat(auto-fit, minmax(13rem, 1fr));
+  gap: 1rem 2.5rem;
+  margin: 0.5rem 0;
+  padding: 0;
+  list-style: none;
+}
+
+.how li {
+  margin: 0;
+  color: var(--muted-foreground);
+}
+
+.how h3 {
+  color: var(--foreground);
+  font-size: 1.1rem;
+}
+
+.how h3::before {
+  content: counter(list-item) ". ";
+  color: var(--primary-text);
+}
+
+.countdown {
+  display: grid;
+  justify-items: center;
+  gap: 0.5rem;
+  color: var(--muted-foreground);
+  font-variant-numeric: tabular-nums;
+}
+
+.ticks {
+  display: flex;
+  gap: 4px;
+}
+
+.ticks span {
+  width: 1.5rem;
+  height: 6px;
+  border-radius: 3px;
+  background: var(--primary-text);
+  transition: background 0.4s;
+}
+
+.ticks .spent {
+  background: var(--sand);
+}

@@ -1,0 +1,98 @@
+// The weaver's side of the courtyard: the covered strip, a look at it, and the walk away.
+import ../game
+import ../rules/cloth { Pace }
+import ../rules/dye { Strip }
+import ../rules/plan { Assignment, difficulty, plan }
+import ./frame { CoveredModel, Model }
+
+pub view Ready(assignment: Assignment) {
+  live sewn = game.cloth.strips.size
+
+  <section class="panel">
+    <header>
+      <hgroup>
+        <h2>"Strip {@sewn + 1} of {plan.size}"</h2>
+        <p id="assignment">
+          <strong>"{difficulty(assignment.steps)}: "</strong>
+          "{assignment.length} blocks, made in {assignment.steps} steps."
+        </p>
+      </hgroup>
+      <button class="primary" autofocus on.click={game.uncover()}>"Uncover the strip"</button>
+    </header>
+    <CoveredModel length={assignment.length} words="Ready when you are"/>
+    if @sewn == 0 { <Welcome/> }
+  </section>
+}
+
+view Welcome() {
+  <ol class="how">
+    <li>
+      <h3>"Study"</h3>
+      "You're an apprentice in a weavers' courtyard in Bonwire. Take one good look at the weaver's strip."
+    </li>
+    <li>
+      <h3>"Carry"</h3>
+      "Cross to your own loom with only your memory. Sixteen blocks are heavy, but four ideas are light."
+    </li>
+    <li>
+      <h3>"Weave"</h3>
+      "Lay a few blocks, then repeat, reverse or recolor them. Nine strips make a cloth."
+    </li>
+  </ol>
+  <footer>
+    <div class="row">
+      <span id="pace">"Time to study each strip"</span>
+      <div class="segmented" role="group" aria-labelledby="pace">
+        for pace in Pace.all {
+          <button aria-pressed={game.cloth.pace == pace} on.click={game.set_pace(pace)}>
+            {pace.label}
+          </button>
+        }
+      </div>
+    </div>
+  </footer>
+}
+
+pub view Study(model: Strip) {
+  <section class="panel">
+    <header>
+      <hgroup>
+        <h2>"Study the strip"</h2>
+        <p>"Does anything repeat, reverse or change color?"</p>
+      </hgroup>
+      <button
+        class="primary"
+        disabled={not game.can_cross}
+        autofocus={game.can_cross}
+        on.click={game.cross()}
+      >
+        "Cross the courtyard"
+      </button>
+    </header>
+    <Model blocks={model}/>
+    if (game.seconds_left, game.cloth.pace.seconds) is (some(left), some(total)) {
+      <Countdown left={left} total={total}/>
+    }
+  </section>
+}
+
+view Countdown(left: Int, total: Int) {
+  <p class="countdown" role="timer">
+    <span class="ticks">
+      for second in 0..total { <span class.spent={second >= left}></span> }
+    </span>
+    "{left.with_noun("second", "seconds")} left"
+  </p>
+}
+
+pub view Crossing(length: Int) {
+  <section class="panel">
+    <header>
+      <hgroup>
+        <h2 tabindex="-1" autofocus>"Crossing the courtyard…"</h2>
+        <p>"The strip stays behind."</p>
+      </hgroup>
+    </header>
+    <CoveredModel length={length} words="Hold it in mind"/>
+  </section>
+}
