@@ -11,6 +11,9 @@
   --paper: light-dark(#fffaf0, #271e19);
   --sand: light-dark(#eedfc0, #463629);
   --thread: light-dark(#b99f72, #86704f);
+  --secondary: light-dark(#f3e8d1, #3a2d24);
+  --muted: light-dark(#f3e8d1, #3a2d24);
+  --popover: var(--paper);
   --wood: #7a4a26;
   --right: light-dark(#126b36, #6fd394);
   --wrong: light-dark(#b3210f, #ff927f);
@@ -27,6 +30,11 @@ h1, h2, h3 {
 
 h2 {
   font-size: clamp(1.2rem, 3vw, 1.5rem);
+}
+
+/* A heading takes the focus only to tell a screen reader that the screen has changed. */
+h2:focus {
+  outline: none;
 }
 
 .panel {

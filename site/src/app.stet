@@ -1,5 +1,6 @@
 import ./game
 import ./views/study { Crossing, Ready, Study }
+import ./views/weave { Weave }
 
 view Page() {
   <main>
@@ -20,6 +21,6 @@ view Stage() {
     :ready => if game.cloth.next_assignment() is some(next) { <Ready assignment={next}/> }
     :studying(model) => <Study model={model}/>
     :crossing(model) => <Crossing length={model.size}/>
-    :weaving(_) => <section class="panel"><h2>"Weave it from memory"</h2></section>
+    :weaving(model) => <Weave length={model.size}/>
   }
 }

@@ -1,6 +1,7 @@
 import test_tabs { css, open_tab, role, wait }
-import ./player { drawn }
+import ./player { carry, drawn, lay, on_loom }
 import ./rules/dye { spell }
+import ./rules/letters { strip }
 import ./rules/recipe { shortest_recipe }
 
 with test_tabs
@@ -48,4 +49,58 @@ test "the clock waits while the tab is hidden" {
   wait(30s)
   tab.show()
   expect tab.texts(role(:timer)) == ["8 seconds left"]
+}
+
+test "Reverse and Repeat add the blocks that they show" {
+  tab = open_tab("/")
+  _ = carry(tab)
+  expect tab.is_disabled("Repeat") and tab.is_disabled("Reverse") and tab.is_disabled("Recolor")
+  lay(tab, strip("YGR"))
+  expect drawn(tab, "#reverse .swatch") == strip("RGY")
+  tab.click("Reverse")
+  tab.click("Block 5, green. Start the group here")
+  expect tab.count(css(".grouped")) == 2
+  expect drawn(tab, "#repeat .swatch") == strip("GY")
+  tab.double_click("Repeat")
+  expect on_loom(tab) == strip("YGR RGY GY GY")
+  expect tab.texts(css("#progress")) == ["10 of 8 blocks woven"] and tab.is_disabled("Gold")
+}
+
+test "a group that's too long to copy says so, and can be shortened" {
+  tab = open_tab("/")
+  _ = carry(tab)
+  lay(tab, strip("YGRBKW"))
+  expect tab.texts(css("#group")) == ["Group of 6. There's no room to copy it."]
+  expect tab.is_disabled("Repeat")
+  for _ in 0..3 { tab.click("Shorter group") }
+  tab.click("Longer group")
+  tab.click("Repeat")
+  expect on_loom(tab) == strip("YG RBKW RBKW")
+}
+
+test "Recolor adds the chosen copy, or nothing if it's canceled" {
+  tab = open_tab("/")
+  _ = carry(tab)
+  lay(tab, strip("YYG"))
+  tab.click("Recolor")
+  tab.press("escape")
+  expect on_loom(tab) == strip("YYG")
+  tab.click("Recolor")
+  tab.click("Change green")
+  expect drawn(tab, ".choices > :first-child .swatch") == strip("GGY")
+  expect tab.is_visible("green and gold swapped")
+  tab.click("red in place of green")
+  expect on_loom(tab) == strip("YYG YYR")
+}
+
+test "Undo takes back a whole step, and Unpick one block" {
+  tab = open_tab("/")
+  _ = carry(tab)
+  lay(tab, strip("YGR"))
+  tab.click("Repeat")
+  tab.click("Undo")
+  expect on_loom(tab) == strip("YGR")
+  tab.click("Redo")
+  tab.click("Unpick one")
+  expect on_loom(tab) == strip("YGR YG")
 }

@@ -1,4 +1,5 @@
 // Where the player is, and the cloth so far.
+import ./bench
 import ./rules/cloth { Cloth, Pace }
 import ./rules/dye { Strip }
 import ./rules/invent { invent }
@@ -21,6 +22,7 @@ pub fn set_pace(pace: Pace) { @cloth.set_pace(pace) }
 // The model is invented only now, so that no reload can give a second look at it.
 pub fn uncover() {
   assignment = @cloth.next_assignment() else return
+  bench.set_up(assignment.length)
   @seconds_studied = 0
   @stage = :studying(invent(assignment, Random.below(1_000_000_000)))
 }

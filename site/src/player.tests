@@ -1,5 +1,5 @@
 // What a player does and sees, for the page's tests.
-import test_tabs { BrowserTab, css }
+import test_tabs { BrowserTab, css, wait }
 import ./rules/dye { Dye }
 
 // Reads the blocks that are drawn in an element, each of which is a child of it or inside one.
@@ -16,3 +16,19 @@ pub fn drawn(tab: BrowserTab, within: Str) -> List<Dye> {
 
   blocks
 }
+
+// Studies the next strip and walks to the loom. Returns the strip.
+pub fn carry(tab: BrowserTab) -> List<Dye> {
+  tab.click("Uncover the strip")
+  model = drawn(tab, "#model .warp")
+  wait(1s)
+  tab.click("Cross the courtyard")
+  wait(3s)
+  model
+}
+
+pub fn lay(tab: BrowserTab, blocks: [Dye]) {
+  for dye in blocks { tab.click(dye.label) }
+}
+
+pub fn on_loom(tab: BrowserTab) -> List<Dye> { drawn(tab, "#loom .warp") }

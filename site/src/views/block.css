@@ -8,3 +8,16 @@
 .gap {
   background: linear-gradient(transparent 38%, var(--thread) 0 62%, transparent 0) 0 0 / 100% 12.5%;
 }
+
+.swatch {
+  display: grid;
+  grid-auto-flow: column;
+  grid-auto-columns: minmax(0, 1.45rem);
+  justify-content: center;
+  width: 100%;
+  height: 2rem;
+}
+
+.swatch .block {
+  height: 2rem;
+}

@@ -76,3 +76,10 @@ pub view Block(dye: Dye) {
 pub view Gap() {
   <span class="gap"></span>
 }
+
+// A few small blocks in a row.
+pub view Swatch(blocks: [Dye]) {
+  <span class="swatch">
+    for i, dye in blocks key i { <Block dye={dye}/> }
+  </span>
+}
