@@ -1,4 +1,5 @@
 import ./game
+import ./views/review { Review }
 import ./views/study { Crossing, Ready, Study }
 import ./views/weave { Weave }
 
@@ -22,5 +23,6 @@ view Stage() {
     :studying(model) => <Study model={model}/>
     :crossing(model) => <Crossing length={model.size}/>
     :weaving(model) => <Weave length={model.size}/>
+    :reviewing(attempt) => <Review attempt={attempt}/>
   }
 }

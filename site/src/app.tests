@@ -1,5 +1,5 @@
 import test_tabs { css, open_tab, role, wait }
-import ./player { carry, drawn, lay, on_loom }
+import ./player { carry, drawn, follow, hand_in, lay, on_loom }
 import ./rules/dye { spell }
 import ./rules/letters { strip }
 import ./rules/recipe { shortest_recipe }
@@ -103,4 +103,49 @@ test "Undo takes back a whole step, and Unpick one block" {
   tab.click("Redo")
   tab.click("Unpick one")
   expect on_loom(tab) == strip("YGR YG")
+}
+
+test "an answer gets the same score from the copying buttons as block by block" {
+  tab = open_tab("/")
+  model = carry(tab)
+  if each(true, false) { follow(tab, shortest_recipe(model)) } else { lay(tab, model) }
+  hand_in(tab, noticed: each(true, false))
+  expect tab.texts(css("#verdict, #errors"))
+    == ["You carried 8 of 8 blocks and 4 of 4 ideas", "No errors"]
+}
+
+test "leaving out the first block is one error, and the rest line up" {
+  tab = open_tab("/")
+  model = carry(tab)
+  lay(tab, model[1..])
+  hand_in(tab)
+  expect tab.texts(css("#verdict, #errors"))
+    == ["You carried 7 of 8 blocks and 3 of 4 ideas", "1 error: 1 left out"]
+  expect tab.texts(css("#marks span")).join("") == "−✓✓✓✓✓✓✓"
+  expect drawn(tab, "#wanted") == model and drawn(tab, "#woven") == model[1..]
+  expect tab.texts(css(".ideas .lost .step")) == ["Lay {model[0].name}"]
+  expect drawn(tab, ".ideas li:nth-child(2) .so-far") == model[..2]
+  expect drawn(tab, ".ideas li:nth-child(4) .so-far") == model
+}
+
+test "finishing too soon gets a warning, and a way back" {
+  tab = open_tab("/")
+  _ = carry(tab)
+  lay(tab, strip("Y"))
+  tab.click("Finish the strip")
+  expect tab.is_visible("Your strip has 1 block, and the weaver's had 8.")
+  tab.click("Keep weaving")
+  lay(tab, strip("G"))
+  expect on_loom(tab) == strip("YG")
+}
+
+test "the next strip starts on an empty loom, with nothing to undo" {
+  tab = open_tab("/")
+  lay(tab, carry(tab))
+  hand_in(tab)
+  tab.click("Next strip")
+  expect tab.is_visible("Strip 2 of 9")
+  expect tab.texts(css("#assignment")) == ["Easy: 16 blocks, made in 4 steps."]
+  expect carry(tab).size == 16
+  expect on_loom(tab).is_empty() and tab.is_disabled("Undo")
 }

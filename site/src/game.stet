@@ -1,15 +1,21 @@
 // Where the player is, and the cloth so far.
 import ./bench
-import ./rules/cloth { Cloth, Pace }
+import ./rules/cloth { Attempt, Cloth, Pace }
 import ./rules/dye { Strip }
 import ./rules/invent { invent }
 
 const crossing_time = 3s
 
-pub type Stage = ready | studying(model: Strip) | crossing(model: Strip) | weaving(model: Strip)
+pub type Stage =
+  | ready
+  | studying(model: Strip)
+  | crossing(model: Strip)
+  | weaving(model: Strip)
+  | reviewing(Attempt)
 
 pub var stage = Stage.ready
 pub var cloth = Cloth(:steady)
+pub var is_finishing = false
 var seconds_studied = 0
 
 pub live seconds_left = @cloth.pace.seconds.map(seconds => seconds - @seconds_studied)
@@ -30,6 +36,19 @@ pub fn uncover() {
 pub fn cross() {
   if @stage is :studying(model) { @stage = :crossing(model) }
 }
+
+pub fn finish() { @is_finishing = @stage is :weaving(_) }
+
+pub fn keep_weaving() { @is_finishing = false }
+
+pub fn sew(noticed: Bool) {
+  :weaving(model) = @stage else return
+  attempt = Attempt { model, answer: bench.loom.blocks, noticed }
+  @is_finishing = false
+  @stage = if @cloth.sew(attempt) { :reviewing(attempt) } else { :ready }
+}
+
+pub fn move_on() { @stage = :ready }
 
 task time_the_study {
   run while @stage is :studying(_)

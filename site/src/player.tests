@@ -1,6 +1,8 @@
 // What a player does and sees, for the page's tests.
 import test_tabs { BrowserTab, css, wait }
 import ./rules/dye { Dye }
+import ./rules/step { Step }
+import ./views/words { describe_dyes }
 
 // Reads the blocks that are drawn in an element, each of which is a child of it or inside one.
 pub fn drawn(tab: BrowserTab, within: Str) -> List<Dye> {
@@ -32,3 +34,28 @@ pub fn lay(tab: BrowserTab, blocks: [Dye]) {
 }
 
 pub fn on_loom(tab: BrowserTab) -> List<Dye> { drawn(tab, "#loom .warp") }
+
+pub fn hand_in(tab: BrowserTab, noticed: Bool = true) {
+  tab.click("Finish the strip")
+  tab.click(if noticed { "Yes, I saw how it was made" } else { "No, I went block by block" })
+}
+
+// Weaves a recipe with the buttons that copy a group.
+pub fn follow(tab: BrowserTab, recipe: [Step]) {
+  for step in recipe {
+    woven = on_loom(tab)
+    start = woven.size - step.group_size()
+    if step is not :block(_) { tab.click(css("#loom .warp > :nth-child({start + 1})")) }
+    match step {
+      :block(dye) => tab.click(dye.label)
+      :repeat(_, times) => for _ in 0..times { tab.click("Repeat") }
+      :reverse(_) => tab.click("Reverse")
+      :recolor(_, one, other) => {
+        (from, to) = if woven[start..].has(one) { (one, other) } else { (other, one) }
+        tab.click("Recolor")
+        tab.click("Change {from.name}")
+        tab.click(describe_dyes(woven[start..], from, to))
+      }
+    }
+  }
+}

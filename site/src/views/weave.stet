@@ -1,5 +1,7 @@
 // The apprentice's side of the courtyard. It's told the model's length, and nothing more.
+import widgets/dialog
 import ../bench
+import ../game
 import ./workbench { Workbench }
 
 pub view Weave(length: Int) {
@@ -9,7 +11,31 @@ pub view Weave(length: Int) {
         <h2 tabindex="-1" autofocus>"Weave it from memory"</h2>
         <p id="progress">"{bench.loom.blocks.size} of {length} blocks woven"</p>
       </hgroup>
+      <button class="primary" on.click={game.finish()}>"Finish the strip"</button>
     </header>
     <Workbench/>
+    if game.is_finishing { <NoticeQuestion length={length}/> }
   </section>
+}
+
+// This comes before the score, which would color the answer.
+view NoticeQuestion(length: Int) {
+  woven = bench.loom.blocks.size
+
+  <dialog.Dialog aria-label="Before you compare" on.close={game.keep_weaving()}>
+    <div class="stack">
+      <h2>"Did you notice a structure?"</h2>
+      <p class="muted">
+        "That's any repeat, reversal or recoloring that helped you remember. What you say won't change your score."
+      </p>
+      if woven != length {
+        <p class="alert warning">
+          "Your strip has {woven.with_noun("block", "blocks")}, and the weaver's had {length}."
+        </p>
+      }
+      <button on.click={game.sew(noticed: true)}>"Yes, I saw how it was made"</button>
+      <button on.click={game.sew(noticed: false)}>"No, I went block by block"</button>
+      <button class="ghost" on.click={game.keep_weaving()}>"Keep weaving"</button>
+    </div>
+  </dialog.Dialog>
 }

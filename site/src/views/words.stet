@@ -1,9 +1,36 @@
 // The page's words for a pattern say only how it's made, and never give it a name or a meaning.
 import ../rules/dye { Dye }
+import ../rules/score { Score }
+import ../rules/step { Step }
 
 pub fn describe_dyes(group: [Dye], one: Dye, other: Dye) -> Text {
   if not group.has(other) { return "{other.name} in place of {one.name}" }
   if not group.has(one) { return "{one.name} in place of {other.name}" }
 
   "{one.name} and {other.name} swapped"
+}
+
+pub fn describe_step(step: Step, woven: [Dye]) -> Text {
+  match step {
+    :block(dye) => "Lay {dye.name}"
+    :repeat(group, 1) => "Repeat the last {group}"
+    :repeat(group, 2) => "Repeat the last {group} twice"
+    :repeat(group, times) => "Repeat the last {group} another {times} times"
+    :reverse(group) => "Reverse the last {group}"
+    :recolor(group, one, other) =>
+      "Recolor the last {group}, {describe_dyes(woven[woven.size - group..], one, other)}"
+  }
+}
+
+// Such as "2 errors: 1 wrong, 1 left out".
+pub fn describe_errors(score: Score) -> Text {
+  if score.errors() == 0 { return "No errors" }
+
+  kinds: List<(Int, Text)> = [
+    (score.marks.count(mark => mark is :changed(_, _)), "wrong"),
+    (score.marks.count(mark => mark is :omitted(_)), "left out"),
+    (score.marks.count(mark => mark is :extra(_)), "extra"),
+  ]
+  parts = kinds.filter(((count, _)) => count > 0).map(((count, kind)) => "{count} {kind}")
+  "{score.errors().with_noun("error", "errors")}: {parts.join(", ")}"
 }

@@ -1,0 +1,89 @@
+// The two strips side by side, and the steps that made the weaver's.
+import icons { Icon }
+import ../game
+import ../rules/cloth { Attempt }
+import ../rules/compare { Mark }
+import ../rules/dye { Dye, spell }
+import ../rules/score { Idea }
+import ./block { Block, Gap }
+import ./words { describe_errors, describe_step }
+
+pub view Review(attempt: Attempt) {
+  live score = attempt.score()
+
+  <section class="panel">
+    <header>
+      <hgroup>
+        <h2 id="verdict">
+          "You carried {@score.blocks_carried()} of {attempt.model.size} blocks "
+          "and {@score.ideas_carried()} of {@score.ideas.size} ideas"
+        </h2>
+        <p id="errors">{describe_errors(@score)}</p>
+      </hgroup>
+      <button class="primary" autofocus aria-describedby="verdict errors" on.click={game.move_on()}>
+        if game.cloth.next_assignment() is none { "See your cloth" } else { "Next strip" }
+      </button>
+    </header>
+    <Comparison attempt={attempt} marks={@score.marks}/>
+    <hgroup>
+      <h3>"How it was made"</h3>
+      <p>
+        "Each step is an idea, which you carried if all of its blocks came out right. No fewer steps can make this strip."
+      </p>
+    </hgroup>
+    <ol class="ideas">
+      for idea in @score.ideas key idea.start { <IdeaRow idea={idea} model={attempt.model}/> }
+    </ol>
+  </section>
+}
+
+view Comparison(attempt: Attempt, marks: [Mark]) {
+  <div class="comparison" style.--columns={marks.size}>
+    <span class="owner">"The weaver's"</span>
+    <div id="wanted" role="img" aria-label={spell(attempt.model)}>
+      for i, mark in marks key i { <Place dye={mark.wanted()}/> }
+    </div>
+    <div id="marks" aria-hidden="true">
+      for i, mark in marks key i {
+        <span class.error={mark.is_error()}>{symbol(mark)}</span>
+      }
+    </div>
+    <div id="woven" role="img" aria-label="Yours: {spell(attempt.answer)}">
+      for i, mark in marks key i { <Place dye={mark.woven()}/> }
+    </div>
+    <span class="owner">"Yours"</span>
+  </div>
+}
+
+fn symbol(mark: Mark) -> Text {
+  match mark {
+    :kept(_) => "✓"
+    :changed(_, _) => "×"
+    :omitted(_) => "−"
+    :extra(_) => "+"
+  }
+}
+
+view Place(dye: Dye?) {
+  if dye is some(woven) { <Block dye={woven}/> } else { <Gap/> }
+}
+
+// Shows the strip as it was after this step, with a line under the group that the step copied.
+view IdeaRow(idea: Idea, model: [Dye]) {
+  <li class.lost={not idea.is_carried}>
+    <span class="outcome" role="img" aria-label={if idea.is_carried { "Carried" } else { "Lost" }}>
+      <Icon name={if idea.is_carried { icons.check } else { icons.x }}/>
+    </span>
+    <span class="step">{describe_step(idea.step, model[..idea.start])}</span>
+    <span class="so-far">
+      for i, dye in model[..idea.start + idea.step.size()] key i {
+        <span
+          class.earlier={i < idea.start}
+          class.source={idea.start - idea.step.group_size() <= i < idea.start}
+        >
+          <Block dye={dye}/>
+        </span>
+      }
+    </span>
+  </li>
+}
