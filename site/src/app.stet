@@ -1,3 +1,4 @@
+import widgets/toasts
 import ./game
 import ./views/review { Review }
 import ./views/study { Crossing, Ready, Study }
@@ -14,6 +15,7 @@ view Page() {
       "Kente is woven in narrow strips that are then sewn together, and Bonwire, in Ghana's Ashanti Region, is famous for it. "
       "Real kente designs have names and meanings. The strips here are invented by the page, and have neither."
     </footer>
+    <toasts.ToastList/>
   </main>
 }
 

@@ -1,4 +1,4 @@
-import test_tabs { css, open_tab, role, wait }
+import test_tabs { becomes_true, css, open_tab, role, wait }
 import ./player { carry, drawn, follow, hand_in, lay, on_loom }
 import ./rules/dye { spell }
 import ./rules/letters { strip }
@@ -148,4 +148,49 @@ test "the next strip starts on an empty loom, with nothing to undo" {
   expect tab.texts(css("#assignment")) == ["Easy: 16 blocks, made in 4 steps."]
   expect carry(tab).size == 16
   expect on_loom(tab).is_empty() and tab.is_disabled("Undo")
+}
+
+test "a reload keeps the cloth and its pace, but gives no second look at a strip" {
+  tab = open_tab("/")
+  tab.click("5 seconds")
+  lay(tab, carry(tab))
+  hand_in(tab)
+  tab.click("Next strip")
+  glimpsed = carry(tab)
+  tab.reload()
+  expect tab.is_visible("Strip 2 of 9")
+  tab.click("Uncover the strip")
+  expect tab.texts(role(:timer)) == ["5 seconds left"]
+  expect drawn(tab, "#model .warp") != glimpsed
+}
+
+test "when two tabs weave the same strip, only the first to finish sews it on" {
+  (first, second) = (open_tab("/"), open_tab("/"))
+  _ = carry(first)
+  _ = carry(second)
+  second.click("Finish the strip")
+  hand_in(first)
+  expect becomes_true(1s, () => second.is_visible("Strip 2 of 9"))
+  expect second.is_visible("Your cloth changed in another tab, so this strip was set aside.")
+  _ = carry(second)
+  expect second.count(role(:dialog)) == 0
+}
+
+test "the game goes on when nothing can be saved" {
+  tab = open_tab("/")
+  tab.set_storage_full(true)
+  for number in 2..=3 {
+    _ = carry(tab)
+    hand_in(tab)
+    tab.click("Next strip")
+    expect tab.is_visible("Strip {number} of 9")
+  }
+}
+
+test "a saved cloth that doesn't follow the plan is ignored" {
+  tab = open_tab("/")
+  attempt = `{"model":["red"],"answer":[],"noticed":true}`
+  tab.store(:local, "chest", "\{\"cloth\":\{\"pace\":\"quick\",\"strips\":[{attempt}]}}")
+  tab.reload()
+  expect tab.is_visible("Strip 1 of 9")
 }

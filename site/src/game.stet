@@ -1,5 +1,8 @@
 // Where the player is, and the cloth so far.
+import storage
+import widgets/toasts
 import ./bench
+import ./rules/chest { Chest }
 import ./rules/cloth { Attempt, Cloth, Pace }
 import ./rules/dye { Strip }
 import ./rules/invent { invent }
@@ -14,16 +17,17 @@ pub type Stage =
   | reviewing(Attempt)
 
 pub var stage = Stage.ready
-pub var cloth = Cloth(:steady)
 pub var is_finishing = false
 var seconds_studied = 0
 
+live chest = storage.slot("chest", Chest {}, on.outside_change: set_strip_aside())
+pub live cloth = @chest.value.cloth
 pub live seconds_left = @cloth.pace.seconds.map(seconds => seconds - @seconds_studied)
 
 // A double click on Uncover mustn't send the player off before they've seen anything.
 pub live can_cross = @seconds_studied >= 1
 
-pub fn set_pace(pace: Pace) { @cloth.set_pace(pace) }
+pub fn set_pace(pace: Pace) { @chest.change(it => it.cloth.set_pace(pace)) }
 
 // The model is invented only now, so that no reload can give a second look at it.
 pub fn uncover() {
@@ -45,10 +49,20 @@ pub fn sew(noticed: Bool) {
   :weaving(model) = @stage else return
   attempt = Attempt { model, answer: bench.loom.blocks, noticed }
   @is_finishing = false
-  @stage = if @cloth.sew(attempt) { :reviewing(attempt) } else { :ready }
+  is_sewn = @chest.change(it => it.cloth.sew(attempt))
+  @stage = if is_sewn { :reviewing(attempt) } else { :ready }
 }
 
 pub fn move_on() { @stage = :ready }
+
+// Another tab may have sewn this strip's place, or changed the pace that it was studied at.
+fn set_strip_aside() {
+  if @stage is :studying(_) | :crossing(_) | :weaving(_) {
+    @stage = :ready
+    @is_finishing = false
+    toasts.show("Your cloth changed in another tab, so this strip was set aside.")
+  }
+}
 
 task time_the_study {
   run while @stage is :studying(_)

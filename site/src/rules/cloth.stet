@@ -33,6 +33,8 @@ pub fn Cloth.new(pace: Pace) -> Cloth { Cloth { pace, strips: [] } }
 // This is none once the cloth is finished.
 pub fn Cloth.next_assignment(self) -> Assignment? { plan.get(@strips.size) }
 
+pub fn Cloth.is_finished(self) -> Bool { @strips.size == plan.size }
+
 // Takes only a strip of the length and the number of steps that the plan asks for next.
 pub fn Cloth.sew(edit self, attempt: Attempt) -> Bool {
   claim result == ((old self).next_assignment() is some(next) and meets(attempt.model, next))

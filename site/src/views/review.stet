@@ -21,7 +21,7 @@ pub view Review(attempt: Attempt) {
         <p id="errors">{describe_errors(@score)}</p>
       </hgroup>
       <button class="primary" autofocus aria-describedby="verdict errors" on.click={game.move_on()}>
-        if game.cloth.next_assignment() is none { "See your cloth" } else { "Next strip" }
+        if game.cloth.is_finished() { "See your cloth" } else { "Next strip" }
       </button>
     </header>
     <Comparison attempt={attempt} marks={@score.marks}/>
