@@ -1,5 +1,7 @@
+import widgets/dialog
 import widgets/toasts
 import ./game
+import ./views/results { ClothSoFar, Finished }
 import ./views/review { Review }
 import ./views/study { Crossing, Ready, Study }
 import ./views/weave { Weave }
@@ -11,17 +13,25 @@ view Page() {
       <p>"How much more can you remember once you see how it's made?"</p>
     </header>
     <div class="framed"><Stage/></div>
+    if game.stage is :ready and not game.cloth.strips.is_empty() and not game.cloth.is_finished() {
+      <ClothSoFar/>
+    }
     <footer>
       "Kente is woven in narrow strips that are then sewn together, and Bonwire, in Ghana's Ashanti Region, is famous for it. "
       "Real kente designs have names and meanings. The strips here are invented by the page, and have neither."
     </footer>
+    <dialog.ConfirmDialog/>
     <toasts.ToastList/>
   </main>
 }
 
 view Stage() {
   match game.stage {
-    :ready => if game.cloth.next_assignment() is some(next) { <Ready assignment={next}/> }
+    :ready => if game.cloth.next_assignment() is some(next) {
+      <Ready assignment={next}/>
+    } else {
+      <Finished/>
+    }
     :studying(model) => <Study model={model}/>
     :crossing(model) => <Crossing length={model.size}/>
     :weaving(model) => <Weave length={model.size}/>

@@ -1,5 +1,5 @@
 import test_tabs { becomes_true, css, open_tab, role, wait }
-import ./player { carry, drawn, follow, hand_in, lay, on_loom }
+import ./player { carry, drawn, follow, hand_in, lay, on_loom, open_with_strips }
 import ./rules/dye { spell }
 import ./rules/letters { strip }
 import ./rules/recipe { shortest_recipe }
@@ -193,4 +193,50 @@ test "a saved cloth that doesn't follow the plan is ignored" {
   tab.store(:local, "chest", "\{\"cloth\":\{\"pace\":\"quick\",\"strips\":[{attempt}]}}")
   tab.reload()
   expect tab.is_visible("Strip 1 of 9")
+}
+
+test "the cloth shows the blocks and the ideas that were carried" {
+  tab = open_with_strips(9)
+  expect tab.texts(css("#totals")) == ["You carried 89 of 108 blocks and 44 of 54 ideas."]
+  expect tab.texts(css(".cloth .blocks")).join(",").replace(" blocks", "")
+    == "8/8,16/16,11/12,8/12,8/8,16/16,12/16,6/12,4/8"
+  expect tab.texts(css(".cloth .ideas")).join(",").replace(" ideas", "")
+    == "4/4,4/4,3/4,5/6,5/6,6/6,7/8,6/8,4/8"
+  expect tab.count(css(".cloth [data-dye]")) == 89 and tab.count(css(".cloth .hole")) == 19
+  expect tab.count(css(".beads .carried")) == 44 and tab.count(css(".beads span")) == 54
+  expect drawn(tab, ".cloth li:last-child .band") == strip("YGRK")
+  expect tab.count(css(".cloth li:last-child .band > :nth-child(4) .hole")) == 1
+
+  // The one extra block comes after five blocks of ground and eight of the strip.
+  expect tab.attribute(css(".cloth .knot"), "transform") == "translate(195 10.5)"
+}
+
+test "starting over asks first" {
+  tab = open_with_strips(3)
+  tab.click("Start over")
+  tab.press("escape")
+  expect tab.texts(css("#totals")) == ["You've carried 35 of 36 blocks and 11 of 12 ideas."]
+  tab.click("Start over")
+  tab.click("Discard the cloth")
+  expect tab.is_visible("Strip 1 of 9") and tab.count(css("#totals")) == 0
+}
+
+test "a whole cloth meets every length with every number of steps, and the buttons can weave it" {
+  set_time_limit(120s)
+  tab = open_tab("/")
+  var met = List<Text>()
+  for number in 1..=9 {
+    announced = tab.texts(css("#assignment strong")).join("")
+    model = carry(tab)
+    recipe = shortest_recipe(model)
+    met.push("{announced} {model.size} in {recipe.size}")
+    follow(tab, recipe)
+    hand_in(tab)
+    tab.click(if number < 9 { "Next strip" } else { "See your cloth" })
+  }
+
+  expect met[..3] == ["Easy: 8 in 4", "Easy: 16 in 4", "Easy: 12 in 4"]
+  expect met[3..6] == ["Harder: 12 in 6", "Harder: 8 in 6", "Harder: 16 in 6"]
+  expect met[6..] == ["Hardest: 16 in 8", "Hardest: 12 in 8", "Hardest: 8 in 8"]
+  expect tab.texts(css("#totals")) == ["You carried 108 of 108 blocks and 54 of 54 ideas."]
 }

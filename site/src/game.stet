@@ -55,6 +55,8 @@ pub fn sew(noticed: Bool) {
 
 pub fn move_on() { @stage = :ready }
 
+pub fn start_cloth() { @chest.change(it => it.start_cloth()) }
+
 // Another tab may have sewn this strip's place, or changed the pace that it was studied at.
 fn set_strip_aside() {
   if @stage is :studying(_) | :crossing(_) | :weaving(_) {

@@ -1,6 +1,9 @@
 // What a player does and sees, for the page's tests.
-import test_tabs { BrowserTab, css, wait }
+import json
+import test_tabs { BrowserTab, css, open_tab, wait }
+import ./rules/chest { Chest }
 import ./rules/dye { Dye }
+import ./rules/sample { cloth_of, sample_attempts }
 import ./rules/step { Step }
 import ./views/words { describe_dyes }
 
@@ -58,4 +61,12 @@ pub fn follow(tab: BrowserTab, recipe: [Step]) {
       }
     }
   }
+}
+
+// Opens the page with the first few strips of the sample cloth already sewn.
+pub fn open_with_strips(count: Int) -> BrowserTab {
+  tab = open_tab("/")
+  tab.store(:local, "chest", json.encode(Chest { cloth: cloth_of(sample_attempts()[..count]) }))
+  tab.reload()
+  tab
 }

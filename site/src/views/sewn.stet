@@ -1,0 +1,49 @@
+// The assembled cloth, with the blocks carried on one side of each strip, and the ideas on the
+// other.
+import ../rules/cloth { Attempt, Cloth }
+import ../rules/tally { tally }
+import ./band { Band, band_length }
+import ./block { block_height }
+
+pub fn describe_totals(cloth: Cloth) -> Text {
+  total = tally(cloth.strips)
+  "{total.blocks_carried} of {total.blocks} blocks and {total.ideas_carried} of {total.ideas} ideas"
+}
+
+pub view SewnCloth(cloth: Cloth) {
+  <figure>
+    <div class="line heads" aria-hidden="true">
+      <span class="blocks">"Blocks"</span><span></span><span>"Ideas"</span>
+    </div>
+    <ol class="cloth">
+      for i, attempt in cloth.strips key i { <SewnStrip attempt={attempt}/> }
+    </ol>
+    <figcaption>
+      "Bare threads are blocks that didn't make it across, and + marks an extra one. "
+      "Each bead is an idea, filled in if you carried it."
+    </figcaption>
+  </figure>
+}
+
+view SewnStrip(attempt: Attempt) {
+  live score = attempt.score()
+
+  <li class="line">
+    <span class="blocks">
+      "{@score.blocks_carried()}/{attempt.model.size}"<span class="sr-only">" blocks"</span>
+    </span>
+    <div class="fringed">
+      <svg viewBox="0 0 {band_length} {block_height}" preserveAspectRatio="none" aria-hidden="true">
+        <Band marks={@score.marks}/>
+      </svg>
+    </div>
+    <span class="ideas">
+      <span>
+        "{@score.ideas_carried()}/{@score.ideas.size}"<span class="sr-only">" ideas"</span>
+      </span>
+      <span class="beads">
+        for idea in @score.ideas key idea.start { <span class.carried={idea.is_carried}></span> }
+      </span>
+    </span>
+  </li>
+}
