@@ -239,4 +239,25 @@ test "a whole cloth meets every length with every number of steps, and the butto
   expect met[3..6] == ["Harder: 12 in 6", "Harder: 8 in 6", "Harder: 16 in 6"]
   expect met[6..] == ["Hardest: 16 in 8", "Hardest: 12 in 8", "Hardest: 8 in 8"]
   expect tab.texts(css("#totals")) == ["You carried 108 of 108 blocks and 54 of 54 ideas."]
+  expect tab.texts(css("#by-notice dd")) == ["100%", "No strips"]
+}
+
+test "the charts split the same strips by length, by steps and by what was noticed" {
+  tab = open_with_strips(9)
+  expect tab.texts(css("#by-length dl > *"))
+    == ["8 blocks", "83%", "12 blocks", "69%", "16 blocks", "92%"]
+  expect tab.texts(css("#by-steps dl > *"))
+    == ["4 steps", "97%", "6 steps", "89%", "8 steps", "61%"]
+  expect tab.texts(css("#by-notice dl > *")) == ["Yes, in 6", "89%", "No, in 3", "64%"]
+  expect tab.attribute(css("#by-steps dd:last-child .fill"), "style")?.contains("61%") == some(true)
+  expect tab.texts(css("#finding")) == ["Steps weighed on you more than length did"]
+}
+
+test "what the player says they noticed reaches the chart" {
+  tab = open_with_strips(8)
+  _ = carry(tab)
+  noticed = each(true, false)
+  hand_in(tab, noticed: noticed)
+  tab.click("See your cloth")
+  expect tab.texts(css("#by-notice dt"))[0] == (if noticed { "Yes, in 7" } else { "Yes, in 6" })
 }

@@ -21,3 +21,8 @@ pub fn tally(attempts: [Attempt]) -> Tally {
 
   total
 }
+
+// The share of blocks carried, to the nearest percent. It's none if there were no strips.
+pub fn Tally.percent(self) -> Int? {
+  if @blocks == 0 { none } else { (@blocks_carried * 100 + @blocks / 2) / @blocks }
+}

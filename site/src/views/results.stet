@@ -1,6 +1,7 @@
 // The cloth so far, and the finished one.
 import widgets/dialog
 import ../game
+import ./charts { Charts }
 import ./sewn { SewnCloth, describe_totals }
 
 pub view ClothSoFar() {
@@ -37,6 +38,7 @@ pub view Finished() {
       <p id="totals">"You carried {describe_totals(game.cloth)}."</p>
     </hgroup>
     <SewnCloth cloth={game.cloth}/>
+    <Charts cloth={game.cloth}/>
     <footer>
       <button class="primary" on.click={game.start_cloth()}>"Weave another cloth"</button>
     </footer>

@@ -1,0 +1,52 @@
+// What a finished cloth says about its weaver's memory.
+import ./cloth { Attempt, Cloth }
+import ./plan { lengths, step_counts }
+import ./recipe { shortest_recipe }
+import ./tally { Tally, tally }
+
+// Each length is tallied over every number of steps, and each number of steps over every length.
+pub data Findings {
+  by_length: List<Tally>,
+  by_steps: List<Tally>,
+  noticed: Tally,
+  unnoticed: Tally,
+}
+
+pub fn Findings.new(cloth: Cloth) -> Findings {
+  Findings {
+    by_length: lengths.map(length => tally_where(cloth, it => it.model.size == length)),
+    by_steps: step_counts.map(
+      steps => tally_where(cloth, it => shortest_recipe(it.model).size == steps)
+    ),
+    noticed: tally_where(cloth, it => it.noticed),
+    unnoticed: tally_where(cloth, it => not it.noticed),
+  }
+}
+
+fn tally_where(cloth: Cloth, is_counted: fn(Attempt) -> Bool) -> Tally {
+  tally(cloth.strips.filter(is_counted))
+}
+
+// What made strips harder to carry.
+pub type Burden = nothing_dropped | neither | steps | length | both
+
+// A smaller gap, in percentage points, can come from a single block.
+const least_gap = 5
+
+pub fn Findings.burden(self) -> Burden {
+  if @by_steps.all(it => it.blocks_carried == it.blocks) { return :nothing_dropped }
+
+  (length_cost, steps_cost) = (fall(@by_length), fall(@by_steps))
+  if max(length_cost, steps_cost) < least_gap { return :neither }
+  if min(length_cost, steps_cost) >= least_gap and (length_cost - steps_cost).abs() < least_gap {
+    return :both
+  }
+
+  if steps_cost > length_cost { :steps } else { :length }
+}
+
+// How many percentage points were lost from the first tally to the last.
+fn fall(tallies: [Tally]) -> Int {
+  percents = tallies.filter_map(Tally.percent)
+  (percents.first() else 0) - (percents.last() else 0)
+}
