@@ -1,10 +1,17 @@
 import widgets/dialog
 import widgets/toasts
 import ./game
+import ./views/courtyard { Courtyard, Spot }
 import ./views/results { ClothSoFar, Finished }
 import ./views/review { Review }
 import ./views/study { Crossing, Ready, Study }
 import ./views/weave { Weave }
+
+live spot: Spot = match game.stage {
+  :ready | :studying(_) => :by_weaver
+  :crossing(_) => :walking
+  :weaving(_) | :reviewing(_) => :at_own_loom
+}
 
 view Page() {
   <main>
@@ -12,7 +19,10 @@ view Page() {
       <h1>"Carry the Pattern Across"</h1>
       <p>"How much more can you remember once you see how it's made?"</p>
     </header>
-    <div class="framed"><Stage/></div>
+    <div class="framed">
+      <Courtyard spot={@spot} cloth={game.cloth}/>
+      <Stage/>
+    </div>
     if game.stage is :ready and not game.cloth.strips.is_empty() and not game.cloth.is_finished() {
       <ClothSoFar/>
     }

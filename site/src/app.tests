@@ -261,3 +261,16 @@ test "what the player says they noticed reaches the chart" {
   tab.click("See your cloth")
   expect tab.texts(css("#by-notice dt"))[0] == (if noticed { "Yes, in 7" } else { "Yes, in 6" })
 }
+
+test "the courtyard shows where the player is, and hangs up only the strips that are sewn" {
+  tab = open_with_strips(2)
+  expect tab.name_of(css("#courtyard")).ends_with("You stand by the weaver's loom.")
+  tab.click("Uncover the strip")
+  wait(11s)
+  expect tab.name_of(css("#courtyard")).ends_with("You're walking across it.")
+  wait(2s)
+  expect tab.name_of(css("#courtyard")).ends_with("You sit at your own loom.")
+  expect tab.count(css("#courtyard .band")) == 2
+  hand_in(tab)
+  expect tab.count(css("#courtyard .band")) == 3
+}

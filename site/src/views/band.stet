@@ -1,10 +1,17 @@
 // One strip of the cloth: the blocks that were carried, on a striped ground that makes all the
 // strips the same length. A block that was lost leaves bare threads.
+import ../rules/cloth { Cloth }
 import ../rules/compare { Mark }
 import ../rules/dye { Dye, max_blocks }
 import ./block { Weft, block_height, block_width, ground_color }
 
 pub const band_length = max_blocks * block_width
+
+pub view Bands(cloth: Cloth) {
+  for row, attempt in cloth.strips key row {
+    <g transform="translate(0 {row * block_height})"><Band marks={attempt.score().marks}/></g>
+  }
+}
 
 pub view Band(marks: [Mark]) {
   model = marks.filter_map(Mark.wanted)
