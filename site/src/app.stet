@@ -2,15 +2,18 @@ import widgets/dialog
 import widgets/toasts
 import ./game
 import ./views/courtyard { Courtyard, Spot }
+import ./views/practice { Practice }
 import ./views/results { ClothSoFar, Finished }
 import ./views/review { Review }
 import ./views/study { Crossing, Ready, Study }
 import ./views/weave { Weave }
 
-live spot: Spot = match game.stage {
+// Practice shows two looms, which leaves no room for the courtyard.
+live spot: Spot? = match game.stage {
   :ready | :studying(_) => :by_weaver
   :crossing(_) => :walking
   :weaving(_) | :reviewing(_) => :at_own_loom
+  :practicing(_) => none
 }
 
 view Page() {
@@ -20,7 +23,7 @@ view Page() {
       <p>"How much more can you remember once you see how it's made?"</p>
     </header>
     <div class="framed">
-      <Courtyard spot={@spot} cloth={game.cloth}/>
+      if @spot is some(spot) { <Courtyard spot={spot} cloth={game.cloth}/> }
       <Stage/>
     </div>
     if game.stage is :ready and not game.cloth.strips.is_empty() and not game.cloth.is_finished() {
@@ -46,5 +49,6 @@ view Stage() {
     :crossing(model) => <Crossing length={model.size}/>
     :weaving(model) => <Weave length={model.size}/>
     :reviewing(attempt) => <Review attempt={attempt}/>
+    :practicing(lesson) => <Practice key={lesson} lesson={lesson}/>
   }
 }

@@ -274,3 +274,29 @@ test "the courtyard shows where the player is, and hangs up only the strips that
   hand_in(tab)
   expect tab.count(css("#courtyard .band")) == 3
 }
+
+test "each lesson's hint makes its strip, and practice adds nothing to the cloth" {
+  tab = open_tab("/")
+  tab.click("Practice at the loom")
+  lay(tab, strip("YGR"))
+  for _ in 0..3 { tab.click("Repeat") }
+  expect tab.texts(css("#hint")) == ["That's it: 12 blocks from 4 ideas."]
+  expect on_loom(tab) == drawn(tab, "#model .warp")
+
+  tab.click("Next lesson")
+  lay(tab, drawn(tab, "#model .warp")[..5])
+  tab.click("Block 3, red. Start the group here")
+  tab.click("Reverse")
+
+  tab.click("Next lesson")
+  lay(tab, drawn(tab, "#model .warp")[..3])
+  tab.click("Recolor")
+  tab.click("Change red")
+  tab.click("blue in place of red")
+  tab.click("Reverse")
+
+  tab.click("Now from memory")
+  expect tab.is_visible("Strip 1 of 9")
+  _ = carry(tab)
+  expect on_loom(tab).is_empty()
+}

@@ -6,6 +6,7 @@ import ./rules/chest { Chest }
 import ./rules/cloth { Attempt, Cloth, Pace }
 import ./rules/dye { Strip }
 import ./rules/invent { invent }
+import ./rules/lesson { Lesson }
 
 const crossing_time = 3s
 
@@ -15,6 +16,7 @@ pub type Stage =
   | crossing(model: Strip)
   | weaving(model: Strip)
   | reviewing(Attempt)
+  | practicing(Lesson)
 
 pub var stage = Stage.ready
 pub var is_finishing = false
@@ -54,6 +56,11 @@ pub fn sew(noticed: Bool) {
 }
 
 pub fn move_on() { @stage = :ready }
+
+pub fn practice(lesson: Lesson) {
+  bench.set_up(lesson.model().size)
+  @stage = :practicing(lesson)
+}
 
 pub fn start_cloth() { @chest.change(it => it.start_cloth()) }
 

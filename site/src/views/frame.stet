@@ -9,9 +9,10 @@ pub view Frame(places: Int, children: view(), ...div) {
   </div>
 }
 
-pub view Model(blocks: [Dye]) {
+// With `spare` places after it, a model lines up with a loom that's drawn below.
+pub view Model(blocks: [Dye], spare: Int = 0) {
   <Frame
-    places={blocks.size}
+    places={blocks.size + spare}
     id="model"
     role="img"
     aria-label="The weaver's strip: {spell(blocks)}"

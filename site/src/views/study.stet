@@ -21,6 +21,10 @@ pub view Ready(assignment: Assignment) {
     </header>
     <CoveredModel length={assignment.length} words="Ready when you are"/>
     if @sewn == 0 { <Welcome/> }
+    <footer>
+      if @sewn == 0 { <PaceChoice/> }
+      <button on.click={game.practice(:repeat)}>"Practice at the loom"</button>
+    </footer>
   </section>
 }
 
@@ -39,18 +43,19 @@ view Welcome() {
       "Lay a few blocks, then repeat, reverse or recolor them. Nine strips make a cloth."
     </li>
   </ol>
-  <footer>
-    <div class="row">
-      <span id="pace">"Time to study each strip"</span>
-      <div class="segmented" role="group" aria-labelledby="pace">
-        for pace in Pace.all {
-          <button aria-pressed={game.cloth.pace == pace} on.click={game.set_pace(pace)}>
-            {pace.label}
-          </button>
-        }
-      </div>
+}
+
+view PaceChoice() {
+  <div class="row">
+    <span id="pace">"Time to study each strip"</span>
+    <div class="segmented" role="group" aria-labelledby="pace">
+      for pace in Pace.all {
+        <button aria-pressed={game.cloth.pace == pace} on.click={game.set_pace(pace)}>
+          {pace.label}
+        </button>
+      }
     </div>
-  </footer>
+  </div>
 }
 
 pub view Study(model: Strip) {
