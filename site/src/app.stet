@@ -1,6 +1,8 @@
 import widgets/dialog
+import widgets/shortcuts
 import widgets/toasts
 import ./game
+import ./keys
 import ./views/courtyard { Courtyard, Spot }
 import ./views/practice { Practice }
 import ./views/results { ClothSoFar, Finished }
@@ -17,7 +19,9 @@ live spot: Spot? = match game.stage {
 }
 
 view Page() {
-  <main>
+  var listener = shortcuts.Listener()
+
+  <main on.keydown={if @listener.press(event, keys.commands) is some(move) { keys.make(move) }}>
     <header>
       <h1>"Carry the Pattern Across"</h1>
       <p>"How much more can you remember once you see how it's made?"</p>

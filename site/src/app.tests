@@ -300,3 +300,22 @@ test "each lesson's hint makes its strip, and practice adds nothing to the cloth
   _ = carry(tab)
   expect on_loom(tab).is_empty()
 }
+
+test "the keys weave at the loom, and do nothing before the player gets there" {
+  tab = open_tab("/")
+  tab.press("enter")
+  tab.press("6")
+  wait(1s)
+  tab.press("enter")
+  tab.press("6")
+  wait(3s)
+  for key in "1 2 3 v right right right right left r backspace 4 control+z".words() {
+    tab.press(key)
+  }
+
+  expect on_loom(tab) == strip("YGR RGY RG")
+  tab.press("f")
+  tab.press("5")
+  tab.click("Keep weaving")
+  expect on_loom(tab) == strip("YGR RGY RG")
+}

@@ -1,6 +1,9 @@
 // The player's loom, and the buttons that weave on it.
 import icons { Icon }
+import widgets/dialog
+import widgets/shortcuts
 import ../bench
+import ../keys
 import ../rules/dye { Dye }
 import ../rules/loom { spare_room }
 import ../rules/step { Step }
@@ -86,6 +89,7 @@ view Mending() {
     <button class="ghost" disabled={not bench.history.can_redo()} on.click={bench.go_forward()}>
       <Icon name={icons.redo_2}/>"Redo"
     </button>
+    <KeyHelp/>
   </div>
 }
 
@@ -141,4 +145,21 @@ view Copies() {
       <span class="name"><Icon name={icons.palette}/>"Recolor"</span>
     </button>
   </div>
+}
+
+view KeyHelp() {
+  var is_open = false
+
+  <button class="ghost wide-only" on.click={@is_open = true}>
+    <Icon name={icons.keyboard}/>"Keys"
+  </button>
+  if @is_open {
+    <dialog.Dialog aria-label="Keys at the loom" on.close={@is_open = false}>
+      <div class="stack">
+        <h2>"Keys at the loom"</h2>
+        <shortcuts.Sheet commands={keys.commands}/>
+        <button on.click={@is_open = false}>"Close"</button>
+      </div>
+    </dialog.Dialog>
+  }
 }
