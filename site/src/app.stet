@@ -7,12 +7,13 @@ import ./views/courtyard { Courtyard, Spot }
 import ./views/practice { Practice }
 import ./views/results { ClothSoFar, Finished }
 import ./views/review { Review }
+import ./views/shelf { EarlierCloth, Shelf }
 import ./views/study { Crossing, Ready, Study }
 import ./views/weave { Weave }
 
 // Practice shows two looms, which leaves no room for the courtyard.
 live spot: Spot? = match game.stage {
-  :ready | :studying(_) => :by_weaver
+  :ready | :studying(_) | :looking_back(_) => :by_weaver
   :crossing(_) => :walking
   :weaving(_) | :reviewing(_) => :at_own_loom
   :practicing(_) => none
@@ -30,8 +31,9 @@ view Page() {
       if @spot is some(spot) { <Courtyard spot={spot} cloth={game.cloth}/> }
       <Stage/>
     </div>
-    if game.stage is :ready and not game.cloth.strips.is_empty() and not game.cloth.is_finished() {
-      <ClothSoFar/>
+    if game.stage is :ready {
+      if not game.cloth.strips.is_empty() and not game.cloth.is_finished() { <ClothSoFar/> }
+      if not game.earlier_cloths.is_empty() { <Shelf cloths={game.earlier_cloths}/> }
     }
     <footer>
       "Kente is woven in narrow strips that are then sewn together, and Bonwire, in Ghana's Ashanti Region, is famous for it. "
@@ -54,5 +56,6 @@ view Stage() {
     :weaving(model) => <Weave length={model.size}/>
     :reviewing(attempt) => <Review attempt={attempt}/>
     :practicing(lesson) => <Practice key={lesson} lesson={lesson}/>
+    :looking_back(cloth) => <EarlierCloth cloth={cloth}/>
   }
 }

@@ -319,3 +319,15 @@ test "the keys weave at the loom, and do nothing before the player gets there" {
   tab.click("Keep weaving")
   expect on_loom(tab) == strip("YGR RGY RG")
 }
+
+test "a finished cloth is kept, and can be opened again" {
+  tab = open_with_strips(9)
+  tab.click("Weave another cloth")
+  tab.reload()
+  expect tab.texts(css(".shelf span")) == ["89 of 108 blocks and 44 of 54 ideas"]
+  tab.click(css(".shelf button"))
+  expect tab.texts(css("#by-steps dd")) == ["97%", "89%", "61%"]
+  expect tab.count(css(".cloth [data-dye]")) == 89
+  tab.click("Back to weaving")
+  expect tab.is_visible("Strip 1 of 9")
+}

@@ -17,6 +17,7 @@ pub type Stage =
   | weaving(model: Strip)
   | reviewing(Attempt)
   | practicing(Lesson)
+  | looking_back(Cloth)
 
 pub var stage = Stage.ready
 pub var is_finishing = false
@@ -24,6 +25,7 @@ var seconds_studied = 0
 
 live chest = storage.slot("chest", Chest {}, on.outside_change: set_strip_aside())
 pub live cloth = @chest.value.cloth
+pub live earlier_cloths = @chest.value.finished
 pub live seconds_left = @cloth.pace.seconds.map(seconds => seconds - @seconds_studied)
 
 // A double click on Uncover mustn't send the player off before they've seen anything.
@@ -61,6 +63,8 @@ pub fn practice(lesson: Lesson) {
   bench.set_up(lesson.model().size)
   @stage = :practicing(lesson)
 }
+
+pub fn look_back(earlier: Cloth) { @stage = :looking_back(earlier) }
 
 pub fn start_cloth() { @chest.change(it => it.start_cloth()) }
 
