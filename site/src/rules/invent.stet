@@ -35,11 +35,12 @@ fn improvise(assignment: Assignment, edit rng: random.Rng) -> Strip? {
   for taken in 0..assignment.steps {
     has_room_to_copy = assignment.length - strip.size > assignment.steps - taken
     step = if has_room_to_copy and taken >= assignment.steps / 2 and rng.chance(0.7) {
-      // A group that begins where a step began is one that the eye can find.
-      groups = starts.map(start => strip.size - start).filter(size => size >= 2)
-      random_copy(strip, try rng.choice(groups), edit rng)
+      // The eye finds a group most easily if it begins with the strip, or else with a step.
+      groups = starts.map(start => strip.size - start).filter(size => size >= 3)
+      group = if rng.chance(0.5) and rng.choice(groups) is some(size) { size } else { strip.size }
+      random_copy(strip, group, edit rng)
     } else {
-      Step.block(random_dye(edit rng))
+      Step.block(try rng.choice(Dye.all.filter(dye => strip.last() != some(dye))))
     }
 
     starts.push(strip.size)
