@@ -12,6 +12,8 @@
   --sand: light-dark(#eedfc0, #463629);
   --thread: light-dark(#b99f72, #86704f);
   --secondary: light-dark(#f3e8d1, #3a2d24);
+  --secondary-hover: light-dark(#ead9b6, #4a3a2e);
+  --accent: var(--secondary-hover);
   --muted: light-dark(#f3e8d1, #3a2d24);
   --popover: var(--paper);
   --wood: #7a4a26;
@@ -30,6 +32,11 @@ h1, h2, h3 {
 
 h2 {
   font-size: clamp(1.2rem, 3vw, 1.5rem);
+}
+
+hgroup h3 {
+  margin-top: 0.6rem;
+  font-size: 1.2rem;
 }
 
 /* A heading takes the focus only to tell a screen reader that the screen has changed. */

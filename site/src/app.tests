@@ -9,7 +9,7 @@ with test_tabs
 test "the strip is as it was announced, and is on the page only while it's studied" {
   tab = open_tab("/")
   expect tab.texts(css("#assignment")) == ["Easy: 8 blocks, made in 4 steps."]
-  expect tab.count(css("[data-dye]")) == 0
+  expect tab.count(css("[data-dye]")) == tab.count(css(".example [data-dye]"))
   tab.click("Uncover the strip")
   model = drawn(tab, "#model .warp")
   expect model.size == 8 and shortest_recipe(model).size == 4
@@ -248,7 +248,7 @@ test "the charts split the same strips by length, by steps and by what was notic
     == ["8 blocks", "83%", "12 blocks", "69%", "16 blocks", "92%"]
   expect tab.texts(css("#by-steps dl > *"))
     == ["4 steps", "97%", "6 steps", "89%", "8 steps", "61%"]
-  expect tab.texts(css("#by-notice dl > *")) == ["Yes, in 6", "89%", "No, in 3", "64%"]
+  expect tab.texts(css("#by-notice dl > *")) == ["Yes, 6 strips", "89%", "No, 3 strips", "64%"]
   expect tab.attribute(css("#by-steps dd:last-child .fill"), "style")?.contains("61%") == some(true)
   expect tab.texts(css("#finding")) == ["Steps weighed on you more than length did"]
 }
@@ -258,8 +258,10 @@ test "what the player says they noticed reaches the chart" {
   _ = carry(tab)
   noticed = each(true, false)
   hand_in(tab, noticed: noticed)
+  expect tab.texts(css("#recipe")) == ["This one had no shortcut"]
   tab.click("See your cloth")
-  expect tab.texts(css("#by-notice dt"))[0] == (if noticed { "Yes, in 7" } else { "Yes, in 6" })
+  expect tab.texts(css("#by-notice dt"))[0]
+    == (if noticed { "Yes, 7 strips" } else { "Yes, 6 strips" })
 }
 
 test "the courtyard shows where the player is, and hangs up only the strips that are sewn" {

@@ -25,6 +25,7 @@ pub view Band(marks: [Mark]) {
       </g>
     }
   </g>
+  <Seams/>
   for i, mark in marks key i {
     if mark is :extra(_) {
       <Knot x={margin + marks[..i].filter_map(Mark.wanted).size * block_width}/>
@@ -41,7 +42,13 @@ view Ground(model: [Dye]) {
       stroke-width="1.4"
     />
   }
-  <path d="M0 0h{band_length}" stroke="#e9c98a" stroke-width="0.5" stroke-dasharray="1.5"/>
+}
+
+view Seams() {
+  edges = "M0 0h{band_length}M0 {block_height}h{band_length}"
+
+  <path d={edges} stroke="#350d10" stroke-width="1.8"/>
+  <path d={edges} stroke="#e9c98a" stroke-width="0.45" stroke-dasharray="1.5"/>
 }
 
 const bare_threads = List.filled_by(7, i => "M0 {i * 3 + 1}.5h{block_width}").join("")

@@ -6,7 +6,7 @@
 }
 
 .gap {
-  background: linear-gradient(transparent 38%, var(--thread) 0 62%, transparent 0) 0 0 / 100% 12.5%;
+  background: linear-gradient(transparent 38%, var(--thread) 0 62%, transparent 0) 0 0 / 100% max(12.5%, 5px);
 }
 
 .swatch {

@@ -20,7 +20,7 @@ table figure_color(dye: Dye) -> Literal {
   :red   => "#ffb257"
   :blue  => "#9cc8ff"
   :black => "#d9b45e"
-  :white => "#8d87a3"
+  :white => "#a18fb0"
 }
 
 // Threads are counted out from the middle, so a reversed group is a true mirror image.
@@ -28,10 +28,10 @@ fn is_in_figure(dye: Dye, across: Int, up: Int) -> Bool {
   match dye {
     :gold => across % 4 == 0 and up <= 8
     :green => across + up == 6 or across + up <= 2 or across + up == 14
-    :red => (up + (across % 6 - 3).abs()) % 6 == 4
+    :red => across <= 6 and (up + (across % 6 - 3).abs()) % 6 == 4
     :blue => across <= 4 and up <= 7 and ((across + 1) / 3 + (up + 1) / 3) % 2 == 1
     :black => across <= 5 and (up == across or up == across + 3)
-    :white => across <= 5 and up % 4 == 2 and up <= 8
+    :white => max(across, up - 3) is 1 | 5
   }
 }
 
@@ -57,7 +57,13 @@ pub view Weft(dye: Dye) {
   <path d={figures[Int(dye)]} fill={figure_color(dye)}/>
   <path d={weft_lines} stroke="#000" stroke-opacity="0.14" stroke-width="0.22"/>
   <path d={warp_lines} stroke="#fff" stroke-opacity="0.1" stroke-width="0.2"/>
-  <rect width={block_width} height={block_height} fill="none" stroke="#0006" stroke-width="0.3"/>
+  <rect
+    width={block_width}
+    height={block_height}
+    fill="none"
+    stroke={if dye == :black { "#fff5" } else { "#0007" }}
+    stroke-width="0.5"
+  />
 }
 
 pub view Block(dye: Dye) {

@@ -33,8 +33,14 @@ pub view Charts(cloth: Cloth) {
       }
     </Chart>
     <Chart id="by-notice" title="Did you notice a structure?">
-      <Bar label="Yes, in {@findings.noticed.strips}" tally={@findings.noticed}/>
-      <Bar label="No, in {@findings.unnoticed.strips}" tally={@findings.unnoticed}/>
+      <Bar
+        label="Yes, {@findings.noticed.strips.with_noun("strip", "strips")}"
+        tally={@findings.noticed}
+      />
+      <Bar
+        label="No, {@findings.unnoticed.strips.with_noun("strip", "strips")}"
+        tally={@findings.unnoticed}
+      />
     </Chart>
   </div>
 }

@@ -26,9 +26,15 @@ pub view Review(attempt: Attempt) {
     </header>
     <Comparison attempt={attempt} marks={@score.marks}/>
     <hgroup>
-      <h3>"How it was made"</h3>
+      <h3 id="recipe">
+        if @score.ideas.size < attempt.model.size {
+          "How it was made"
+        } else {
+          "This one had no shortcut"
+        }
+      </h3>
       <p>
-        "Each step is an idea, which you carried if all of its blocks came out right. No fewer steps can make this strip."
+        "Each step is an idea, which you carried if you wove it without an error. No fewer steps can make this strip."
       </p>
     </hgroup>
     <ol class="ideas">

@@ -2,7 +2,7 @@
   display: grid;
   grid-template-columns: repeat(auto-fit, minmax(13rem, 1fr));
   gap: 1rem 2.5rem;
-  margin: 0.5rem 0;
+  margin: 0;
   padding: 0;
   list-style: none;
 }
@@ -20,6 +20,17 @@
 .how h3::before {
   content: counter(list-item) ". ";
   color: var(--primary-text);
+}
+
+.example {
+  display: grid;
+  grid-auto-flow: column;
+  align-items: center;
+  justify-content: start;
+  gap: 0.5rem;
+  margin-bottom: 0.5rem;
+  color: var(--foreground);
+  font-family: var(--font-heading);
 }
 
 .countdown {

@@ -3,6 +3,7 @@ import ../game
 import ../rules/cloth { Pace }
 import ../rules/dye { Strip }
 import ../rules/plan { Assignment, difficulty, plan }
+import ./block { Swatch }
 import ./frame { CoveredModel, Model }
 
 pub view Ready(assignment: Assignment) {
@@ -29,17 +30,25 @@ pub view Ready(assignment: Assignment) {
 }
 
 view Welcome() {
+  motif: Strip = [:gold, :green, :red]
+  half = motif + motif.reversed()
+
   <ol class="how">
     <li>
       <h3>"Study"</h3>
-      "You're an apprentice in a weavers' courtyard in Bonwire. Take one good look at the weaver's strip."
+      <div class="example"><Swatch blocks={half + half}/></div>
+      "You're an apprentice in Bonwire. Take one good look at the weaver's strip."
     </li>
     <li>
       <h3>"Carry"</h3>
-      "Cross to your own loom with only your memory. Sixteen blocks are heavy, but four ideas are light."
+      <div class="example"><Swatch blocks={motif}/><em>"…reverse it, repeat it all"</em></div>
+      "Cross to your own loom. Twelve blocks are heavy, but five ideas are light."
     </li>
     <li>
       <h3>"Weave"</h3>
+      <div class="example">
+        <Swatch blocks={motif}/><Swatch blocks={motif.reversed()}/><Swatch blocks={half}/>
+      </div>
       "Lay a few blocks, then repeat, reverse or recolor them. Nine strips make a cloth."
     </li>
   </ol>
