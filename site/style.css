@@ -72,9 +72,28 @@ h2:focus {
   padding-inline: 1.4rem;
 }
 
+dialog .stack > button {
+  width: 100%;
+  min-height: 2.5rem;
+}
+
 @media (prefers-reduced-motion: reduce) {
   *, ::before, ::after {
     animation: none !important;
     transition: none !important;
+  }
+}
+
+@media (width < 700px) {
+  .panel { gap: 0.8rem; }
+  .panel > header { flex-wrap: nowrap; gap: 0.6rem; min-height: 4.4rem; }
+  .panel hgroup p { font-size: 0.9rem; }
+
+  .panel > header > button, .panel > header > button.primary {
+    flex: 0 0 6.5rem;
+    height: auto;
+    padding: 0.4rem 0.6rem;
+    line-height: 1.2;
+    white-space: normal;
   }
 }

@@ -32,3 +32,7 @@ main > footer {
   text-align: center;
   text-wrap: balance;
 }
+
+@media (width < 700px) {
+  main > header p { display: none; }
+}

@@ -333,3 +333,32 @@ test "a finished cloth is kept, and can be opened again" {
   tab.click("Back to weaving")
   expect tab.is_visible("Strip 1 of 9")
 }
+
+test "the longest strip fits a phone at every stage" {
+  set_time_limit(120s)
+  tab = open_with_strips(6)
+  tab.resize(360, 740)
+  expect not tab.overflows_horizontally(css(".framed .panel"))
+  lay(tab, carry(tab) + strip("RR"))
+  expect not tab.overflows_horizontally(css(".framed .panel"))
+  hand_in(tab)
+  expect not tab.overflows_horizontally(css(".framed .panel"))
+  expect not tab.overflows_horizontally(css("html"))
+}
+
+test "in a low window, the strip is in sight when its clock starts" {
+  set_time_limit(120s)
+  tab = open_tab("/")
+  tab.resize(800, 340)
+  tab.press("enter")
+  wait(500ms)
+  box = tab.bounding_box(css("#model .warp"))
+  expect box.y >= 0.0 and box.y + box.height <= 340.0
+}
+
+test "random clicking breaks nothing" {
+  set_time_limit(120s)
+  tab = open_with_strips(each(0, 8))
+  _ = carry(tab)
+  tab.run_random_steps(80)
+}

@@ -23,7 +23,7 @@
   display: grid;
   grid-template-columns: repeat(var(--places), calc(100% / var(--most-places)));
   justify-content: center;
-  background: linear-gradient(transparent 44%, var(--thread) 0 56%, transparent 0) 0 0 / 100% 12.5%;
+  background: linear-gradient(transparent 42%, var(--thread) 0 calc(42% + 1.5px), transparent 0) 0 0 / 100% 12.5%;
 }
 
 .strut {

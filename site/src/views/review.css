@@ -20,7 +20,7 @@
 
 #marks span {
   justify-self: center;
-  width: min(1.4rem, 100%);
+  width: min(1.4rem, 90%);
   border-radius: 1rem;
   color: var(--right);
   font-weight: 700;

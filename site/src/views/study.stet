@@ -68,6 +68,8 @@ view PaceChoice() {
 }
 
 pub view Study(model: Strip) {
+  task bring_into_sight { Window.scroll_into_view("model") }
+
   <section class="panel">
     <header>
       <hgroup>

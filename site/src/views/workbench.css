@@ -95,7 +95,7 @@
 
 /* The buttons below mustn't move under a finger as these words change. */
 @media (width < 860px) {
-  .toolbar .row {
+  .toolbar .row:first-child {
     width: 100%;
     min-height: 3rem;
   }
