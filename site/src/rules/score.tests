@@ -28,3 +28,18 @@ test "an extra block costs no block, but spoils the idea that it interrupts" {
   expect judged("KYGR RGY YGRRGY") == (1, 12, "-++++")
   expect judged("YGR RGY YGRRGYK") == (1, 12, "++++-")
 }
+
+test "every idea is carried only by an exact copy" (seen: Strip, answer: Strip) {
+  if seen.is_empty() { return }
+
+  expect score(seen, answer).ideas.all(idea => idea.is_carried) == (answer == seen)
+  expect score(seen, seen).ideas.all(idea => idea.is_carried)
+}
+
+test "any one block left out of any strip costs exactly one block and one idea" (seen: Strip) {
+  for place in 0..seen.size {
+    found = score(seen, seen[..place] + seen[place + 1..])
+    expect found.blocks_carried() == seen.size - 1
+    expect found.ideas_carried() == found.ideas.size - 1
+  }
+}

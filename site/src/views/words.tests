@@ -1,4 +1,6 @@
+import ../rules/invent { invent }
 import ../rules/letters { strip }
+import ../rules/plan { plan }
 import ../rules/score { score }
 
 expect describe_step(:block(:red), []) == "Lay red"
@@ -18,4 +20,16 @@ test "a recoloring is described by the dyes in its group, and not those before i
 test "errors are counted by kind" {
   found = score(strip("YGRBKW YGRBKW"), strip("RBKW YKRBKWW"))
   expect describe_errors(found) == "4 errors: 1 wrong, 2 left out, 1 extra"
+}
+
+test "an invented strip is described only by how it's made" (seed: u32) {
+  model = invent(plan[Int(seed) % plan.size], seed)
+  how = "Lay Repeat Reverse Recolor the last twice another times in place of and swapped"
+  for idea in score(model, []).ideas {
+    for word in describe_step(idea.step, model[..idea.start]).replace(",", "").words() {
+      expect how.words().any(it => it == word)
+        or Dye.from_name(word) is not none
+        or word.to_int() is not none
+    }
+  }
 }
