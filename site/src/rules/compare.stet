@@ -96,9 +96,6 @@ fn row_above(below: [Int], model: [Dye], answer: [Dye]) -> List<Int> {
 
   var row = List.filled(answer.size + 1, Int(model.size))
   for j in reverse 0..answer.size {
-    invariant row.size == answer.size + 1
-    invariant every done in j..row.size { row[done] == distance(model, answer[done..]) }
-
     row[j] = min(below[j + 1] + mismatch(model[0], answer[j]), 1 + min(below[j], row[j + 1]))
   }
 

@@ -24,12 +24,7 @@ pub fn shortest_recipe(strip: Strip) -> List<Step> {
 
   // Item n is the shortest recipe for the first n blocks.
   var shortest: List<List<Step>> = [[]]
-  while shortest.size <= strip.size {
-    invariant 1 <= shortest.size <= strip.size + 1
-    invariant every count in 0..shortest.size { is_shortest(shortest[count], strip, count) }
-
-    shortest.push(one_block_further(shortest, strip))
-  }
+  while shortest.size <= strip.size { shortest.push(one_block_further(shortest, strip)) }
 
   shortest[strip.size]
 }

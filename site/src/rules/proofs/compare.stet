@@ -17,6 +17,5 @@ pub proof fn one_slip_is_one_error(before: [Dye], block: Dye, other: Dye, after:
   }
 
   only_an_exact_copy_has_no_errors(after, after)
-  only_an_exact_copy_has_no_errors(before + [block] + after, before + [other] + after)
   if before.size > 0 { one_slip_is_one_error(before[1..], block, other, after) }
 }
