@@ -1,6 +1,6 @@
 import test_tabs { becomes_true, css, open_tab, role, wait }
 import ./player { carry, drawn, follow, hand_in, lay, on_loom, open_with_strips }
-import ./rules/dye { spell }
+import ./rules/dye { Dye, spell }
 import ./rules/letters { strip }
 import ./rules/recipe { shortest_recipe }
 
@@ -168,7 +168,8 @@ test "when two tabs weave the same strip, only the first to finish sews it on" {
   (first, second) = (open_tab("/"), open_tab("/"))
   _ = carry(first)
   _ = carry(second)
-  second.click("Finish the strip")
+  lay(second, strip("YG"))
+  second.click(each("Finish the strip", "Recolor"))
   hand_in(first)
   expect becomes_true(1s, () => second.is_visible("Strip 2 of 9"))
   expect second.is_visible("Your cloth changed in another tab, so this strip was set aside.")
@@ -361,4 +362,27 @@ test "random clicking breaks nothing" {
   tab = open_with_strips(each(0, 8))
   _ = carry(tab)
   tab.run_random_steps(80)
+}
+
+test "each strip gets the whole time, whatever the last one took" {
+  tab = open_tab("/")
+  _ = carry(tab)
+  hand_in(tab)
+  tab.click("Next strip")
+  tab.click("Uncover the strip")
+  expect tab.texts(role(:timer)) == ["10 seconds left"]
+}
+
+test "the review tells a wrong block from an extra one, and underlines each copied group" {
+  tab = open_tab("/")
+  model = carry(tab)
+  unused =
+    Dye.all.first_where(dye => not model.has(dye)) else panic("four steps can't use six dyes")
+  lay(tab, [unused] + model[1..] + [unused])
+  hand_in(tab)
+  expect tab.texts(css("#marks span")).join("") == "×✓✓✓✓✓✓✓+"
+  expect tab.texts(css("#errors")) == ["2 errors: 1 wrong, 1 extra"]
+  for i, step in shortest_recipe(model) {
+    expect tab.count(css(".ideas li:nth-child({i + 1}) .source")) == step.group_size()
+  }
 }
