@@ -13,6 +13,10 @@ pub type Step =
 
 // How many blocks have to be woven already.
 pub fn Step.group_size(self) -> Int {
+  claim if self is :block(_) { result == 0 }
+  claim if self is :repeat(_, times) { result * times == @size() }
+  claim if self is :reverse(_) | :recolor(_, _, _) { result == @size() }
+
   match self {
     :block(_) => 0
     :repeat(group, _) | :reverse(group) | :recolor(group, _, _) => group
@@ -32,6 +36,23 @@ pub fn Step.size(self) -> Int {
 pub fn Step.blocks_after(self, woven: [Dye]) -> List<Dye> {
   require @group_size() <= woven.size
   claim result.size == @size()
+  claim if self is :block(dye) { result == [dye] }
+
+  // Each block of a repeat is the same as the one that's a group's length before it.
+  claim if self is :repeat(size, times) {
+    result.size == size * times
+      and every i, dye in result { dye == (woven + result)[woven.size + i - size] }
+  }
+
+  // A reversal is a mirror, held at the end of the strip.
+  claim if self is :reverse(size) {
+    result.size == size and every i, dye in result { dye == woven[woven.size - 1 - i] }
+  }
+
+  claim if self is :recolor(size, from, to) {
+    result.size == size
+      and every i, dye in result { is_exchanged(woven[woven.size - size + i], dye, from, to) }
+  }
 
   group = woven[woven.size - @group_size()..]
   match self {
@@ -43,7 +64,27 @@ pub fn Step.blocks_after(self, woven: [Dye]) -> List<Dye> {
   }
 }
 
+// Each of the two dyes has become the other, and any third dye is as it was.
+spec fn is_exchanged(was: Dye, now: Dye, one: Dye, other: Dye) -> Bool {
+  (was == one and now == other)
+    or (was == other and now == one)
+    or (was != one and was != other and now == was)
+}
+
+// Two blocks of a recolored group match just when they did before, so it can still be recognized.
+pub proof fn recoloring_keeps_the_shape(woven: [Dye], size: Count, from: Dye, to: Dye) {
+  require size <= woven.size
+
+  spec group = woven[woven.size - size..]
+  spec added = Step.recolor(size, from, to).blocks_after(woven)
+  claim every i in 0..size {
+    every j in 0..size { (added[i] == added[j]) == (group[i] == group[j]) }
+  }
+}
+
 pub fn Step.adds(self, woven: [Dye], added: [Dye]) -> Bool {
+  claim result == (@group_size() <= woven.size and @blocks_after(woven) == added)
+
   @group_size() <= woven.size and @size() == added.size and @blocks_after(woven) == added
 }
 
