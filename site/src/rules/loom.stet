@@ -13,14 +13,20 @@ pub type Loom {
 }
   claim @blocks.size <= @room
   claim @group_start == 0 or 0 < @group_start < @blocks.size
+  claim every method { @room == old @room }
 
 pub fn Loom.new(model_length: Int) -> Loom {
+  claim result.blocks.is_empty() and result.room == model_length + 2
+
   Loom { room: model_length + spare_room, blocks: [], group_start: 0 }
 }
 
 pub fn Loom.group_size(self) -> Int { @blocks.size - @group_start }
 
 pub fn Loom.can_weave(self, step: Step) -> Bool {
+  spec has_group = step.group_size() <= @blocks.size
+  claim result == (has_group and (@blocks + step.blocks_after(@blocks)).size <= @room)
+
   step.group_size() <= @blocks.size and @blocks.size + step.size() <= @room
 }
 

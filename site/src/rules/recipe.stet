@@ -19,8 +19,20 @@ pub spec fn is_shortest(recipe: [Step], strip: [Dye], count: Int) -> Bool {
   }
 }
 
+// No recipe that's as short ends with a longer step, and the same goes for the steps before it.
+pub spec fn has_longest_later_steps(recipe: [Step], strip: [Dye], count: Int) -> Bool {
+  last = recipe.last() else return true
+  has_longest_later_steps(recipe[..recipe.size - 1], strip, count - last.size())
+    and every other: List<Step> {
+      if weaves(other, strip, count) and other.size == recipe.size {
+        other[other.size - 1].size() <= last.size()
+      }
+    }
+}
+
 pub fn shortest_recipe(strip: Strip) -> List<Step> {
   claim is_shortest(result, strip, strip.size)
+  claim has_longest_later_steps(result, strip, strip.size)
 
   // Item n is the shortest recipe for the first n blocks.
   var shortest: List<List<Step>> = [[]]
@@ -34,15 +46,25 @@ pub fn shortest_recipe(strip: Strip) -> List<Step> {
 fn one_block_further(shortest: [List<Step>], strip: [Dye]) -> List<Step> {
   proved require 1 <= shortest.size <= strip.size
   proved require every count in 0..shortest.size { is_shortest(shortest[count], strip, count) }
+  proved require every count in 0..shortest.size {
+    has_longest_later_steps(shortest[count], strip, count)
+  }
+
   claim is_shortest(result, strip, shortest.size)
+  claim has_longest_later_steps(result, strip, shortest.size)
 
   end = shortest.size
   var best = shortest[end - 1] + [Step.block(strip[end - 1])]
   for start in reverse 0..end {
     invariant weaves(best, strip, end)
+    invariant best[..best.size - 1] == shortest[end - best[best.size - 1].size()]
+    invariant best[best.size - 1].size() <= max(end - start, 1)
     invariant every tried in start..end {
       every step: Step {
-        if step.adds(strip[..tried], strip[tried..end]) { best.size <= shortest[tried].size + 1 }
+        if step.adds(strip[..tried], strip[tried..end]) {
+          best.size <= shortest[tried].size
+            or (best.size == shortest[tried].size + 1 and best[best.size - 1].size() >= end - tried)
+        }
       }
     }
 

@@ -13,6 +13,12 @@ test "a long strip can have a short recipe" {
     == [:block(:gold), :block(:green), :block(:red), :recolor(3, :green, :blue), :reverse(6)]
 }
 
+test "of two equally short recipes, the one that ends with the longer step is used" {
+  // The other repeats gold and green, and then lays the last gold.
+  expect shortest_recipe(strip("YGYGY"))
+    == [:block(:gold), :block(:green), :block(:gold), :repeat(2, 1)]
+}
+
 test "following a recipe gives its strip back" (model: Strip) {
   var woven = List<Dye>()
   for step in shortest_recipe(model) { woven += step.blocks_after(woven) }
