@@ -1,8 +1,12 @@
 // How much of a model was carried, in blocks and in ideas.
-import ./compare { Mark, compare, distance }
-import ./dye { Strip }
-import ./recipe { shortest_recipe }
+import ./compare {
+  Mark, compare, distance, lines_up, one_slip_is_one_error, only_an_exact_copy_has_no_errors,
+}
+import ./dye { Dye, Strip }
+import ./recipe { shortest_recipe, weaves }
 import ./step { Step }
+
+part proofs/score
 
 // An idea is a step of the model's shortest recipe. Its blocks begin at `start`, and it's carried
 // if there's no error among them.
@@ -12,13 +16,35 @@ pub data Score { marks: List<Mark>, ideas: List<Idea> }
 
 pub fn Score.errors(self) -> Int { @marks.count(Mark.is_error) }
 
-pub fn Score.blocks_carried(self) -> Int { @marks.size - @errors() }
+pub fn Score.blocks_carried(self) -> Int { @marks.count(Mark.is_kept) }
 
 pub fn Score.ideas_carried(self) -> Int { @ideas.count(idea => idea.is_carried) }
 
+// The block of the model that a column falls on. An extra block falls on the one that it pushed
+// along, or else on the last.
+pub spec fn falls_on(marks: [Mark], column: Int, model_size: Int) -> Int {
+  require 0 <= column <= marks.size
+
+  min(marks[..column].filter_map(Mark.wanted).size, model_size - 1)
+}
+
+pub spec fn has_error(idea: Idea, marks: [Mark], model_size: Int) -> Bool {
+  any column, mark in marks {
+    mark is not :kept(_)
+      and idea.start <= falls_on(marks, column, model_size) < idea.start + idea.step.size()
+  }
+}
+
 pub fn score(model: Strip, answer: Strip) -> Score {
+  claim result.marks == compare(model, answer)
   claim result.errors() == distance(model, answer)
   claim result.ideas.map(idea => idea.step) == shortest_recipe(model)
+
+  // Each idea begins where the one before it ends, and is carried just if it has no error.
+  claim every i, idea in result.ideas { idea.start == shortest_recipe(model)[..i].sum(Step.size) }
+  claim every idea in result.ideas {
+    idea.is_carried == not has_error(idea, result.marks, model.size)
+  }
 
   // An error never spreads: each costs one block and one idea at most.
   claim result.blocks_carried() >= model.size - result.errors()
@@ -29,22 +55,25 @@ pub fn score(model: Strip, answer: Strip) -> Score {
 
   marks = compare(model, answer)
   proof kept_blocks_are_in_both(marks)
-  ideas = judge_ideas(shortest_recipe(model), error_places(marks, model.size))
+  errors = error_places(marks, model.size)
+  ideas = judge_ideas(shortest_recipe(model), errors)
+  prove every idea in ideas { idea.is_carried == not has_error(idea, marks, model.size) } by {
+    places_settle_an_idea(idea, errors, marks, model.size)
+  }
+
   Score { marks, ideas }
 }
 
-proof fn kept_blocks_are_in_both(marks: [Mark]) {
-  claim marks.size - marks.count(Mark.is_error) <= marks.filter_map(Mark.wanted).size
-  claim marks.size - marks.count(Mark.is_error) <= marks.filter_map(Mark.woven).size
-}
-
-// The block of the model that each error falls on. An extra block falls on the one that it pushed
-// along, or else on the last.
+// The block of the model that each error falls on.
 fn error_places(marks: [Mark], model_size: Int) -> List<Int> {
   claim result.size == marks.count(Mark.is_error)
+  claim lists_errors(result, marks, marks.size, model_size)
 
   var places = List<Int>(), place = 0
-  for mark in marks {
+  for column, mark in marks {
+    invariant place == marks[..column].filter_map(Mark.wanted).size
+    invariant lists_errors(places, marks, column, model_size)
+
     if mark.is_error() { places.push(min(place, model_size - 1)) }
     if mark.wanted() is not none { place += 1 }
   }
@@ -55,6 +84,10 @@ fn error_places(marks: [Mark], model_size: Int) -> List<Int> {
 fn judge_ideas(recipe: [Step], errors: [Int]) -> List<Idea> {
   claim result.map(idea => idea.step) == recipe
   claim result.count(idea => idea.is_carried) >= result.size - errors.size
+  claim every i, idea in result { idea.start == recipe[..i].sum(Step.size) }
+  claim every idea in result {
+    idea.is_carried == not any at in errors { idea.start <= at < idea.start + idea.step.size() }
+  }
 
   var ideas = List<Idea>(), start = 0
   for step in recipe {

@@ -29,6 +29,16 @@ test "an extra block costs no block, but spoils the idea that it interrupts" {
   expect judged("YGR RGY YGRRGYK") == (1, 12, "++++-")
 }
 
+test "exchanging an idea's last two blocks doesn't spoil the next idea" {
+  found = score(strip("YGR RGY KW"), strip("YGR RYG KW"))
+  expect found.ideas.map(idea => idea.is_carried) == [true, true, true, false, true, true]
+}
+
+test "a block after an omission is carried, even if the strip is then made up to its length" {
+  found = score(strip("YGRBKWGY"), strip("YGRBKWYR"))
+  expect (found.errors(), found.blocks_carried(), found.ideas_carried()) == (2, 7, 6)
+}
+
 test "every idea is carried only by an exact copy" (seen: Strip, answer: Strip) {
   if seen.is_empty() { return }
 
