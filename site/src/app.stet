@@ -11,6 +11,9 @@ import ./views/shelf { EarlierCloth, Shelf }
 import ./views/study { Crossing, Ready, Study }
 import ./views/weave { Weave }
 
+// Nothing else can write over what's saved. Each of these calls the Chest method of the same name.
+claim never uses Storage.set except [game.set_pace, game.sew, game.start_cloth]
+
 // Practice shows two looms, which leaves no room for the courtyard.
 live spot: Spot? = match game.stage {
   :ready | :studying(_) | :looking_back(_) => :by_weaver

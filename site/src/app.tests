@@ -1,7 +1,10 @@
+import json
 import test_tabs { becomes_true, css, open_tab, role, wait }
-import ./player { carry, drawn, follow, hand_in, lay, on_loom, open_with_strips }
+import ./player { carry, drawn, follow, hand_in, lay, on_loom, open_with_saved, open_with_strips }
+import ./rules/cloth { Attempt }
 import ./rules/dye { Dye, spell }
 import ./rules/letters { strip }
+import ./rules/plan { plan }
 import ./rules/recipe { shortest_recipe }
 
 with test_tabs
@@ -196,6 +199,29 @@ test "a saved cloth that doesn't follow the plan is ignored" {
   expect tab.is_visible("Strip 1 of 9")
 }
 
+test "a saved cloth with the plan's lengths, but not its steps, is ignored" {
+  strips =
+    plan.map(it => Attempt { model: List.filled(it.length, :red), answer: [], noticed: true })
+  cloth = `{"pace":"quick","strips":` + json.encode(strips) + "}"
+  tab = open_with_saved(each(`{"cloth":` + cloth + "}", `{"finished":[` + cloth + "]}"))
+  expect tab.is_visible("Strip 1 of 9") and tab.count(css(".shelf")) == 0
+}
+
+test "a saved shelf with an unfinished cloth is ignored, and its text is set aside" {
+  saved = `{"finished":[{"pace":"quick","strips":[]}]}`
+  tab = open_with_saved(saved)
+  expect tab.is_visible("Strip 1 of 9") and tab.count(css(".shelf")) == 0
+  tab.click("No clock")
+  expect tab.stored(:local, "chest.unread") == saved
+}
+
+test "a cloth that the page's first version saved is still read" {
+  model = `["gold","green","green","gold","gold","green","green","gold"]`
+  attempt = `{"model":` + model + `,"answer":["gold","green"],"noticed":true}`
+  tab = open_with_saved(`{"cloth":{"pace":"quick","strips":[` + attempt + `]},"finished":[]}`)
+  expect tab.texts(css("#totals")) == ["You've carried 2 of 8 blocks and 2 of 4 ideas."]
+}
+
 test "the cloth shows the blocks and the ideas that were carried" {
   tab = open_with_strips(9)
   expect tab.texts(css("#totals")) == ["You carried 89 of 108 blocks and 44 of 54 ideas."]
@@ -333,6 +359,19 @@ test "a finished cloth is kept, and can be opened again" {
   expect tab.count(css(".cloth [data-dye]")) == 89
   tab.click("Back to weaving")
   expect tab.is_visible("Strip 1 of 9")
+}
+
+test "starting a cloth keeps the earlier ones, whether or not the last was finished" {
+  tab = open_with_strips(9, finished_cloths: 2)
+  tab.click("Weave another cloth")
+  expect tab.count(css(".shelf button")) == 3
+  _ = carry(tab)
+  hand_in(tab)
+  tab.click("Next strip")
+  tab.click("Start over")
+  tab.click("Discard the cloth")
+  tab.reload()
+  expect tab.is_visible("Strip 1 of 9") and tab.count(css(".shelf button")) == 3
 }
 
 test "the longest strip fits a phone at every stage" {

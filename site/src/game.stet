@@ -23,7 +23,7 @@ pub var stage = Stage.ready
 pub var is_finishing = false
 var seconds_studied = 0
 
-live chest = storage.slot("chest", Chest {}, on.outside_change: set_strip_aside())
+live chest = storage.slot("chest", Chest(), on.outside_change: set_strip_aside())
 pub live cloth = @chest.value.cloth
 pub live earlier_cloths = @chest.value.finished
 pub live seconds_left = @cloth.pace.seconds.map(seconds => seconds - @seconds_studied)
@@ -31,7 +31,7 @@ pub live seconds_left = @cloth.pace.seconds.map(seconds => seconds - @seconds_st
 // A double click on Uncover mustn't send the player off before they've seen anything.
 pub live can_cross = @seconds_studied >= 1
 
-pub fn set_pace(pace: Pace) { @chest.change(it => it.cloth.set_pace(pace)) }
+pub fn set_pace(pace: Pace) { @chest.change(it => it.set_pace(pace)) }
 
 // The model is invented only now, so that no reload can give a second look at it.
 pub fn uncover() {
@@ -53,7 +53,7 @@ pub fn sew(noticed: Bool) {
   :weaving(model) = @stage else return
   attempt = Attempt { model, answer: bench.loom.blocks, noticed }
   @is_finishing = false
-  is_sewn = @chest.change(it => it.cloth.sew(attempt))
+  is_sewn = @chest.change(it => it.sew(attempt))
   @stage = if is_sewn { :reviewing(attempt) } else { :ready }
 }
 

@@ -1,9 +1,8 @@
 // What a player does and sees, for the page's tests.
 import json
 import test_tabs { BrowserTab, css, open_tab, wait }
-import ./rules/chest { Chest }
 import ./rules/dye { Dye }
-import ./rules/sample { cloth_of, sample_attempts }
+import ./rules/sample { chest_of, sample_attempts }
 import ./rules/step { Step }
 import ./views/words { describe_dyes }
 
@@ -63,10 +62,15 @@ pub fn follow(tab: BrowserTab, recipe: [Step]) {
   }
 }
 
-// Opens the page with the first few strips of the sample cloth already sewn.
-pub fn open_with_strips(count: Int) -> BrowserTab {
+pub fn open_with_saved(text: Str) -> BrowserTab {
   tab = open_tab("/")
-  tab.store(:local, "chest", json.encode(Chest { cloth: cloth_of(sample_attempts()[..count]) }))
+  tab.store(:local, "chest", text)
   tab.reload()
   tab
+}
+
+// Opens the page with the first few strips of the sample cloth already sewn.
+pub fn open_with_strips(count: Int, finished_cloths: Int = 0) -> BrowserTab {
+  attempts = List.filled(finished_cloths, sample_attempts()) + [sample_attempts()[..count]]
+  open_with_saved(json.encode(chest_of(attempts)))
 }

@@ -11,3 +11,19 @@ test "a full chest gives up its oldest cloth" {
   numbers = chest.finished.map(cloth => Int(cloth.strips[0].answer.size))
   expect numbers == [13, 12, 11, 10, 9, 8, 7, 6, 5, 4, 3, 2]
 }
+
+fn can_read_shelf(cloths: List<Cloth>) -> Bool {
+  json.try_decode<Chest>(`{"finished":` + json.encode(cloths) + "}") is not none
+}
+
+test "a saved shelf is read only if all its cloths are finished" {
+  whole = cloth_of(sample_attempts())
+  count = each(0, 8, 9)
+  expect can_read_shelf([whole, cloth_of(sample_attempts()[..count])]) == (count == 9)
+}
+
+test "a saved shelf is read only if it has at most twelve cloths" {
+  whole = cloth_of(sample_attempts())
+  expect can_read_shelf(List.filled(12, whole))
+  expect not can_read_shelf(List.filled(13, whole))
+}

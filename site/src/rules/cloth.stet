@@ -4,6 +4,7 @@ import json { Json }
 import ./dye { Strip }
 import ./invent { meets }
 import ./plan { Assignment, plan }
+import ./recipe { shortest_recipe }
 import ./score { Score, score }
 
 // A cloth has one pace throughout, or its strips couldn't be compared.
@@ -22,9 +23,15 @@ pub Attempt is Json
 
 pub fn Attempt.score(self) -> Score { score(@model, @answer) }
 
+// A saved cloth that breaks one of these claims can't be read.
 pub type Cloth { pub readonly pace: Pace, pub readonly strips: List<Attempt> }
   claim @strips.size <= plan.size
   claim every i, strip in @strips { strip.model.size == plan[i].length }
+  claim every i in 0..@strips.size { shortest_recipe(@strips[i].model).size == plan[i].steps }
+  // Once a strip is sewn on, nothing changes it, or the time that it was studied for.
+  claim every method {
+    (old @strips).is_prefix_of(@strips) and (old @strips.is_empty() or @pace == old @pace)
+  }
 
 pub Cloth is Json
 
@@ -33,7 +40,11 @@ pub fn Cloth.new(pace: Pace) -> Cloth { Cloth { pace, strips: [] } }
 // This is none once the cloth is finished.
 pub fn Cloth.next_assignment(self) -> Assignment? { plan.get(@strips.size) }
 
-pub fn Cloth.is_finished(self) -> Bool { @strips.size == plan.size }
+pub fn Cloth.is_finished(self) -> Bool {
+  claim result == (@strips.size == 9) and result == (@next_assignment() is none)
+
+  @strips.size == plan.size
+}
 
 // Takes only a strip of the length and the number of steps that the plan asks for next.
 pub fn Cloth.sew(edit self, attempt: Attempt) -> Bool {

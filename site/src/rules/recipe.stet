@@ -34,6 +34,9 @@ pub fn shortest_recipe(strip: Strip) -> List<Step> {
   claim is_shortest(result, strip, strip.size)
   claim has_longest_later_steps(result, strip, strip.size)
 
+  // It's run on saved strips as they're read, and those may hold anything.
+  claim never panics
+
   // Item n is the shortest recipe for the first n blocks.
   var shortest: List<List<Step>> = [[]]
   while shortest.size <= strip.size { shortest.push(one_block_further(shortest, strip)) }

@@ -1,4 +1,5 @@
 // A whole cloth, scored by hand. Each comment has the blocks carried, and then the ideas.
+import ./chest { Chest }
 import ./cloth { Attempt, Cloth }
 import ./letters { strip }
 
@@ -27,4 +28,17 @@ pub fn cloth_of(attempts: [Attempt]) -> Cloth {
   }
 
   cloth
+}
+
+// Starts each cloth in turn, and sews its strips on.
+pub fn chest_of(cloths: [List<Attempt>]) -> Chest {
+  var chest = Chest()
+  for attempts in cloths {
+    chest.start_cloth()
+    for next in attempts {
+      if not chest.sew(next) { panic("the sample doesn't follow the plan") }
+    }
+  }
+
+  chest
 }
