@@ -13,6 +13,18 @@ pub data Findings {
 }
 
 pub fn Findings.new(cloth: Cloth) -> Findings {
+  claim result.by_length.size == lengths.size and result.by_steps.size == step_counts.size
+  claim every i, length in lengths {
+    result.by_length[i] == tally(cloth.strips.filter(it => it.model.size == length))
+  }
+
+  claim every i, steps in step_counts {
+    result.by_steps[i] == tally(cloth.strips.filter(it => shortest_recipe(it.model).size == steps))
+  }
+
+  claim result.noticed == tally(cloth.strips.filter(it => it.noticed))
+  claim result.unnoticed == tally(cloth.strips.filter(it => not it.noticed))
+
   Findings {
     by_length: lengths.map(length => tally_where(cloth, it => it.model.size == length)),
     by_steps: step_counts.map(

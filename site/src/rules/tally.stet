@@ -1,22 +1,32 @@
 // Adds up the scores of several strips.
 import ./cloth { Attempt }
+import ./recipe { shortest_recipe }
+import ./score { score }
 
-pub data Tally {
-  strips: Int = 0,
-  blocks: Int = 0,
-  blocks_carried: Int = 0,
-  ideas: Int = 0,
-  ideas_carried: Int = 0,
+pub type Tally {
+  pub readonly strips: Int = 0,
+  pub readonly blocks: Int = 0,
+  pub readonly blocks_carried: Int = 0,
+  pub readonly ideas: Int = 0,
+  pub readonly ideas_carried: Int = 0,
 }
+  // Nobody is told that they carried more than there was.
+  claim 0 <= @blocks_carried <= @blocks and 0 <= @ideas_carried <= @ideas
 
 pub fn tally(attempts: [Attempt]) -> Tally {
+  claim result.strips == attempts.size
+  claim result.blocks == attempts.sum(it => it.model.size)
+  claim result.ideas == attempts.sum(it => shortest_recipe(it.model).size)
+  claim result.blocks_carried == attempts.sum(it => score(it.model, it.answer).blocks_carried())
+  claim result.ideas_carried == attempts.sum(it => score(it.model, it.answer).ideas_carried())
+
   var total = Tally { strips: attempts.size }
   for attempt in attempts {
-    score = attempt.score()
+    found = attempt.score()
     total.blocks += attempt.model.size
-    total.blocks_carried += score.blocks_carried()
-    total.ideas += score.ideas.size
-    total.ideas_carried += score.ideas_carried()
+    total.blocks_carried += found.blocks_carried()
+    total.ideas += found.ideas.size
+    total.ideas_carried += found.ideas_carried()
   }
 
   total
@@ -24,5 +34,17 @@ pub fn tally(attempts: [Attempt]) -> Tally {
 
 // The share of blocks carried, to the nearest percent. It's none if there were no strips.
 pub fn Tally.percent(self) -> Int? {
+  claim (result is none) == (@blocks == 0)
+
+  // It's within half a point of the true share, and a half rounds up.
+  claim if result is some(percent) {
+    (2 * percent - 1) * @blocks <= 200 * @blocks_carried < (2 * percent + 1) * @blocks
+  }
+
+  // In as few blocks as a cloth has, rounding never hides a lost block, or the only one carried.
+  claim if result is some(percent) and @blocks <= 108 {
+    (percent == 100) == (@blocks_carried == @blocks) and (percent == 0) == (@blocks_carried == 0)
+  }
+
   if @blocks == 0 { none } else { (@blocks_carried * 100 + @blocks / 2) / @blocks }
 }
