@@ -2,7 +2,10 @@
 import ./cloth { Attempt, Cloth }
 import ./plan { lengths, step_counts }
 import ./recipe { shortest_recipe }
-import ./tally { Tally, tally }
+import ./score { score }
+import ./tally { Tally, is_tally_of, tally }
+
+part proofs/findings
 
 // Each length is tallied over every number of steps, and each number of steps over every length.
 pub data Findings {
@@ -15,15 +18,18 @@ pub data Findings {
 pub fn Findings.new(cloth: Cloth) -> Findings {
   claim result.by_length.size == lengths.size and result.by_steps.size == step_counts.size
   claim every i, length in lengths {
-    result.by_length[i] == tally(cloth.strips.filter(it => it.model.size == length))
+    is_tally_of(result.by_length[i], cloth.strips.filter(it => it.model.size == length))
   }
 
   claim every i, steps in step_counts {
-    result.by_steps[i] == tally(cloth.strips.filter(it => shortest_recipe(it.model).size == steps))
+    is_tally_of(
+      result.by_steps[i],
+      cloth.strips.filter(it => shortest_recipe(it.model).size == steps),
+    )
   }
 
-  claim result.noticed == tally(cloth.strips.filter(it => it.noticed))
-  claim result.unnoticed == tally(cloth.strips.filter(it => not it.noticed))
+  claim is_tally_of(result.noticed, cloth.strips.filter(it => it.noticed))
+  claim is_tally_of(result.unnoticed, cloth.strips.filter(it => not it.noticed))
 
   Findings {
     by_length: lengths.map(length => tally_where(cloth, it => it.model.size == length)),
@@ -45,7 +51,18 @@ pub type Burden = nothing_dropped | neither | steps | length | both
 // A smaller gap, in percentage points, can come from a single block.
 const least_gap = 5
 
+// How many points a chart's last bar is below its first.
+spec fn drop(bars: [Tally]) -> Int? { (try bars.first()?.percent()) - (try bars.last()?.percent()) }
+
 pub fn Findings.burden(self) -> Burden {
+  claim if result != :nothing_dropped
+      and (drop(@by_length), drop(@by_steps)) is (some(length), some(steps)) {
+    (result == :neither) == (length < 5 and steps < 5)
+      and (result == :both) == (length >= 5 and steps >= 5 and -5 < length - steps < 5)
+      and (if result == :steps { steps > length })
+      and (if result == :length { length > steps })
+  }
+
   if @by_steps.all(it => it.blocks_carried == it.blocks) { return :nothing_dropped }
 
   (length_cost, steps_cost) = (fall(@by_length), fall(@by_steps))

@@ -21,3 +21,11 @@ test "the burden is whichever of length and steps lost more blocks" {
   // These cost 33 points each way.
   expect burden_forgetting([long_simple, long_complex, 7, 4]) == :both
 }
+
+test "one lost block, in any strip, is a block dropped but no burden" {
+  var attempts = sample_attempts()
+  for edit attempt in attempts { attempt.answer = attempt.model }
+  place = each(0..9)
+  _ = attempts[place].answer.pop()
+  expect Findings(cloth_of(attempts)).burden() == :neither
+}

@@ -13,12 +13,16 @@ pub type Tally {
   // Nobody is told that they carried more than there was.
   claim 0 <= @blocks_carried <= @blocks and 0 <= @ideas_carried <= @ideas
 
+pub spec fn is_tally_of(total: Tally, attempts: [Attempt]) -> Bool {
+  total.strips == attempts.size
+    and total.blocks == attempts.sum(it => it.model.size)
+    and total.ideas == attempts.sum(it => shortest_recipe(it.model).size)
+    and total.blocks_carried == attempts.sum(it => score(it.model, it.answer).blocks_carried())
+    and total.ideas_carried == attempts.sum(it => score(it.model, it.answer).ideas_carried())
+}
+
 pub fn tally(attempts: [Attempt]) -> Tally {
-  claim result.strips == attempts.size
-  claim result.blocks == attempts.sum(it => it.model.size)
-  claim result.ideas == attempts.sum(it => shortest_recipe(it.model).size)
-  claim result.blocks_carried == attempts.sum(it => score(it.model, it.answer).blocks_carried())
-  claim result.ideas_carried == attempts.sum(it => score(it.model, it.answer).ideas_carried())
+  claim is_tally_of(result, attempts)
 
   var total = Tally { strips: attempts.size }
   for attempt in attempts {
