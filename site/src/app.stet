@@ -3,6 +3,7 @@ import widgets/shortcuts
 import widgets/toasts
 import ./game
 import ./keys
+import ./rules/apprentice { Apprentice }
 import ./views/courtyard { Courtyard, Spot }
 import ./views/practice { Practice }
 import ./views/results { ClothSoFar, Finished }
@@ -13,6 +14,10 @@ import ./views/weave { Weave }
 
 // Nothing else can write over what's saved. Each of these calls the Chest method of the same name.
 claim never uses Storage.set except [game.set_pace, game.sew, game.start_cloth]
+
+// Nothing else can bring the weaver's strip into sight.
+claim never uses Apprentice.study except [game.uncover]
+claim never uses Apprentice.hand_in except [game.sew]
 
 // Practice shows two looms, which leaves no room for the courtyard.
 live spot: Spot? = match game.stage {
@@ -55,8 +60,8 @@ view Stage() {
       <Finished/>
     }
     :studying(model) => <Study model={model}/>
-    :crossing(model) => <Crossing length={model.size}/>
-    :weaving(model) => <Weave length={model.size}/>
+    :crossing(length) => <Crossing length={length}/>
+    :weaving(length) => <Weave length={length}/>
     :reviewing(attempt) => <Review attempt={attempt}/>
     :practicing(lesson) => <Practice key={lesson} lesson={lesson}/>
     :looking_back(cloth) => <EarlierCloth cloth={cloth}/>

@@ -25,6 +25,20 @@ test "the strip is as it was announced, and is on the page only while it's studi
   expect tab.is_visible("Weave it from memory") and tab.count(css("#model")) == 0
 }
 
+test "at the loom, the page is the same whichever strip was studied" {
+  (one, other) = (open_tab("/"), open_tab("/", browser: "other"))
+  expect carry(one) != carry(other)
+  for button in ["Gold", "Repeat", "Recolor", "Cancel", "Finish the strip"] {
+    one.click(button)
+    other.click(button)
+    expect one.screen() == other.screen()
+    for dye in Dye.all {
+      blocks = css("[data-dye={dye.name}]")
+      expect one.count(blocks) == other.count(blocks)
+    }
+  }
+}
+
 test "the quick pace gives five seconds" {
   tab = open_tab("/")
   tab.click("5 seconds")

@@ -2,26 +2,21 @@
 import storage
 import widgets/toasts
 import ./bench
+import ./rules/apprentice { Apprentice }
 import ./rules/chest { Chest }
-import ./rules/cloth { Attempt, Cloth, Pace }
-import ./rules/dye { Strip }
+import ./rules/cloth { Cloth, Pace }
 import ./rules/invent { invent }
 import ./rules/lesson { Lesson }
+import ./rules/loom { Loom }
 
 const crossing_time = 3s
 
-pub type Stage =
-  | ready
-  | studying(model: Strip)
-  | crossing(model: Strip)
-  | weaving(model: Strip)
-  | reviewing(Attempt)
-  | practicing(Lesson)
-  | looking_back(Cloth)
-
-pub var stage = Stage.ready
+var apprentice = Apprentice()
 pub var is_finishing = false
 var seconds_studied = 0
+
+pub live stage = @apprentice.stage
+pub live loom = @apprentice.loom
 
 live chest = storage.slot("chest", Chest(), on.outside_change: set_strip_aside())
 pub live cloth = @chest.value.cloth
@@ -36,42 +31,41 @@ pub fn set_pace(pace: Pace) { @chest.change(it => it.set_pace(pace)) }
 // The model is invented only now, so that no reload can give a second look at it.
 pub fn uncover() {
   assignment = @cloth.next_assignment() else return
-  bench.set_up(assignment.length)
+  bench.clear()
   @seconds_studied = 0
-  @stage = :studying(invent(assignment, Random.below(1_000_000_000)))
+  @apprentice.study(invent(assignment, Random.below(1_000_000_000)))
 }
 
-pub fn cross() {
-  if @stage is :studying(model) { @stage = :crossing(model) }
-}
+pub fn cross() { @apprentice.cross() }
+
+pub fn set_loom(changed: Loom) { @apprentice.set_loom(changed) }
 
 pub fn finish() { @is_finishing = @stage is :weaving(_) }
 
 pub fn keep_weaving() { @is_finishing = false }
 
 pub fn sew(noticed: Bool) {
-  :weaving(model) = @stage else return
-  attempt = Attempt { model, answer: bench.loom.blocks, noticed }
+  attempt = @apprentice.hand_in(noticed) else return
   @is_finishing = false
   is_sewn = @chest.change(it => it.sew(attempt))
-  @stage = if is_sewn { :reviewing(attempt) } else { :ready }
+  if not is_sewn { move_on() }
 }
 
-pub fn move_on() { @stage = :ready }
+pub fn move_on() { @apprentice.move_on() }
 
 pub fn practice(lesson: Lesson) {
-  bench.set_up(lesson.model().size)
-  @stage = :practicing(lesson)
+  bench.clear()
+  @apprentice.practice(lesson)
 }
 
-pub fn look_back(earlier: Cloth) { @stage = :looking_back(earlier) }
+pub fn look_back(earlier: Cloth) { @apprentice.look_back(earlier) }
 
 pub fn start_cloth() { @chest.change(it => it.start_cloth()) }
 
 // Another tab may have sewn this strip's place, or changed the pace that it was studied at.
 fn set_strip_aside() {
   if @stage is :studying(_) | :crossing(_) | :weaving(_) {
-    @stage = :ready
+    move_on()
     @is_finishing = false
     toasts.show("Your cloth changed in another tab, so this strip was set aside.")
   }
@@ -92,5 +86,5 @@ task walk_across {
   run while @stage is :crossing(_)
 
   await sleep(crossing_time)
-  if @stage is :crossing(model) { @stage = :weaving(model) }
+  @apprentice.sit_down()
 }
