@@ -6,6 +6,7 @@ import ./rules/dye { Dye, spell }
 import ./rules/letters { strip }
 import ./rules/plan { plan }
 import ./rules/recipe { shortest_recipe }
+import ./rules/sample { chest_of, sample_attempts }
 
 with test_tabs
 
@@ -438,4 +439,62 @@ test "the review tells a wrong block from an extra one, and underlines each copi
   for i, step in shortest_recipe(model) {
     expect tab.count(css(".ideas li:nth-child({i + 1}) .source")) == step.group_size()
   }
+}
+
+test "a strip is set aside if another tab changes the pace, wherever the player has got to" {
+  (first, second) = (open_tab("/"), open_tab("/"))
+  first.click("Uncover the strip")
+  (time, heading) =
+    each((1s, "Study the strip"), (11s, "Crossing the courtyard…"), (14s, "Weave it from memory"))
+  wait(time)
+  expect first.is_visible(heading)
+  second.click("No clock")
+  expect becomes_true(1s, () => first.is_visible("Strip 1 of 9"))
+  wait(20s)
+  expect first.is_visible("Strip 1 of 9")
+}
+
+test "each cloth on the shelf has its own pace, and opens its own results" {
+  var chest = chest_of([sample_attempts(), []])
+  chest.set_pace(:quick)
+  for attempt in sample_attempts() { expect chest.sew(Attempt { ..attempt, answer: [] }) }
+  chest.start_cloth()
+
+  tab = open_with_saved(json.encode(chest))
+  expect tab.texts(css(".shelf small")) == ["5 seconds", "10 seconds"]
+  tab.click(css(".shelf button:last-child"))
+  expect tab.texts(css("#totals")) == ["You carried 89 of 108 blocks and 44 of 54 ideas."]
+  tab.click("Back to weaving")
+  tab.click(css(".shelf button:first-child"))
+  expect tab.texts(css("#totals")) == ["You carried 0 of 108 blocks and 0 of 54 ideas."]
+}
+
+test "a lesson isn't passed by the wrong blocks, and leaves nothing to undo in the next try" {
+  tab = open_tab("/")
+  tab.click("Practice at the loom")
+  lay(tab, strip("YGB"))
+  for _ in 0..3 { tab.click("Repeat") }
+  expect on_loom(tab).size == 12 and not tab.is_visible("Next lesson")
+  tab.click("Leave practice")
+  tab.click("Practice at the loom")
+  expect on_loom(tab).is_empty() and tab.is_disabled("Undo")
+}
+
+test "the keys redo and recolor" {
+  tab = open_tab("/")
+  _ = carry(tab)
+  for key in "1 2 control+z control+shift+z c".words() { tab.press(key) }
+  tab.click("red in place of gold")
+  expect on_loom(tab) == strip("YG RG")
+}
+
+test "a screen reader hears both strips in the review, and which ideas were lost" {
+  tab = open_tab("/")
+  model = carry(tab)
+  lay(tab, model[1..])
+  hand_in(tab)
+  expect tab.name_of(css("#wanted")) == spell(model)
+  expect tab.name_of(css("#woven")) == "Yours: {spell(model[1..])}"
+  expect tab.name_of(css(".ideas li:first-child .outcome")) == "Lost"
+  expect tab.name_of(css(".ideas li:last-child .outcome")) == "Carried"
 }

@@ -15,3 +15,7 @@ test "repeats, reversals and recolorings all come up often" {
   expect steps.count(step => step is :reverse(_)) >= 25
   expect steps.count(step => step is :recolor(_, _, _)) >= 25
 }
+
+test "a strip is found from any seed" (seed: u32) {
+  for assignment in plan { expect meets(invent(assignment, seed), assignment) }
+}
