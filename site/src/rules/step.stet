@@ -83,9 +83,12 @@ pub proof fn recoloring_keeps_the_shape(woven: [Dye], size: Count, from: Dye, to
 }
 
 pub fn Step.adds(self, woven: [Dye], added: [Dye]) -> Bool {
-  claim result == (@group_size() <= woven.size and @blocks_after(woven) == added)
-
   @group_size() <= woven.size and @size() == added.size and @blocks_after(woven) == added
+}
+
+pub proof fn a_step_adds_just_its_blocks(step: Step, woven: [Dye], added: [Dye]) {
+  claim step.adds(woven, added)
+    == (step.group_size() <= woven.size and step.blocks_after(woven) == added)
 }
 
 // Finds a single step that adds these blocks, if there is one.
