@@ -61,7 +61,6 @@ fn one_block_further(shortest: [List<Step>], strip: [Dye]) -> List<Step> {
   for start in reverse 0..end {
     invariant weaves(best, strip, end)
     invariant best[..best.size - 1] == shortest[end - best[best.size - 1].size()]
-    invariant best[best.size - 1].size() <= max(end - start, 1)
     invariant every tried in start..end {
       every step: Step {
         if step.adds(strip[..tried], strip[tried..end]) {

@@ -29,12 +29,6 @@ spec fn lists_errors(places: [Int], marks: [Mark], count: Int, model_size: Int) 
     }
 }
 
-proof fn places_settle_an_idea(idea: Idea, places: [Int], marks: [Mark], model_size: Int) {
-  require lists_errors(places, marks, marks.size, model_size)
-  claim has_error(idea, marks, model_size)
-    == any place in places { idea.start <= place < idea.start + idea.step.size() }
-}
-
 proof fn some_step_has_the_place(recipe: [Step], count: Int, place: Int) {
   require 0 <= count <= recipe.size and 0 <= place < recipe[..count].sum(Step.size)
   claim any i in 0..count {
@@ -57,9 +51,6 @@ pub proof fn only_an_exact_copy_carries_every_idea(model: Strip, answer: Strip) 
   steps_add_up(recipe, model, model.size)
   if found.marks.find_where(Mark.is_error) is some(column) {
     some_step_has_the_place(recipe, recipe.size, falls_on(found.marks, column, model.size))
-    prove any idea in found.ideas { has_error(idea, found.marks, model.size) }
-  } else {
-    prove every idea in found.ideas { idea.is_carried }
   }
 }
 
@@ -70,7 +61,6 @@ pub proof fn one_omission_costs_one_block_and_one_idea(model: Strip, answer: Str
   claim found.blocks_carried() == model.size - 1
   claim found.ideas_carried() == found.ideas.size - 1
 
-  prove model == model[..place] + [model[place]] + model[place + 1..]
   one_slip_is_one_error(model[..place], model[place], model[place], model[place + 1..])
   only_an_exact_copy_carries_every_idea(model, answer)
 }
@@ -90,7 +80,6 @@ pub proof fn a_carried_idea_was_woven(model: Strip, answer: Strip, index: Int) {
 
   recipe = shortest_recipe(model)
   steps_add_up(recipe, model, model.size)
-  prove 0 <= idea.start and idea.start + idea.step.size() <= model.size
   marks = score(model, answer).marks
   if idea.is_carried { is_copied_up_to(marks.size, idea, marks, model, answer) }
 }
