@@ -46,6 +46,10 @@ pub fn score(model: Strip, answer: Strip) -> Score {
     idea.is_carried == not has_error(idea, result.marks, model.size)
   }
 
+  // The two figures that the player sees count just those blocks and ideas.
+  claim result.blocks_carried() == result.marks.count(mark => mark is :kept(_))
+  claim result.ideas_carried() == result.ideas.count(idea => idea.is_carried)
+
   // An error never spreads: each costs one block and one idea at most.
   claim result.blocks_carried() >= model.size - result.errors()
   claim result.ideas_carried() >= result.ideas.size - result.errors()
