@@ -21,48 +21,102 @@ It's written in Stet, whose pages are experimental, and has been tried only in C
 - **An answer is judged by its final list of blocks,** however it was entered.
 - **One slip is one error.** The errors are the fewest blocks to change, omit or add that turn the
   weaver's strip into yours. The blocks carried are those that then match.
+- **A tie goes to the most blocks.** Of the ways to line two strips up with the fewest errors, the
+  page uses one that carries the most blocks, even if another would carry more ideas. If several
+  still tie, it works from the left, and prefers a pair of blocks, then an extra one, then an
+  omitted one.
 - **Difficulty follows construction steps.** A step lays a block, repeats a group any number of
   times, reverses a group, or copies it with two colors exchanged. What counts is a strip's
   shortest recipe.
 - **An idea is a step of that recipe,** and is carried if no error falls among its blocks. An extra
-  block costs no block, but spoils the idea that it interrupts, or the last one if it's at the end.
-  If several recipes are equally short, the page uses the one whose later steps are longest.
+  block costs no block, but spoils the idea of the block after it, or the last idea if it's at the
+  end. If several recipes are equally short, the page uses the one whose later steps are longest.
 - **Length varies separately from steps.** A cloth pairs each of 8, 12 and 16 blocks with each of
   4, 6 and 8 steps. All its strips get the same time for study.
 - **No pattern has a name or a meaning.** A strip is described only by its colors and its steps.
   The figures on the blocks are there so that nobody has to go by color alone.
+- **The weaver's strip is out of sight whenever you can weave it,** except in practice.
+- A chart's bar is the share of blocks carried, to the nearest percent. The headline blames length
+  or steps if that chart's last bar is at least 5 points below its first. If both are, it blames
+  the larger fall, or both if they're less than 5 points apart.
 - A loom has room for two blocks more than the strip. A copy that wouldn't fit is refused whole.
 - The browser keeps the cloth in progress and the last 12 finished ones. A strip that isn't yet sewn
   on is replaced by a new one after a reload, or if another tab changes the cloth.
+- What's saved is ignored as a whole if any strip lacks the plan's length or steps, or if
+  the shelf has an unfinished cloth or more than 12. The page never saves such a thing. It starts
+  afresh, and its next save moves that text to the key `chest.unread`.
 
 ## What's proved
 
-These hold for every call that returns.
+These hold for every call that returns. They're about values, and none says what a view draws.
+
+**Scoring**
 
 - The count of errors is Levenshtein's distance. It's zero only for an exact copy, and one omitted,
   added or changed block, anywhere, makes it exactly one.
-- Lining two strips up drops and reorders nothing in either.
-- An error costs at most one block and one idea, and nobody is credited with more blocks than they
-  saw or wove. Which idea an error costs, and that it costs one at all, is only tested.
-- A strip's recipe makes that strip, and no recipe with fewer steps does. Which blocks each kind of
-  step adds is only tested.
+- Lining two strips up drops and reorders nothing in either, and never marks a matching pair as
+  wrong. No other way has fewer errors, and none with as few carries more blocks. Which is used of
+  those that tie in both is only tested, on all strips of up to four blocks in three colors.
+- An idea is carried exactly when no error falls among its blocks. A carried idea's blocks are in
+  the answer, side by side, and only an exact copy carries every idea.
+- An error costs at most one block and one idea, and one omitted block costs exactly one of each.
+  Nobody is credited with more blocks than they saw or wove.
+
+**Steps and recipes**
+
+- Repeat adds copies of the group, and Reverse adds its mirror image. Recolor adds it with the two
+  colors exchanged, and never merges two colors.
+- A strip's recipe makes that strip, and no recipe with fewer steps does. Of those that are as
+  short, it has the longest later steps.
+- A new loom has two spare places. A step adds just its own blocks if they fit and its group is
+  there, and otherwise changes nothing. Which step and group a button asks for is only tested.
+
+**Out of sight**
+
+- The loom stays empty until the player has crossed the courtyard. While they cross and weave, the
+  stage that the views are given has only the strip's length. The strip itself is a private field.
+- There's no way back to studying but by uncovering a strip, and none from the review to the loom.
+  That uncovering invents a new strip is only tested.
+- What's handed in is the strip that was studied and the blocks then on the loom.
+
+**The cloth**
+
 - The plan pairs each length with each number of steps exactly once, and its steps never fall.
-- An invented strip has the length and the steps that were asked for, and a cloth takes only the
-  kind of strip that's next in the plan. Both are checked on every call. That the inventor always
-  finds a strip is only tested, and a saved cloth is checked for its lengths but not its steps.
-- A step at the loom adds just its own blocks, or changes nothing if it doesn't fit.
-- A cloth's time for study can't be changed once a strip is sewn on.
+- An invented strip has the length and the steps that were asked for, and a cloth takes a strip just
+  if it's of the kind that's next in the plan. Both are checked on every call. That the inventor
+  always finds a strip is only tested.
+- Once a strip is sewn on, neither it nor the cloth's time for study can be changed.
+- The totals are the sums of the strips' scores. A percentage is the nearest one, and is 100 or 0
+  only if every block or none was carried.
+- Each bar counts just the strips with its length, its steps or its answer about noticing, and each
+  chart's strips and blocks add up to the cloth's.
+- The headline says that no block was dropped exactly when none was, and otherwise follows the rule
+  above. Its wording, and each bar's label, are only tested.
+
+**What's saved**
+
+- Every cloth follows the plan in both length and steps, and the shelf has at most 12 cloths, all
+  finished. Saved text is checked for these as it's read.
+- Starting a cloth shelves the last one if it's finished, and keeps the earlier ones in order. Only
+  the oldest is ever dropped, to make room for a thirteenth. Sewing and choosing a pace leave the
+  shelf alone. The compiler checks that only those three functions of game.stet save anything. That
+  each calls its rule, and that the browser keeps the result, is only tested.
 
 ## What's only tested
 
-Everything that the page draws and says, the cloth's totals and charts, the clock, the keys, Undo,
-practice, saving, two tabs at once, and the fit on a phone. The scorer is given nothing but two
-lists of blocks, and a page test checks that the buttons and single blocks earn the same score.
+Everything that the page draws and says, including that it names no pattern, and the clock, the
+keys, Undo, practice, two tabs at once, and the fit on a phone. Page tests check that the buttons
+and single blocks earn the same score, and that the loom's screen is the same whichever strip was
+studied.
 
 ## The code
 
-In site/src, rules/ has the rules and their claims, with no vars or views. game.stet, bench.stet
-and keys.stet hold the state, and views/ draws it.
+In site/src, rules/ has the rules and their claims, with no vars or views, and rules/proofs/ has
+the longer lemmas. game.stet, bench.stet and keys.stet hold the state, and views/ draws it.
+
+Reading a saved cloth works out its recipes. So a change to the code in step.stet or recipe.stet may
+need `stet accept`, and one that changes a strip's number of steps would make saved cloths
+unreadable (`stet doc SCHEMAS`).
 
 The page uses Stet's look, icons, dialog, toasts, shortcuts and extra/undo. It leaves
 extra/diff_view, which compares text and not blocks, and extra/data_table, since the cloth is a
