@@ -498,3 +498,18 @@ test "a screen reader hears both strips in the review, and which ideas were lost
   expect tab.name_of(css(".ideas li:first-child .outcome")) == "Lost"
   expect tab.name_of(css(".ideas li:last-child .outcome")) == "Carried"
 }
+
+test "a question about starting over can't discard a cloth that was begun after it was asked" {
+  (asking, other) = (open_with_strips(8), open_tab("/"))
+  asking.click("Start over")
+  _ = carry(other)
+  hand_in(other)
+  other.click("See your cloth")
+  other.click("Weave another cloth")
+  _ = carry(other)
+  hand_in(other)
+  asking.click("Discard the cloth")
+  other.reload()
+  expect other.texts(css("#totals")) == ["You've carried 0 of 8 blocks and 0 of 4 ideas."]
+  expect asking.is_visible("Your cloth changed in another tab, so it was kept.")
+}
