@@ -457,8 +457,11 @@ test "a strip is set aside if another tab changes the pace, wherever the player 
 test "each cloth on the shelf has its own pace, and opens its own results" {
   var chest = chest_of([sample_attempts(), []])
   chest.set_pace(:quick)
-  for attempt in sample_attempts() { expect chest.sew(Attempt { ..attempt, answer: [] }) }
-  chest.start_cloth()
+  for attempt in sample_attempts() {
+    expect chest.sew(Attempt { ..attempt, answer: [] }, copy chest.cloth)
+  }
+
+  expect chest.start_cloth(copy chest.cloth)
 
   tab = open_with_saved(json.encode(chest))
   expect tab.texts(css(".shelf small")) == ["5 seconds", "10 seconds"]

@@ -47,7 +47,8 @@ pub fn keep_weaving() { @is_finishing = false }
 pub fn sew(noticed: Bool) {
   attempt = @apprentice.hand_in(noticed) else return
   @is_finishing = false
-  is_sewn = @chest.change(it => it.sew(attempt))
+  seen = copy @cloth
+  is_sewn = @chest.change(it => it.sew(attempt, seen))
   if not is_sewn { move_on() }
 }
 
@@ -60,7 +61,10 @@ pub fn practice(lesson: Lesson) {
 
 pub fn look_back(earlier: Cloth) { @apprentice.look_back(earlier) }
 
-pub fn start_cloth() { @chest.change(it => it.start_cloth()) }
+pub fn start_cloth() {
+  seen = copy @cloth
+  _ = @chest.change(it => it.start_cloth(seen))
+}
 
 // Another tab may have sewn this strip's place, or changed the pace that it was studied at.
 fn set_strip_aside() {

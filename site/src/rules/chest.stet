@@ -1,6 +1,7 @@
 // All that the page saves: the cloth being woven, and the finished ones, newest first.
 import json { Json }
 import ./cloth { Attempt, Cloth, Pace }
+import ./invent { meets }
 
 pub const max_finished = 12
 
@@ -20,20 +21,25 @@ pub Chest is Json
 
 pub fn Chest.new() -> Chest { Chest {} }
 
-pub fn Chest.sew(edit self, attempt: Attempt) -> Bool {
-  claim result == (@cloth.strips == old @cloth.strips + [attempt])
+// `seen` is the cloth that the strip was woven for, which another tab may have changed since.
+pub fn Chest.sew(edit self, attempt: Attempt, seen: Cloth) -> Bool {
+  spec is_next = seen.next_assignment() is some(next) and meets(attempt.model, next)
+  claim result == (old @cloth == seen and is_next)
+  claim @cloth.strips == (if result { seen.strips + [attempt] } else { old @cloth.strips })
+  claim @cloth.pace == old @cloth.pace
 
   @cloth.sew(attempt)
 }
 
 pub fn Chest.set_pace(edit self, pace: Pace) { @cloth.set_pace(pace) }
 
-// A cloth that isn't finished is thrown away.
-pub fn Chest.start_cloth(edit self) {
-  claim @cloth == Cloth(old @cloth.pace)
+// A cloth that isn't finished is thrown away, but only if it's the one that the player has `seen`.
+pub fn Chest.start_cloth(edit self, seen: Cloth) -> Bool {
+  claim result == (old @cloth == seen)
+  claim @cloth == (if result { Cloth(seen.pace) } else { old @cloth })
 
   // The earlier cloths stay, in order, and the oldest goes only to make room for a thirteenth.
-  claim if not (old @cloth).is_finished() {
+  claim if not (result and seen.is_finished()) {
     @finished == old @finished
   } else if old @finished.size < 12 {
     @finished == [old @cloth] + old @finished
@@ -47,4 +53,5 @@ pub fn Chest.start_cloth(edit self) {
   }
 
   @cloth = Cloth(@cloth.pace)
+  true
 }

@@ -5,7 +5,7 @@ test "a full chest gives up its oldest cloth" {
   for number in 1..=13 {
     attempts[0].answer = List.filled(number, :red)
     chest.cloth = cloth_of(attempts)
-    chest.start_cloth()
+    expect chest.start_cloth(copy chest.cloth)
   }
 
   numbers = chest.finished.map(cloth => Int(cloth.strips[0].answer.size))

@@ -34,9 +34,9 @@ pub fn cloth_of(attempts: [Attempt]) -> Cloth {
 pub fn chest_of(cloths: [List<Attempt>]) -> Chest {
   var chest = Chest()
   for attempts in cloths {
-    chest.start_cloth()
+    _ = chest.start_cloth(copy chest.cloth)
     for next in attempts {
-      if not chest.sew(next) { panic("the sample doesn't follow the plan") }
+      if not chest.sew(next, copy chest.cloth) { panic("the sample doesn't follow the plan") }
     }
   }
 
