@@ -15,10 +15,13 @@ var apprentice = Apprentice()
 pub var is_finishing = false
 var seconds_studied = 0
 
+// The cloth as it was when the strip was uncovered.
+var uncovered_for = Cloth(:steady)
+
 pub live stage = @apprentice.stage
 pub live loom = @apprentice.loom
 
-live chest = storage.slot("chest", Chest(), on.outside_change: set_strip_aside())
+live chest = storage.slot("chest", Chest(), on.outside_change: hear_other_tab())
 pub live cloth = @chest.value.cloth
 pub live earlier_cloths = @chest.value.finished
 pub live seconds_left = @cloth.pace.seconds.map(seconds => seconds - @seconds_studied)
@@ -33,6 +36,7 @@ pub fn uncover() {
   assignment = @cloth.next_assignment() else return
   bench.clear()
   @seconds_studied = 0
+  @uncovered_for = @cloth
   @apprentice.study(invent(assignment, Random.below(1_000_000_000)))
 }
 
@@ -47,9 +51,9 @@ pub fn keep_weaving() { @is_finishing = false }
 pub fn sew(noticed: Bool) {
   attempt = @apprentice.hand_in(noticed) else return
   @is_finishing = false
-  seen = copy @cloth
+  seen = copy @uncovered_for
   is_sewn = @chest.change(it => it.sew(attempt, seen))
-  if not is_sewn { move_on() }
+  if not is_sewn { set_strip_aside() }
 }
 
 pub fn move_on() { @apprentice.move_on() }
@@ -61,18 +65,23 @@ pub fn practice(lesson: Lesson) {
 
 pub fn look_back(earlier: Cloth) { @apprentice.look_back(earlier) }
 
-pub fn start_cloth() {
-  seen = copy @cloth
-  _ = @chest.change(it => it.start_cloth(seen))
+// `seen` is the cloth that the player chose to shelve or discard.
+pub fn start_cloth(seen: Cloth) {
+  is_started = @chest.change(it => it.start_cloth(seen))
+  if not is_started {
+    toasts.show("Your cloth changed in another tab, so it was kept.")
+  }
 }
 
 // Another tab may have sewn this strip's place, or changed the pace that it was studied at.
+fn hear_other_tab() {
+  if @stage is :studying(_) | :crossing(_) | :weaving(_) { set_strip_aside() }
+}
+
 fn set_strip_aside() {
-  if @stage is :studying(_) | :crossing(_) | :weaving(_) {
-    move_on()
-    @is_finishing = false
-    toasts.show("Your cloth changed in another tab, so this strip was set aside.")
-  }
+  move_on()
+  @is_finishing = false
+  toasts.show("Your cloth changed in another tab, so this strip was set aside.")
 }
 
 task time_the_study {

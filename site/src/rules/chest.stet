@@ -28,6 +28,8 @@ pub fn Chest.sew(edit self, attempt: Attempt, seen: Cloth) -> Bool {
   claim @cloth.strips == (if result { seen.strips + [attempt] } else { old @cloth.strips })
   claim @cloth.pace == old @cloth.pace
 
+  if @cloth != seen { return false }
+
   @cloth.sew(attempt)
 }
 
@@ -46,6 +48,8 @@ pub fn Chest.start_cloth(edit self, seen: Cloth) -> Bool {
   } else {
     @finished == [old @cloth] + (old @finished)[..11]
   }
+
+  if @cloth != seen { return false }
 
   if @cloth.is_finished() {
     @finished.insert(0, @cloth)

@@ -8,6 +8,8 @@ pub view ClothSoFar() {
   action start_over() {
     skip if running
 
+    // Another tab may change the cloth while the question is open.
+    seen = copy game.cloth
     detail = "The strips that you've sewn into this cloth will be lost."
     if await dialog.confirm(
       "Start over?",
@@ -15,7 +17,7 @@ pub view ClothSoFar() {
       accept: "Discard the cloth",
       is_destructive: true,
     ) {
-      game.start_cloth()
+      game.start_cloth(seen)
     }
   }
 
@@ -40,7 +42,7 @@ pub view Finished() {
     <SewnCloth cloth={game.cloth}/>
     <Charts cloth={game.cloth}/>
     <footer>
-      <button class="primary" on.click={game.start_cloth()}>"Weave another cloth"</button>
+      <button class="primary" on.click={game.start_cloth(game.cloth)}>"Weave another cloth"</button>
     </footer>
   </section>
 }
