@@ -1,7 +1,7 @@
 // Another tab saves something between the player's seeing the cloth and acting on it.
 import json
-import test_tabs { BrowserTab, wait }
-import ./player { carry, open_with_strips }
+import test_tabs { BrowserTab, css, open_tab, wait }
+import ./player { carry, lay, open_with_strips }
 import ./rules/chest { Chest }
 import ./rules/cloth { Pace }
 import ./rules/sample { sample_attempts }
@@ -52,4 +52,12 @@ test "a choice is saved just if the cloth is as the player saw it, and otherwise
   is_as_seen = pace == :steady and strips == choice.strips
   expect (tab.stored(:local, "chest") != saved) == is_as_seen
   expect tab.screen().contains("Your cloth changed in another tab") == not is_as_seen
+}
+
+test "a strip isn't set aside when another tab chooses the pace that the cloth already has" {
+  (weaving, other) = (open_tab("/"), open_tab("/"))
+  lay(weaving, carry(weaving))
+  other.click("10 seconds")
+  wait(1s)
+  expect weaving.texts(css("#progress")) == ["8 of 8 blocks woven"]
 }
