@@ -1,10 +1,10 @@
 // Another tab saves something between the player's seeing the cloth and acting on it.
 import json
 import test_tabs { BrowserTab, css, open_tab, wait }
-import ./player { carry, lay, open_with_strips }
+import ./player { carry, lay, open_with_saved, open_with_strips }
 import ./rules/chest { Chest }
 import ./rules/cloth { Pace }
-import ./rules/sample { sample_attempts }
+import ./rules/sample { chest_of, sample_attempts }
 
 with test_tabs
 
@@ -60,4 +60,20 @@ test "a strip isn't set aside when another tab chooses the pace that the cloth a
   other.click("10 seconds")
   wait(1s)
   expect weaving.texts(css("#progress")) == ["8 of 8 blocks woven"]
+}
+
+test "however the saved text changes, a strip is set aside just if its cloth does" {
+  (saved, is_same_cloth) = each<(Text?, Bool)>(
+    (some(json.encode(Chest())), true),
+    (some(json.encode(chest_of([sample_attempts(), []]))), true),
+    (some(saved_chest(:quick, 0)), false),
+    (some(saved_chest(:steady, 1)), false),
+    (none, true),
+  )
+  tab = open_with_saved("\{}")
+  tab.click("Uncover the strip")
+  wait(each(1s, 11s, 14s))
+  tab.store(:local, "chest", saved)
+  wait(100ms)
+  expect tab.is_visible("Uncover the strip") == not is_same_cloth
 }
