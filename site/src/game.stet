@@ -75,6 +75,7 @@ pub fn start_cloth(seen: Cloth) {
 
 // Another tab may have sewn this strip's place, or changed the pace that it was studied at.
 fn hear_other_tab() {
+  if @cloth == @uncovered_for { return }
   if @stage is :studying(_) | :crossing(_) | :weaving(_) { set_strip_aside() }
 }
 
