@@ -516,3 +516,11 @@ test "a question about starting over can't discard a cloth that was begun after 
   expect other.texts(css("#totals")) == ["You've carried 0 of 8 blocks and 0 of 4 ideas."]
   expect asking.is_visible("Your cloth changed in another tab, so it was kept.")
 }
+
+test "the player is told when their saved cloths can't be read" {
+  saved = json.encode(chest_of([sample_attempts(), sample_attempts()[..3]]))
+  tab = open_with_saved(saved.first_bytes(saved.size - 1))
+  expect tab.texts(css("#unreadable")).size == 1
+  tab.click("No clock")
+  expect tab.count(css("#unreadable")) == 0
+}
