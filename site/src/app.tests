@@ -524,3 +524,25 @@ test "the player is told when their saved cloths can't be read" {
   tab.click("No clock")
   expect tab.count(css("#unreadable")) == 0
 }
+
+test "whatever is saved, the page shows its cloths or says that it can't" {
+  saved = json.encode(chest_of([sample_attempts(), sample_attempts()[..3]]))
+  text: Text = each<Text>(
+    saved,
+    saved.replace("steady", "quick"),
+    saved.replace("steady", "slow"),
+    saved.replace("gold", "green"),
+    saved.replace("true", "1"),
+    saved.first_bytes(saved.size / 2),
+    "[]",
+    "",
+  )
+
+  // The text is there as the page opens, or else another tab saves it.
+  tab = open_tab("/")
+  expect tab.count(css("#unreadable")) == 0
+  tab.store(:local, "chest", text)
+  if each(true, false) { tab.reload() } else { wait(100ms) }
+  shows_cloths = tab.is_visible("Strip 4 of 9") and tab.count(css(".shelf button")) == 1
+  expect tab.is_visible(css("#unreadable")) == not shows_cloths
+}
