@@ -35,6 +35,11 @@ view Page() {
       <h1>"Carry the Pattern Across"</h1>
       <p>"How much more can you remember once you see how it's made?"</p>
     </header>
+    if game.is_chest_unreadable and game.stage is :ready {
+      <p id="unreadable" class="alert warning" role="alert">
+        "Your saved cloths couldn't be read, so this is a fresh start. The browser keeps a copy of what was saved."
+      </p>
+    }
     <div class="framed">
       if @spot is some(spot) { <Courtyard spot={spot} cloth={game.cloth}/> }
       <Stage/>

@@ -24,6 +24,7 @@ pub live loom = @apprentice.loom
 live chest = storage.slot("chest", Chest(), on.outside_change: hear_other_tab())
 pub live cloth = @chest.value.cloth
 pub live earlier_cloths = @chest.value.finished
+pub live is_chest_unreadable = @chest.is_unreadable
 pub live seconds_left = @cloth.pace.seconds.map(seconds => seconds - @seconds_studied)
 
 // A double click on Uncover mustn't send the player off before they've seen anything.
