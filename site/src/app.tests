@@ -546,3 +546,10 @@ test "whatever is saved, the page shows its cloths or says that it can't" {
   shows_cloths = tab.is_visible("Strip 4 of 9") and tab.count(css(".shelf button")) == 1
   expect tab.is_visible(css("#unreadable")) == not shows_cloths
 }
+
+test "two extra blocks side by side get two marks on the cloth" {
+  attempt = Attempt { ..sample_attempts()[0], answer: strip("YGGY YGGY GY") }
+  tab = open_with_saved(json.encode(chest_of([[attempt]])))
+  knots = tab.bounding_boxes(css(".cloth .knot"))
+  expect knots.size == 2 and not knots[0].overlaps(knots[1])
+}
