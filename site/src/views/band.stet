@@ -26,11 +26,19 @@ pub view Band(marks: [Mark]) {
     }
   </g>
   <Seams/>
-  for i, mark in marks key i {
+  for i, (x, y) in knot_places(marks) key i { <Knot x={margin + x} y={y}/> }
+}
+
+// Where each extra block is marked, measured from the top left corner of the strip's first block.
+fn knot_places(marks: [Mark]) -> List<(Int, F64)> {
+  var places = List<(Int, F64)>()
+  for i, mark in marks {
     if mark is :extra(_) {
-      <Knot x={margin + marks[..i].filter_map(Mark.wanted).size * block_width}/>
+      places.push((marks[..i].filter_map(Mark.wanted).size * block_width, F64(block_height) / 2.0))
     }
   }
+
+  places
 }
 
 view Ground(model: [Dye]) {
@@ -59,8 +67,8 @@ view Hole() {
 }
 
 // Marks where an extra block was woven in.
-view Knot(x: Int) {
-  <g class="knot" transform="translate({x} 10.5)" stroke="#4d1519" stroke-width="0.8">
+view Knot(x: Int, y: F64) {
+  <g class="knot" transform="translate({x} {y})" stroke="#4d1519" stroke-width="0.8">
     <circle r="3.4" fill="#f6ead2"/>
     <path d="M-1.8 0h3.6M0-1.8v3.6"/>
   </g>

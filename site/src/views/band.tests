@@ -1,0 +1,12 @@
+import ../rules/compare { compare }
+import ../rules/dye { Strip }
+
+test "each extra block has a mark of its own, within the band" (model: Strip, answer: Strip) {
+  marks = compare(model, answer)
+  places = knot_places(marks)
+  expect places.size == marks.count(mark => mark is :extra(_))
+  for i, (x, y) in places {
+    expect 0 <= x <= model.size * block_width and 0.0 < y < F64(block_height)
+    expect not places[..i].has((x, y))
+  }
+}
