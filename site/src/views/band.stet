@@ -30,11 +30,17 @@ pub view Band(marks: [Mark]) {
 }
 
 // Where each extra block is marked, measured from the top left corner of the strip's first block.
+// Those that fall between the same two blocks go one under another.
 fn knot_places(marks: [Mark]) -> List<(Int, F64)> {
+  var extras_at = Map<Int, Int>(), x = 0
+  for mark in marks {
+    if mark is :extra(_) { extras_at.get_or_insert(x, 0) += 1 } else { x += block_width }
+  }
+
   var places = List<(Int, F64)>()
-  for i, mark in marks {
-    if mark is :extra(_) {
-      places.push((marks[..i].filter_map(Mark.wanted).size * block_width, F64(block_height) / 2.0))
+  for seam, count in extras_at {
+    for row in 0..count {
+      places.push((seam, (F64(row) + 0.5) * F64(block_height) / F64(count)))
     }
   }
 
