@@ -553,3 +553,12 @@ test "two extra blocks side by side get two marks on the cloth" {
   knots = tab.bounding_boxes(css(".cloth .knot"))
   expect knots.size == 2 and not knots[0].overlaps(knots[1])
 }
+
+test "Redo is all in sight on the narrowest phone" {
+  set_time_limit(120s)
+  tab = open_tab("/")
+  tab.resize(320, 568)
+  _ = carry(tab)
+  (redo, panel) = (tab.bounding_box("Redo"), tab.bounding_box(css(".framed .panel")))
+  expect redo.x + redo.width <= panel.x + panel.width
+}
