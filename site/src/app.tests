@@ -1,5 +1,5 @@
 import json
-import test_tabs { becomes_true, css, open_tab, role, wait }
+import test_tabs { BrowserTab, becomes_true, css, open_tab, role, wait }
 import ./player { carry, drawn, follow, hand_in, lay, on_loom, open_with_saved, open_with_strips }
 import ./rules/cloth { Attempt }
 import ./rules/dye { Dye, spell }
@@ -561,4 +561,27 @@ test "Redo is all in sight on the narrowest phone" {
   _ = carry(tab)
   (redo, panel) = (tab.bounding_box("Redo"), tab.bounding_box(css(".framed .panel")))
   expect redo.x + redo.width <= panel.x + panel.width
+}
+
+fn is_cut_off(tab: BrowserTab) -> Bool { tab.overflows_horizontally(css("html, .panel")) }
+
+test "no screen is cut off at the narrowest width of each layout" {
+  set_time_limit(120s)
+  tab = open_with_strips(8, finished_cloths: 1)
+  tab.resize(each(320, 700, 860), 740)
+  expect not is_cut_off(tab)
+  tab.click("Practice at the loom")
+  expect not is_cut_off(tab)
+  tab.click("Leave practice")
+  tab.click("Uncover the strip")
+  expect not is_cut_off(tab)
+  wait(14s)
+  lay(tab, strip("YGR"))
+  expect not is_cut_off(tab)
+  hand_in(tab)
+  expect not is_cut_off(tab)
+  tab.click("See your cloth")
+  expect not is_cut_off(tab)
+  tab.click("Weave another cloth")
+  expect not is_cut_off(tab)
 }
