@@ -57,3 +57,7 @@
 .ticks .spent {
   background: var(--sand);
 }
+
+@media (width < 400px) {
+  .segmented button { padding-inline: 0.5rem; }
+}

@@ -50,7 +50,7 @@
   gap: 0.4rem 1rem;
 }
 
-.toolbar .row {
+.toolbar .row:first-child {
   flex-wrap: nowrap;
 }
 
@@ -99,4 +99,9 @@
     width: 100%;
     min-height: 3rem;
   }
+}
+
+/* This keeps the three buttons on one line. */
+@media (width < 400px) {
+  .toolbar .ghost { padding-inline: 0.3rem; }
 }
