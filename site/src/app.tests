@@ -1,5 +1,5 @@
 import json
-import test_tabs { BrowserTab, becomes_true, css, open_tab, role, wait }
+import test_tabs { BrowserTab, css, open_tab, role, wait }
 import ./player { carry, drawn, follow, hand_in, lay, on_loom, open_with_saved, open_with_strips }
 import ./rules/cloth { Attempt }
 import ./rules/dye { Dye, spell }
@@ -180,19 +180,6 @@ test "a reload keeps the cloth and its pace, but gives no second look at a strip
   tab.click("Uncover the strip")
   expect tab.texts(role(:timer)) == ["5 seconds left"]
   expect drawn(tab, "#model .warp") != glimpsed
-}
-
-test "when two tabs weave the same strip, only the first to finish sews it on" {
-  (first, second) = (open_tab("/"), open_tab("/"))
-  _ = carry(first)
-  _ = carry(second)
-  lay(second, strip("YG"))
-  second.click(each("Finish the strip", "Recolor"))
-  hand_in(first)
-  expect becomes_true(1s, () => second.is_visible("Strip 2 of 9"))
-  expect second.is_visible("Your cloth changed in another tab, so this strip was set aside.")
-  _ = carry(second)
-  expect second.count(role(:dialog)) == 0
 }
 
 test "the game goes on when nothing can be saved" {
@@ -441,19 +428,6 @@ test "the review tells a wrong block from an extra one, and underlines each copi
   }
 }
 
-test "a strip is set aside if another tab changes the pace, wherever the player has got to" {
-  (first, second) = (open_tab("/"), open_tab("/"))
-  first.click("Uncover the strip")
-  (time, heading) =
-    each((1s, "Study the strip"), (11s, "Crossing the courtyard…"), (14s, "Weave it from memory"))
-  wait(time)
-  expect first.is_visible(heading)
-  second.click("No clock")
-  expect becomes_true(1s, () => first.is_visible("Strip 1 of 9"))
-  wait(20s)
-  expect first.is_visible("Strip 1 of 9")
-}
-
 test "each cloth on the shelf has its own pace, and opens its own results" {
   var chest = chest_of([sample_attempts(), []])
   chest.set_pace(:quick)
@@ -500,21 +474,6 @@ test "a screen reader hears both strips in the review, and which ideas were lost
   expect tab.name_of(css("#woven")) == "Yours: {spell(model[1..])}"
   expect tab.name_of(css(".ideas li:first-child .outcome")) == "Lost"
   expect tab.name_of(css(".ideas li:last-child .outcome")) == "Carried"
-}
-
-test "a question about starting over can't discard a cloth that was begun after it was asked" {
-  (asking, other) = (open_with_strips(8), open_tab("/"))
-  asking.click("Start over")
-  _ = carry(other)
-  hand_in(other)
-  other.click("See your cloth")
-  other.click("Weave another cloth")
-  _ = carry(other)
-  hand_in(other)
-  asking.click("Discard the cloth")
-  other.reload()
-  expect other.texts(css("#totals")) == ["You've carried 0 of 8 blocks and 0 of 4 ideas."]
-  expect asking.is_visible("Your cloth changed in another tab, so it was kept.")
 }
 
 test "the player is told when their saved cloths can't be read" {

@@ -1,12 +1,54 @@
-// Another tab saves something between the player's seeing the cloth and acting on it.
+// What happens when another tab saves something while this one is in use.
 import json
-import test_tabs { BrowserTab, css, open_tab, wait }
-import ./player { carry, lay, open_with_saved, open_with_strips }
+import test_tabs { BrowserTab, becomes_true, css, open_tab, role, wait }
+import ./player { carry, hand_in, lay, open_with_saved, open_with_strips }
 import ./rules/chest { Chest }
 import ./rules/cloth { Pace }
+import ./rules/letters { strip }
 import ./rules/sample { chest_of, sample_attempts }
 
 with test_tabs
+
+test "when two tabs weave the same strip, only the first to finish sews it on" {
+  (first, second) = (open_tab("/"), open_tab("/"))
+  _ = carry(first)
+  _ = carry(second)
+  lay(second, strip("YG"))
+  second.click(each("Finish the strip", "Recolor"))
+  hand_in(first)
+  expect becomes_true(1s, () => second.is_visible("Strip 2 of 9"))
+  expect second.is_visible("Your cloth changed in another tab, so this strip was set aside.")
+  _ = carry(second)
+  expect second.count(role(:dialog)) == 0
+}
+
+test "a strip is set aside if another tab changes the pace, wherever the player has got to" {
+  (first, second) = (open_tab("/"), open_tab("/"))
+  first.click("Uncover the strip")
+  (time, heading) =
+    each((1s, "Study the strip"), (11s, "Crossing the courtyard…"), (14s, "Weave it from memory"))
+  wait(time)
+  expect first.is_visible(heading)
+  second.click("No clock")
+  expect becomes_true(1s, () => first.is_visible("Strip 1 of 9"))
+  wait(20s)
+  expect first.is_visible("Strip 1 of 9")
+}
+
+test "a question about starting over can't discard a cloth that was begun after it was asked" {
+  (asking, other) = (open_with_strips(8), open_tab("/"))
+  asking.click("Start over")
+  _ = carry(other)
+  hand_in(other)
+  other.click("See your cloth")
+  other.click("Weave another cloth")
+  _ = carry(other)
+  hand_in(other)
+  asking.click("Discard the cloth")
+  other.reload()
+  expect other.texts(css("#totals")) == ["You've carried 0 of 8 blocks and 0 of 4 ideas."]
+  expect asking.is_visible("Your cloth changed in another tab, so it was kept.")
+}
 
 // Each button that sews a strip on or replaces the cloth, and a cloth that it could be pressed for.
 table Choice | strips: Int | button: Str {
