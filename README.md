@@ -16,6 +16,30 @@ It's written in Stet, whose pages are experimental, and has been tried only in C
     stet test --thorough --scripts    # runs the tests, a few of them in Chromium
     stet release                      # writes the site to site/dist
 
+## Open questions
+
+SPEC.md doesn't settle these. Each says what the page does today, and what it could do instead.
+
+- **Should a tie go to the most ideas?** Shown gold-green-red, its reversal and a repeat of all six,
+  a player forgets the reversal and weaves the rest exactly. They're told that they lost the repeat
+  too, since the strips are lined up from the left. About two in three answers that skip just one
+  copy, before the strip's last step, lose a further idea like this. Preferring ideas would mend
+  that, but would sometimes credit an answer that stopped early with the strip's last blocks, and
+  would change the scores of saved cloths.
+- **Is a structure carried if its colors are wrong?** Today it isn't. For gold-black-red four times,
+  gold-blue-red four times earns 2 of 4 ideas, and gold-black-red once earns 3. An idea could be
+  judged against the player's own earlier blocks instead.
+- **Should the charts allow for what else varies?** Steps rise through a cloth, so their chart also
+  shows practice and tiredness. The chart of noticing mixes easy strips with hard ones, and one strip
+  has no structure to notice. Shuffling the plan, and comparing like with like, would be fairer.
+- **Should the headline be more careful?** Forgetting only the longest, hardest strip is blamed on
+  steps, and carrying nothing gets "Neither length nor steps weighed you down". Random guesses carry
+  about 40% of the blocks, which the bars don't show.
+- **Should a reload keep the strip?** It empties the loom without asking, and lets a player swap a
+  strip that they've forgotten for a new one. The page could save the strip and the loom.
+- **Should one damaged cloth hide the others?** All are set aside together, and the page has no way
+  to bring them back. It could keep those that it can read.
+
 ## The rules
 
 - **An answer is judged by its final list of blocks,** however it was entered.
@@ -42,9 +66,11 @@ It's written in Stet, whose pages are experimental, and has been tried only in C
 - A loom has room for two blocks more than the strip. A copy that wouldn't fit is refused whole.
 - The browser keeps the cloth in progress and the last 12 finished ones. A strip that isn't yet sewn
   on is replaced by a new one after a reload, or if another tab changes the cloth.
+- **A cloth is discarded, shelved or sewn to only as the player saw it.** If another tab has changed
+  it since, as while "Start over?" is open, it's kept, and the page says so.
 - What's saved is ignored as a whole if any strip lacks the plan's length or steps, or if
-  the shelf has an unfinished cloth or more than 12. The page never saves such a thing. It starts
-  afresh, and its next save moves that text to the key `chest.unread`.
+  the shelf has an unfinished cloth or more than 12. The page never saves such a thing. It says that
+  it's starting afresh, and its next save moves that text to the key `chest.unread`.
 
 ## What's proved
 
@@ -57,8 +83,9 @@ These hold for every call that returns. They're about values, and none says what
 - Lining two strips up drops and reorders nothing in either, and never marks a matching pair as
   wrong. No other way has fewer errors, and none with as few carries more blocks. Which is used of
   those that tie in both is only tested, on all strips of up to four blocks in three colors.
-- An idea is carried exactly when no error falls among its blocks. A carried idea's blocks are in
-  the answer, side by side, and only an exact copy carries every idea.
+- An idea is carried exactly when no error falls among its blocks, as the strips were lined up. A
+  carried idea's blocks are in the answer, side by side, and only an exact copy carries every idea.
+  An idea can be lost although its blocks are in the answer, as in the first open question.
 - An error costs at most one block and one idea, and one omitted block costs exactly one of each.
   Nobody is credited with more blocks than they saw or wove.
 
@@ -97,6 +124,8 @@ These hold for every call that returns. They're about values, and none says what
 
 - Every cloth follows the plan in both length and steps, and the shelf has at most 12 cloths, all
   finished. Saved text is checked for these as it's read.
+- A strip is sewn on, or a new cloth started, only if the saved cloth is the one that the player
+  saw. That the page remembers which one they saw is only tested.
 - Starting a cloth shelves the last one if it's finished, and keeps the earlier ones in order. Only
   the oldest is ever dropped, to make room for a thirteenth. Sewing and choosing a pace leave the
   shelf alone. The compiler checks that only those three functions of game.stet save anything. That
