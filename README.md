@@ -30,8 +30,8 @@ SPEC.md doesn't settle these. Each says what the page does today, and what it co
   gold-blue-red four times earns 2 of 4 ideas, and gold-black-red once earns 3. An idea could be
   judged against the player's own earlier blocks instead.
 - **Should the charts allow for what else varies?** Steps rise through a cloth, so their chart also
-  shows practice and tiredness. The chart of noticing mixes easy strips with hard ones, and one strip
-  has no structure to notice. Shuffling the plan, and comparing like with like, would be fairer.
+  shows practice and tiredness. The chart of noticing mixes easy strips with hard ones, and one
+  strip has no structure to notice. The plan could be shuffled, and like compared with like.
 - **Should the headline be more careful?** Forgetting only the longest, hardest strip is blamed on
   steps, and carrying nothing gets "Neither length nor steps weighed you down". Random guesses carry
   about 40% of the blocks, which the bars don't show.
