@@ -4,8 +4,8 @@ import ./letters { strip }
 const model = "YGR RGY YGRRGY"
 
 // Gives the errors, the blocks carried, and a + or a - for each idea.
-fn judged(answer: Str) -> (Int, Int, Text) {
-  found = score(strip(model), strip(answer))
+fn judged(answer: Str, shown: Str = model) -> (Int, Int, Text) {
+  found = score(strip(shown), strip(answer))
   ideas = found.ideas.map(idea => if idea.is_carried { "+" } else { "-" })
   (found.errors(), found.blocks_carried(), ideas.join(""))
 }
@@ -21,6 +21,17 @@ test "one omitted block costs one block, and only the idea that it belongs to" {
 
 test "a forgotten repeat costs many blocks, but one idea" {
   expect judged("YGR RGY") == (6, 6, "++++-")
+}
+
+test "a forgotten reversal doesn't cost the repeat after it" {
+  shown = "YGRB BRGY YGRBBRGY"
+  expect judged("YGRB YGRBBRGY", shown: shown) == (4, 12, "++++-+")
+  expect score(strip(shown), strip("YGRB YGRBBRGY")).marks[4..8]
+    == strip("BRGY").map(dye => Mark.omitted(dye))
+}
+
+test "an answer that stops early isn't credited with the strip's last block" {
+  expect judged("RWGG", shown: "RWG GWR B G") == (4, 4, "+++---")
 }
 
 test "an extra block costs no block, but spoils the idea that it interrupts" {
