@@ -46,6 +46,22 @@ pub fn score(model: Strip, answer: Strip) -> Score {
     idea.is_carried == not has_error(idea, result.marks, model.size)
   }
 
+  // An answer that stops early is lined up with the start. For any other, no way that's as good in
+  // errors and blocks leaves more ideas without an error.
+  claim if answer.is_prefix_of(model) {
+    every column, mark in result.marks { mark.is_kept() == (column < answer.size) }
+  }
+
+  claim every other: List<Mark> {
+    if not answer.is_prefix_of(model)
+        and lines_up(other, model, answer)
+        and other.count(Mark.is_error) == result.errors()
+        and other.count(Mark.is_kept) == result.blocks_carried() {
+      result.ideas.count(idea => has_error(idea, result.marks, model.size))
+        <= result.ideas.count(idea => has_error(idea, other, model.size))
+    }
+  }
+
   // The two figures that the player sees count just those blocks and ideas.
   claim result.blocks_carried() == result.marks.count(mark => mark is :kept(_))
   claim result.ideas_carried() == result.ideas.count(idea => idea.is_carried)
