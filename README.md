@@ -20,12 +20,6 @@ It's written in Stet, whose pages are experimental, and has been tried only in C
 
 SPEC.md doesn't settle these. Each says what the page does today, and what it could do instead.
 
-- **Should a tie go to the most ideas?** Shown gold-green-red, its reversal and a repeat of all six,
-  a player forgets the reversal and weaves the rest exactly. They're told that they lost the repeat
-  too, since the strips are lined up from the left. About two in three answers that skip just one
-  copy, before the strip's last step, lose a further idea like this. Preferring ideas would mend
-  that, but would sometimes credit an answer that stopped early with the strip's last blocks, and
-  would change the scores of saved cloths.
 - **Is a structure carried if its colors are wrong?** Today it isn't. For gold-black-red four times,
   gold-blue-red four times earns 2 of 4 ideas, and gold-black-red once earns 3. An idea could be
   judged against the player's own earlier blocks instead.
@@ -45,10 +39,12 @@ SPEC.md doesn't settle these. Each says what the page does today, and what it co
 - **An answer is judged by its final list of blocks,** however it was entered.
 - **One slip is one error.** The errors are the fewest blocks to change, omit or add that turn the
   weaver's strip into yours. The blocks carried are those that then match.
-- **A tie goes to the most blocks.** Of the ways to line two strips up with the fewest errors, the
-  page uses one that carries the most blocks, even if another would carry more ideas. If several
-  still tie, it works from the left, and prefers a pair of blocks, then an extra one, then an
-  omitted one.
+- **A tie goes to the most blocks, and then the most ideas.** Of the ways to line two strips up with
+  the fewest errors, the page uses one that carries the most blocks, and of those, one that has the
+  most ideas with no error among their blocks. If several still tie, it works from the left, and
+  prefers a pair of blocks, then an extra one, then an omitted one.
+- **An answer that is exactly the start of the strip is lined up with that start,** even if another
+  way would carry more ideas.
 - **Difficulty follows construction steps.** A step lays a block, repeats a group any number of
   times, reverses a group, or copies it with two colors exchanged. What counts is a strip's
   shortest recipe.
@@ -72,6 +68,11 @@ SPEC.md doesn't settle these. Each says what the page does today, and what it co
   the shelf has an unfinished cloth or more than 12. The page never saves such a thing. It says that
   it's starting afresh, and its next save moves that text to the key `chest.unread`.
 
+## Limits
+
+- **A skipped step can't always be told from stopping early.** If what's left is exactly the start
+  of the strip, it's read as stopping early, and the ideas after it are lost.
+
 ## What's proved
 
 These hold for every call that returns. They're about values, and none says what a view draws.
@@ -81,11 +82,12 @@ These hold for every call that returns. They're about values, and none says what
 - The count of errors is Levenshtein's distance. It's zero only for an exact copy, and one omitted,
   added or changed block, anywhere, makes it exactly one.
 - Lining two strips up drops and reorders nothing in either, and never marks a matching pair as
-  wrong. No other way has fewer errors, and none with as few carries more blocks. Which is used of
-  those that tie in both is only tested, on all strips of up to four blocks in three colors.
+  wrong. No other way has fewer errors, and none with as few carries more blocks.
+- An answer that is the start of the strip is lined up with that start. For any other, no way that's
+  as good in errors and blocks has more ideas without an error. Which is used of those that still
+  tie is only tested, against a slow scorer that lists every way.
 - An idea is carried exactly when no error falls among its blocks, as the strips were lined up. A
   carried idea's blocks are in the answer, side by side, and only an exact copy carries every idea.
-  An idea can be lost although its blocks are in the answer, as in the first open question.
 - An error costs at most one block and one idea, and one omitted block costs exactly one of each.
   Nobody is credited with more blocks than they saw or wove.
 

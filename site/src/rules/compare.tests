@@ -1,8 +1,8 @@
 import ./letters { strip }
 
-// Draws the marks as a line: = kept, x changed, - omitted and + extra.
+// Draws the marks as a line: = kept, x changed, - omitted and + extra. The model is one idea.
 fn marked(model: Str, answer: Str) -> Text {
-  compare(strip(model), strip(answer)).map(symbol).join("")
+  compare(strip(model), strip(answer), [0]).map(symbol).join("")
 }
 
 fn symbol(mark: Mark) -> Text {
@@ -71,7 +71,7 @@ test "short strips are lined up in the first of the best ways, out of all that t
     for answer in strips {
       best =
         all_ways(model, answer).min_by(way => (way.count(Mark.is_error), -way.count(Mark.is_kept)))
-      expect some(compare(model, answer)) == best
+      expect some(compare(model, answer, [0])) == best
     }
   }
 }

@@ -1,6 +1,7 @@
 // How much of a model was carried, in blocks and in ideas.
 import ./compare {
-  Mark, compare, distance, lines_up, one_slip_is_one_error, only_an_exact_copy_has_no_errors,
+  Mark, compare, distance, ideas_spoiled, lines_up, one_slip_is_one_error,
+  only_an_exact_copy_has_no_errors,
 }
 import ./dye { Dye, Strip }
 import ./recipe { shortest_recipe, weaves }
@@ -36,7 +37,7 @@ pub spec fn has_error(idea: Idea, marks: [Mark], model_size: Int) -> Bool {
 }
 
 pub fn score(model: Strip, answer: Strip) -> Score {
-  claim result.marks == compare(model, answer)
+  claim result.marks == compare(model, answer, starts_of(shortest_recipe(model)))
   claim result.errors() == distance(model, answer)
   claim result.ideas.map(idea => idea.step) == shortest_recipe(model)
 
@@ -60,6 +61,10 @@ pub fn score(model: Strip, answer: Strip) -> Score {
       result.ideas.count(idea => has_error(idea, result.marks, model.size))
         <= result.ideas.count(idea => has_error(idea, other, model.size))
     }
+  } by {
+    recipe = shortest_recipe(model)
+    compare_counts_the_ideas(result.marks, result.ideas, recipe, starts_of(recipe), model)
+    compare_counts_the_ideas(other, result.ideas, recipe, starts_of(recipe), model)
   }
 
   // The two figures that the player sees count just those blocks and ideas.
@@ -73,12 +78,18 @@ pub fn score(model: Strip, answer: Strip) -> Score {
   // Nobody is credited with more blocks than they saw, or than they wove.
   claim result.blocks_carried() <= min(model.size, answer.size)
 
-  marks = compare(model, answer)
+  recipe = shortest_recipe(model)
+  marks = compare(model, answer, starts_of(recipe))
   proof kept_blocks_are_in_both(marks)
   errors = error_places(marks, model.size)
-  ideas = judge_ideas(shortest_recipe(model), errors)
+  ideas = judge_ideas(recipe, errors)
 
   Score { marks, ideas }
+}
+
+// The place of each step's first block.
+fn starts_of(recipe: [Step]) -> List<Int> {
+  List.filled_by(recipe.size, i => recipe[..i].sum(Step.size))
 }
 
 // The block of the model that each error falls on.

@@ -1,8 +1,8 @@
-import ../rules/compare { compare }
 import ../rules/dye { Strip }
+import ../rules/score { score }
 
 test "each extra block has a mark of its own, within the band" (model: Strip, answer: Strip) {
-  marks = compare(model, answer)
+  marks = score(model, answer).marks
   places = knot_places(marks)
   expect places.size == marks.count(mark => mark is :extra(_))
   for i, (x, y) in places {

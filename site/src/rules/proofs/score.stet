@@ -29,6 +29,136 @@ spec fn lists_errors(places: [Int], marks: [Mark], count: Int, model_size: Int) 
     }
 }
 
+// The ideas cover the model from end to end, and begin at just these places.
+spec fn tile(ideas: [Idea], starts: [Int], model_size: Int) -> Bool {
+  ideas.size > 0
+    and starts.size == ideas.size
+    and ideas[0].start == 0
+    and (every i, idea in ideas {
+      idea.start == starts[i]
+        and idea.start + idea.step.size()
+          == (if i + 1 < ideas.size { ideas[i + 1].start } else { model_size })
+    })
+}
+
+proof fn ideas_are_in_order(ideas: [Idea], starts: [Int], model_size: Int, one: Int, other: Int) {
+  require tile(ideas, starts, model_size) and 0 <= one < other < ideas.size
+  claim ideas[one].start + ideas[one].step.size() <= ideas[other].start
+  decreases other
+
+  if one < other - 1 {
+    ideas_are_in_order(ideas, starts, model_size, one, other - 1)
+  }
+}
+
+spec fn has_error_before(column: Int, idea: Idea, marks: [Mark], model_size: Int) -> Bool {
+  require column <= marks.size
+
+  any earlier in 0..column {
+    marks[earlier].is_error()
+      and idea.start <= falls_on(marks, earlier, model_size) < idea.start + idea.step.size()
+  }
+}
+
+proof fn columns_fall_in_order(marks: [Mark], one: Int, other: Int, model_size: Int) {
+  require 0 <= one <= other <= marks.size
+  claim falls_on(marks, one, model_size) <= falls_on(marks, other, model_size)
+
+  prove marks[..other] == marks[..one] + marks[one..other]
+}
+
+// `compare` counts spoiled ideas a column at a time. From this column on, which falls on the idea
+// numbered `index`, that comes to the same as asking each idea.
+proof fn spoiled_ideas_have_errors(
+  marks: [Mark],
+  column: Int,
+  ideas: [Idea],
+  index: Int,
+  starts: [Int],
+  model_size: Int,
+) {
+  require tile(ideas, starts, model_size) and marks.filter_map(Mark.wanted).size == model_size
+  require 0 <= column <= marks.size and 0 <= index < ideas.size
+  require ideas[index].start
+    <= falls_on(marks, column, model_size)
+    < ideas[index].start + ideas[index].step.size()
+
+  spec place = marks[..column].filter_map(Mark.wanted).size
+  spec is_spoiled = has_error_before(column, ideas[index], marks, model_size)
+  claim ideas_spoiled(marks[column..], starts, place, is_spoiled) + Int(is_spoiled)
+    == ideas[index..].count(idea => has_error(idea, marks, model_size))
+
+  decreases marks.size - column
+
+  end = ideas[index].start + ideas[index].step.size()
+  prove every i in 0..ideas.size {
+    (if i < index { starts[i] < starts[index] })
+      and (if i > index { end <= starts[i] < model_size })
+  } by {
+    if i < index { ideas_are_in_order(ideas, starts, model_size, i, index) }
+    if i > index { ideas_are_in_order(ideas, starts, model_size, index, i) }
+    if i < ideas.size - 1 {
+      ideas_are_in_order(ideas, starts, model_size, i, ideas.size - 1)
+    }
+  }
+
+  if column == marks.size {
+    prove index == ideas.size - 1
+    prove is_spoiled == has_error(ideas[index], marks, model_size)
+    return
+  }
+
+  mark = marks[column]
+  prove marks == marks[..column] + [mark] + marks[column + 1..]
+  prove marks[..column + 1].filter_map(Mark.wanted).size == place + Int(mark is not :extra(_))
+  prove place + Int(mark is not :extra(_)) <= model_size
+  prove has_error_before(column + 1, ideas[index], marks, model_size)
+    == (is_spoiled or mark.is_error())
+  if mark is :extra(_) or not starts.has(place + 1) {
+    spoiled_ideas_have_errors(marks, column + 1, ideas, index, starts, model_size)
+    return
+  }
+
+  prove place + 1 == end and index + 1 < ideas.size
+  prove every other in 0..marks.size {
+    (falls_on(marks, other, model_size) < end) == (other <= column)
+  } by {
+    if other <= column {
+      columns_fall_in_order(marks, other, column, model_size)
+    } else {
+      columns_fall_in_order(marks, column + 1, other, model_size)
+    }
+  }
+
+  prove has_error(ideas[index], marks, model_size) == (is_spoiled or mark.is_error())
+  prove not has_error_before(column + 1, ideas[index + 1], marks, model_size)
+  spoiled_ideas_have_errors(marks, column + 1, ideas, index + 1, starts, model_size)
+}
+
+proof fn compare_counts_the_ideas(
+  marks: [Mark],
+  ideas: [Idea],
+  recipe: [Step],
+  starts: [Int],
+  model: [Dye],
+) {
+  require weaves(recipe, model, model.size) and marks.filter_map(Mark.wanted) == model
+  require ideas.map(idea => idea.step) == recipe and starts.size == recipe.size
+  require every i, idea in ideas {
+    idea.start == recipe[..i].sum(Step.size) and idea.start == starts[i]
+  }
+
+  claim if ideas.size > 0 {
+    ideas_spoiled(marks, starts, 0, false)
+      == ideas.count(idea => has_error(idea, marks, model.size))
+  }
+
+  steps_add_up(recipe, model, model.size)
+  if ideas.size > 0 {
+    spoiled_ideas_have_errors(marks, 0, ideas, 0, starts, model.size)
+  }
+}
+
 proof fn some_step_has_the_place(recipe: [Step], count: Int, place: Int) {
   require 0 <= count <= recipe.size and 0 <= place < recipe[..count].sum(Step.size)
   claim any i in 0..count {
