@@ -50,6 +50,33 @@ test "a block after an omission is carried, even if the strip is then made up to
   expect (found.errors(), found.blocks_carried(), found.ideas_carried()) == (2, 7, 6)
 }
 
+const repeated = "YKR YKR YKR YKR"
+
+test "one wrong color throughout costs its blocks and its first idea, but not the structure" {
+  expect judged("YBR YBR YBR YBR", shown: repeated) == (4, 8, "+-++")
+  expect judged("YWRB BRWY YWRBBRWY", shown: "YGRB BRGY YGRBBRGY") == (4, 12, "+-++++")
+  expect judged("WGR WBR RBW RGW", shown: "YGR YBR RBY RGY") == (4, 8, "-++++")
+}
+
+test "a stand-in spoils the first idea in which it appears, even a repeat" {
+  expect judged("YKR YBR YBR YBR", shown: repeated) == (3, 9, "+++-")
+}
+
+test "a stand-in spoils every idea that lays it as a single block" {
+  expect judged("YKRB KY", shown: "YGRB GY") == (2, 4, "+-++-+")
+}
+
+test "any other error spoils an idea that has a stand-in" {
+  expect judged("YBR YBR YBR YB", shown: repeated) == (5, 7, "+-+-")
+}
+
+test "a color that's also right, extra or put for a second color is no stand-in" {
+  expect judged("YYY YYY YYY YYY", shown: repeated) == (8, 4, "+---")
+  expect judged("YRR YRR YRR YRR", shown: repeated) == (4, 8, "+-+-")
+  expect judged("B YBR YBR YBR YBR", shown: repeated) == (5, 8, "--+-")
+  expect judged("YBB YBB YBB YBB", shown: repeated) == (8, 4, "+---")
+}
+
 test "every idea is carried only by an exact copy" (seen: Strip, answer: Strip) {
   if seen.is_empty() { return }
 
