@@ -36,15 +36,43 @@ pub spec fn has_error(idea: Idea, marks: [Mark], model_size: Int) -> Bool {
   }
 }
 
+// Every block of this color in the answer is paired with the same other color of the weaver's.
+pub spec fn stands_in(woven: Dye, wanted: Dye, marks: [Mark]) -> Bool {
+  marks.has(:changed(wanted, woven)) and every mark in marks {
+    if mark.woven() == some(woven) { mark == :changed(wanted, woven) }
+  }
+}
+
+// The idea copies a group, and this column has a stand-in that appeared in an earlier idea.
+pub spec fn is_excused(column: Int, idea: Idea, marks: [Mark], model_size: Int) -> Bool {
+  require 0 <= column < marks.size
+
+  idea.step is not :block(_)
+    and marks[column] is :changed(wanted, woven)
+    and stands_in(woven, wanted, marks)
+    and any earlier, mark in marks {
+      mark.woven() == some(woven) and falls_on(marks, earlier, model_size) < idea.start
+    }
+}
+
+pub spec fn is_lost(idea: Idea, marks: [Mark], model_size: Int) -> Bool {
+  any column, mark in marks {
+    mark is not :kept(_)
+      and idea.start <= falls_on(marks, column, model_size) < idea.start + idea.step.size()
+      and not is_excused(column, idea, marks, model_size)
+  }
+}
+
 pub fn score(model: Strip, answer: Strip) -> Score {
   claim result.marks == compare(model, answer, starts_of(shortest_recipe(model)))
   claim result.errors() == distance(model, answer)
   claim result.ideas.map(idea => idea.step) == shortest_recipe(model)
 
-  // Each idea begins where the one before it ends, and is carried just if it has no error.
+  // Each idea begins where the one before it ends, and is carried just if all its errors are
+  // excused.
   claim every i, idea in result.ideas { idea.start == shortest_recipe(model)[..i].sum(Step.size) }
   claim every idea in result.ideas {
-    idea.is_carried == not has_error(idea, result.marks, model.size)
+    idea.is_carried == not is_lost(idea, result.marks, model.size)
   }
 
   // An answer that stops early is lined up with the start. For any other, no way that's as good in

@@ -1,4 +1,6 @@
+import ./invent { invent }
 import ./letters { strip }
+import ./plan { plan }
 
 // Its recipe is three blocks, a reversal and a repeat.
 const model = "YGR RGY YGRRGY"
@@ -75,6 +77,18 @@ test "a color that's also right, extra or put for a second color is no stand-in"
   expect judged("YRR YRR YRR YRR", shown: repeated) == (4, 8, "+-+-")
   expect judged("B YBR YBR YBR YBR", shown: repeated) == (5, 8, "--+-")
   expect judged("YBB YBB YBB YBB", shown: repeated) == (8, 4, "+---")
+}
+
+test "a new color for an old one, throughout, loses no copy of a group that has it" (seed: u32) {
+  seen = invent(plan[Int(seed) % plan.size], seed)
+  unused = Dye.all.first_where(dye => not seen.has(dye)) else return
+  for forgotten in seen {
+    for idea in score(seen, seen.map(dye => dye.swapped(forgotten, unused))).ideas {
+      has_it = seen[idea.start..idea.start + idea.step.size()].has(forgotten)
+      is_copy = idea.step.size() > 1 and seen[..idea.start].has(forgotten)
+      expect idea.is_carried == (not has_it or is_copy)
+    }
+  }
 }
 
 test "every idea is carried only by an exact copy" (seen: Strip, answer: Strip) {

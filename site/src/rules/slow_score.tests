@@ -6,6 +6,7 @@ import ./letters { strip }
 import ./plan { plan }
 import ./recipe { shortest_recipe }
 import ./score { score }
+import ./step { Step }
 
 // Lists every way with just this many errors: pairs first, then extra blocks, then omitted ones.
 fn ways_with(errors: Int, model: [Dye], answer: [Dye]) -> List<List<Mark>> {
@@ -67,13 +68,38 @@ fn best_way(model: [Dye], answer: [Dye], sizes: [Int]) -> List<Mark> {
   }
 }
 
+fn is_stand_in(dye: Dye, marks: [Mark]) -> Bool {
+  uses = marks.filter(mark => mark.woven() == some(dye))
+  uses.all(mark => mark is :changed(_, _) and mark == uses[0])
+}
+
+fn are_carried(recipe: [Step], marks: [Mark]) -> List<Bool> {
+  var carried = List<Bool>(), met = Set<Dye>()
+  for i, own in by_idea(marks, recipe.map(Step.size)) {
+    var is_carried = true
+    for mark in own {
+      match mark {
+        :kept(_) => {}
+        :changed(_, dye) if is_stand_in(dye, marks) => {
+          if not met.has(dye) or recipe[i].size() == 1 { is_carried = false }
+          _ = met.add(dye)
+        }
+        else => is_carried = false
+      }
+    }
+
+    carried.push(is_carried)
+  }
+
+  carried
+}
+
 fn expect_slow_score(model: List<Dye>, answer: List<Dye>) {
-  sizes = shortest_recipe(model).map(step => step.size())
-  marks = best_way(model, answer, sizes)
+  recipe = shortest_recipe(model)
+  marks = best_way(model, answer, recipe.map(Step.size))
   found = score(model, answer)
   expect found.marks == marks
-  expect found.ideas.map(idea => idea.is_carried)
-    == by_idea(marks, sizes).map(own => own.all(mark => mark is :kept(_)))
+  expect found.ideas.map(idea => idea.is_carried) == are_carried(recipe, marks)
 }
 
 fn invented(seed: u32) -> List<Dye> { invent(plan[Int(seed) % plan.size], seed) }
@@ -87,6 +113,18 @@ test "an answer that skips any one step, or does it twice, is scored by the rule
     if model.size + step.size() <= 18 { expect_slow_score(model, model[..end] + model[start..]) }
     start = end
   }
+}
+
+test "an answer with wrong colors from some block on is scored by the rules" (
+  seed: u32,
+  from: Dye,
+  to: Dye,
+  start: u8,
+) {
+  model = invented(seed)
+  split = Int(start) % model.size
+  answer = model[..split] + model[split..].map(dye => if dye == from { to } else { dye })
+  expect_slow_score(model, answer)
 }
 
 // With so few colors, ties are common.
