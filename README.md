@@ -20,9 +20,6 @@ It's written in Stet, whose pages are experimental, and has been tried only in C
 
 SPEC.md doesn't settle these. Each says what the page does today, and what it could do instead.
 
-- **Is a structure carried if its colors are wrong?** Today it isn't. For gold-black-red four times,
-  gold-blue-red four times earns 2 of 4 ideas, and gold-black-red once earns 3. An idea could be
-  judged against the player's own earlier blocks instead.
 - **Should the charts allow for what else varies?** Steps rise through a cloth, so their chart also
   shows practice and tiredness. The chart of noticing mixes easy strips with hard ones, and one
   strip has no structure to notice. The plan could be shuffled, and like compared with like.
@@ -48,9 +45,15 @@ SPEC.md doesn't settle these. Each says what the page does today, and what it co
 - **Difficulty follows construction steps.** A step lays a block, repeats a group any number of
   times, reverses a group, or copies it with two colors exchanged. What counts is a strip's
   shortest recipe.
-- **An idea is a step of that recipe,** and is carried if no error falls among its blocks. An extra
-  block costs no block, but spoils the idea of the block after it, or the last idea if it's at the
-  end. If several recipes are equally short, the page uses the one whose later steps are longest.
+- **An idea is a step of that recipe.** An error among its blocks spoils it, except as the next rule
+  says, and otherwise it's carried. An extra block costs no block, but spoils the idea of the block
+  after it, or the last idea if it's at the end. If several recipes are equally short, the page uses
+  the one whose later steps are longest.
+- **One wrong color doesn't lose the structure.** Once the strips are lined up, a color in the answer
+  is a *stand-in* if every block of it is paired with one and the same other color of the weaver's.
+  It spoils the first idea in which it appears. After that it spoils an idea that lays a single
+  block, but not a repeat, reversal or recoloring. Its blocks are still errors, and aren't carried.
+  Stand-ins have no say in how the strips are lined up.
 - **Length varies separately from steps.** A cloth pairs each of 8, 12 and 16 blocks with each of
   4, 6 and 8 steps. All its strips get the same time for study.
 - **No pattern has a name or a meaning.** A strip is described only by its colors and its steps.
@@ -72,6 +75,8 @@ SPEC.md doesn't settle these. Each says what the page does today, and what it co
 
 - **A skipped step can't always be told from stopping early.** If what's left is exactly the start
   of the strip, it's read as stopping early, and the ideas after it are lost.
+- **A wrong color that the answer also uses for something else isn't excused.** One block of it that's
+  right, extra or in place of a second color is enough, and then it spoils every idea that it's in.
 
 ## What's proved
 
@@ -86,10 +91,11 @@ These hold for every call that returns. They're about values, and none says what
 - An answer that is the start of the strip is lined up with that start. For any other, no way that's
   as good in errors and blocks has more ideas without an error. Which is used of those that still
   tie is only tested, against a slow scorer that lists every way.
-- An idea is carried exactly when no error falls among its blocks, as the strips were lined up. A
-  carried idea's blocks are in the answer, side by side, and only an exact copy carries every idea.
-- An error costs at most one block and one idea, and one omitted block costs exactly one of each.
-  Nobody is credited with more blocks than they saw or wove.
+- An idea is carried exactly when it has no error but stand-ins that the rule excuses, and it lists
+  just those. Once they're put right, its blocks are in the answer, side by side. Only an exact copy
+  carries every idea.
+- No more blocks are lost than there are errors, and no more ideas. One omitted block costs exactly
+  one of each. Nobody is credited with more blocks than they saw or wove.
 
 **Steps and recipes**
 

@@ -9,9 +9,12 @@ import ./step { Step }
 
 part proofs/score
 
-// An idea is a step of the model's shortest recipe. Its blocks begin at `start`, and it's carried
-// if there's no error among them.
-pub data Idea { step: Step, start: Int, is_carried: Bool }
+// A color that the answer has only in place of one other color of the weaver's.
+pub data StandIn { woven: Dye, wanted: Dye }
+
+// An idea is a step of the model's shortest recipe. Its blocks begin at `start`. It's carried if
+// there's no error among them, or none but its `stand_ins`.
+pub data Idea { step: Step, start: Int, is_carried: Bool, stand_ins: List<StandIn> }
 
 pub data Score { marks: List<Mark>, ideas: List<Idea> }
 
@@ -63,6 +66,16 @@ pub spec fn is_lost(idea: Idea, marks: [Mark], model_size: Int) -> Bool {
   }
 }
 
+pub spec fn names_its_stand_ins(idea: Idea, marks: [Mark], model_size: Int) -> Bool {
+  every named: StandIn {
+    idea.stand_ins.has(named)
+      == (idea.is_carried and any column, mark in marks {
+        mark == :changed(named.wanted, named.woven)
+          and idea.start <= falls_on(marks, column, model_size) < idea.start + idea.step.size()
+      })
+  }
+}
+
 pub fn score(model: Strip, answer: Strip) -> Score {
   claim result.marks == compare(model, answer, starts_of(shortest_recipe(model)))
   claim result.errors() == distance(model, answer)
@@ -74,6 +87,9 @@ pub fn score(model: Strip, answer: Strip) -> Score {
   claim every idea in result.ideas {
     idea.is_carried == not is_lost(idea, result.marks, model.size)
   }
+
+  // A carried idea names just the stand-ins among its blocks, and a lost one names none.
+  claim every idea in result.ideas { names_its_stand_ins(idea, result.marks, model.size) }
 
   // An answer that stops early is lined up with the start. For any other, no way that's as good in
   // errors and blocks leaves more ideas without an error.
@@ -109,8 +125,14 @@ pub fn score(model: Strip, answer: Strip) -> Score {
   recipe = shortest_recipe(model)
   marks = compare(model, answer, starts_of(recipe))
   proof kept_blocks_are_in_both(marks)
-  errors = error_places(marks, model.size)
-  ideas = judge_ideas(recipe, errors)
+  slips = find_slips(marks, model.size)
+  ideas = judge_ideas(recipe, slips)
+  prove every idea in ideas {
+    idea.is_carried == not is_lost(idea, marks, model.size)
+      and names_its_stand_ins(idea, marks, model.size)
+  } by {
+    slips_tell_all(idea, slips, marks, model.size)
+  }
 
   Score { marks, ideas }
 }
@@ -120,38 +142,68 @@ fn starts_of(recipe: [Step]) -> List<Int> {
   List.filled_by(recipe.size, i => recipe[..i].sum(Step.size))
 }
 
-// The block of the model that each error falls on.
-fn error_places(marks: [Mark], model_size: Int) -> List<Int> {
+// An error, and the block of the model that it falls on.
+data Slip { place: Int, stand_in: StandIn? }
+
+fn find_slips(marks: [Mark], model_size: Int) -> List<Slip> {
   claim result.size == marks.count(Mark.is_error)
   claim lists_errors(result, marks, marks.size, model_size)
 
-  var places = List<Int>(), place = 0
+  var slips = List<Slip>(), place = 0
   for column, mark in marks {
     invariant place == marks[..column].filter_map(Mark.wanted).size
+    invariant lists_errors(slips, marks, column, model_size)
 
-    if mark.is_error() { places.push(min(place, model_size - 1)) }
+    if mark.is_error() {
+      slips.push(Slip { place: min(place, model_size - 1), stand_in: as_stand_in(mark, marks) })
+    }
+
     if mark.wanted() is not none { place += 1 }
   }
 
-  places
+  slips
 }
 
-fn judge_ideas(recipe: [Step], errors: [Int]) -> List<Idea> {
+fn as_stand_in(mark: Mark, marks: [Mark]) -> StandIn? {
+  :changed(wanted, woven) = mark else return none
+  if marks.any(other => other.woven() == some(woven) and other != mark) { return none }
+
+  StandIn { woven, wanted }
+}
+
+fn judge_ideas(recipe: [Step], slips: [Slip]) -> List<Idea> {
   claim result.map(idea => idea.step) == recipe
-  claim result.count(idea => idea.is_carried) >= result.size - errors.size
+  claim result.count(idea => idea.is_carried) >= result.size - slips.size
   claim every i, idea in result { idea.start == recipe[..i].sum(Step.size) }
-  claim every idea in result {
-    idea.is_carried == not any at in errors { idea.start <= at < idea.start + idea.step.size() }
-  }
+  claim every idea in result { is_judged_by(idea, slips) }
 
   var ideas = List<Idea>(), start = 0
   for step in recipe {
-    invariant ideas.count(idea => idea.is_carried) >= ideas.size - errors.count(at => at < start)
+    invariant ideas.count(idea => idea.is_carried)
+      >= ideas.size - slips.count(it => it.place < start)
 
-    end = start + step.size()
-    ideas.push(Idea { step, start, is_carried: not errors.any(at => start <= at < end) })
-    start = end
+    ideas.push(judge_idea(step, start, slips))
+    start += step.size()
   }
 
   ideas
+}
+
+fn judge_idea(step: Step, start: Int, slips: [Slip]) -> Idea {
+  claim result.step == step and result.start == start and is_judged_by(result, slips)
+
+  var stand_ins = List<StandIn>()
+  for slip in slips {
+    if not (start <= slip.place < start + step.size()) { continue }
+
+    // A copy only passes on a wrong color, which has been paid for where it first appeared.
+    was_met = slips.any(it => it.place < start and it.stand_in == slip.stand_in)
+    if slip.stand_in is some(stand_in) and was_met and step is not :block(_) {
+      if not stand_ins.has(stand_in) { stand_ins.push(stand_in) }
+    } else {
+      return Idea { step, start, is_carried: false, stand_ins: [] }
+    }
+  }
+
+  Idea { step, start, is_carried: true, stand_ins }
 }

@@ -15,18 +15,76 @@ proof fn steps_add_up(recipe: [Step], strip: [Dye], count: Int) {
   }
 }
 
-// The places are those of the errors in the first `count` columns.
-spec fn lists_errors(places: [Int], marks: [Mark], count: Int, model_size: Int) -> Bool {
+spec fn is_slip_at(slip: Slip, marks: [Mark], column: Int, model_size: Int) -> Bool {
+  require 0 <= column < marks.size
+
+  marks[column].is_error()
+    and slip.place == falls_on(marks, column, model_size)
+    and slip.stand_in == as_stand_in(marks[column], marks)
+}
+
+// The slips are the errors in the first `count` columns.
+spec fn lists_errors(slips: [Slip], marks: [Mark], count: Int, model_size: Int) -> Bool {
   require count <= marks.size
 
   (every column in 0..count {
-    if marks[column].is_error() { places.has(falls_on(marks, column, model_size)) }
+    if marks[column].is_error() {
+      any slip in slips { is_slip_at(slip, marks, column, model_size) }
+    }
   })
-    and every place in places {
-      any column in 0..count {
-        marks[column].is_error() and falls_on(marks, column, model_size) == place
+    and every slip in slips {
+      any column in 0..count { is_slip_at(slip, marks, column, model_size) }
+    }
+}
+
+spec fn is_within(place: Int, idea: Idea) -> Bool {
+  idea.start <= place < idea.start + idea.step.size()
+}
+
+spec fn is_let_off(slip: Slip, idea: Idea, slips: [Slip]) -> Bool {
+  idea.step is not :block(_) and slip.stand_in is not none and any earlier in slips {
+    earlier.place < idea.start and earlier.stand_in == slip.stand_in
+  }
+}
+
+spec fn is_judged_by(idea: Idea, slips: [Slip]) -> Bool {
+  idea.is_carried == (every slip in slips {
+    if is_within(slip.place, idea) { is_let_off(slip, idea, slips) }
+  })
+    and every named: StandIn {
+      idea.stand_ins.has(named)
+        == (idea.is_carried
+          and any slip in slips { is_within(slip.place, idea) and slip.stand_in == some(named) })
+    }
+}
+
+proof fn let_off_means_excused(
+  slip: Slip,
+  column: Int,
+  idea: Idea,
+  slips: [Slip],
+  marks: [Mark],
+  model_size: Int,
+) {
+  require lists_errors(slips, marks, marks.size, model_size)
+  require 0 <= column < marks.size and is_slip_at(slip, marks, column, model_size)
+  claim is_let_off(slip, idea, slips) == is_excused(column, idea, marks, model_size)
+}
+
+proof fn slips_tell_all(idea: Idea, slips: [Slip], marks: [Mark], model_size: Int) {
+  require lists_errors(slips, marks, marks.size, model_size) and is_judged_by(idea, slips)
+  claim idea.is_carried == not is_lost(idea, marks, model_size)
+  claim names_its_stand_ins(idea, marks, model_size)
+
+  prove every slip in slips {
+    every column in 0..marks.size {
+      if is_slip_at(slip, marks, column, model_size) {
+        is_let_off(slip, idea, slips) == is_excused(column, idea, marks, model_size)
       }
     }
+  } by {
+    let_off_means_excused(slip, column, idea, slips, marks, model_size)
+  }
 }
 
 // The ideas cover the model from end to end, and begin at just these places.
@@ -170,6 +228,16 @@ proof fn some_step_has_the_place(recipe: [Step], count: Int, place: Int) {
   }
 }
 
+proof fn the_first_error_is_not_excused(column: Int, idea: Idea, marks: [Mark], model_size: Int) {
+  require marks.find_where(Mark.is_error) == some(column)
+  require is_within(falls_on(marks, column, model_size), idea)
+  claim not is_excused(column, idea, marks, model_size)
+
+  prove every later in column..marks.size { falls_on(marks, later, model_size) >= idea.start } by {
+    columns_fall_in_order(marks, column, later, model_size)
+  }
+}
+
 pub proof fn only_an_exact_copy_carries_every_idea(model: Strip, answer: Strip) {
   require not model.is_empty()
 
@@ -181,6 +249,13 @@ pub proof fn only_an_exact_copy_carries_every_idea(model: Strip, answer: Strip) 
   steps_add_up(recipe, model, model.size)
   if found.marks.find_where(Mark.is_error) is some(column) {
     some_step_has_the_place(recipe, recipe.size, falls_on(found.marks, column, model.size))
+    prove every idea in found.ideas {
+      if is_within(falls_on(found.marks, column, model.size), idea) {
+        is_lost(idea, found.marks, model.size)
+      }
+    } by {
+      the_first_error_is_not_excused(column, idea, found.marks, model.size)
+    }
   }
 }
 
@@ -199,24 +274,76 @@ pub spec fn appears_in(blocks: [Dye], strip: [Dye]) -> Bool {
   any end in blocks.size..=strip.size { strip[end - blocks.size..end] == blocks }
 }
 
-// Nobody is credited with an idea unless its blocks are in their answer, side by side.
+// The color that a block of the answer was meant for.
+pub spec fn meant(dye: Dye, stand_ins: [StandIn]) -> Dye {
+  stand_ins.first_where(it => it.woven == dye)?.wanted else dye
+}
+
+// Nobody is credited with an idea unless its blocks are in their answer, side by side, once the
+// stand-ins that it names are put right.
 pub proof fn a_carried_idea_was_woven(model: Strip, answer: Strip, index: Int) {
   require 0 <= index < score(model, answer).ideas.size
 
   spec idea = score(model, answer).ideas[index]
   claim if idea.is_carried {
-    appears_in(model[idea.start..idea.start + idea.step.size()], answer)
+    appears_in(
+      model[idea.start..idea.start + idea.step.size()],
+      answer.map(dye => meant(dye, idea.stand_ins)),
+    )
   }
 
   recipe = shortest_recipe(model)
   steps_add_up(recipe, model, model.size)
   marks = score(model, answer).marks
-  if idea.is_carried { is_copied_up_to(marks.size, idea, marks, model, answer) }
+  if idea.is_carried {
+    a_carried_idea_is_paired(idea, marks, model.size)
+    is_copied_up_to(
+      marks.size,
+      idea,
+      marks,
+      model,
+      answer,
+      answer.map(dye => meant(dye, idea.stand_ins)),
+    )
+  }
 }
 
-// Goes a column at a time. Partway through the idea, the answer ends with its blocks so far.
-proof fn is_copied_up_to(column: Int, idea: Idea, marks: [Mark], model: [Dye], answer: [Dye]) {
-  require lines_up(marks, model, answer) and not has_error(idea, marks, model.size)
+// Each of the idea's columns has a block of the answer that was meant for the weaver's.
+spec fn is_paired(idea: Idea, marks: [Mark], model_size: Int) -> Bool {
+  every column, mark in marks {
+    if is_within(falls_on(marks, column, model_size), idea) {
+      mark.woven() is some(dye) and mark.wanted() == some(meant(dye, idea.stand_ins))
+    }
+  }
+}
+
+proof fn a_carried_idea_is_paired(idea: Idea, marks: [Mark], model_size: Int) {
+  require idea.is_carried
+    and not is_lost(idea, marks, model_size)
+    and names_its_stand_ins(idea, marks, model_size)
+  claim is_paired(idea, marks, model_size)
+
+  prove every named in idea.stand_ins { stands_in(named.woven, named.wanted, marks) }
+  prove every column, mark in marks {
+    if is_within(falls_on(marks, column, model_size), idea) and mark is :changed(wanted, woven) {
+      idea.stand_ins.has(StandIn { woven, wanted })
+    }
+  }
+}
+
+// Goes a column at a time. Partway through the idea, the righted answer ends with its blocks so
+// far.
+proof fn is_copied_up_to(
+  column: Int,
+  idea: Idea,
+  marks: [Mark],
+  model: [Dye],
+  answer: [Dye],
+  righted: [Dye],
+) {
+  require lines_up(marks, model, answer) and is_paired(idea, marks, model.size)
+  require righted.size == answer.size
+    and every at, dye in answer { righted[at] == meant(dye, idea.stand_ins) }
   require 0 <= column <= marks.size
     and 0 <= idea.start
     and idea.start + idea.step.size() <= model.size
@@ -226,16 +353,19 @@ proof fn is_copied_up_to(column: Int, idea: Idea, marks: [Mark], model: [Dye], a
   spec j = marks[..column].filter_map(Mark.woven).size
   claim i <= model.size and j <= answer.size
   claim if idea.start <= i < end {
-    i - idea.start <= j and answer[j - (i - idea.start)..j] == model[idea.start..i]
+    i - idea.start <= j and righted[j - (i - idea.start)..j] == model[idea.start..i]
   }
 
-  claim if i >= end { appears_in(model[idea.start..end], answer) }
+  claim if i >= end { appears_in(model[idea.start..end], righted) }
 
   if column > 0 {
-    is_copied_up_to(column - 1, idea, marks, model, answer)
+    is_copied_up_to(column - 1, idea, marks, model, answer, righted)
     prove marks == marks[..column - 1] + [marks[column - 1]] + marks[column..]
     prove if idea.start <= falls_on(marks, column - 1, model.size) < end {
-      marks[column - 1].is_kept()
+      marks[column - 1] is :kept(_) | :changed(_, _)
+        and i == marks[..column - 1].filter_map(Mark.wanted).size + 1
+        and j == marks[..column - 1].filter_map(Mark.woven).size + 1
+        and righted[j - 1] == model[i - 1]
     }
   }
 }
