@@ -428,6 +428,45 @@ test "the review tells a wrong block from an extra one, and underlines each copi
   }
 }
 
+test "the review says which ideas were carried with a stand-in, and which it lost" {
+  tab = open_with_strips(1)
+
+  // A test's random numbers are the same on every run.
+  expect carry(tab) == strip("RGRGRGRG GRGRGRGR")
+  is_whole = each(true, false)
+  lay(tab, strip(if is_whole { "YGYGYGYG GYGYGYGY" } else { "YGYGYGYG GYGYGYG" }))
+  hand_in(tab)
+  expect tab.texts(css(".ideas .step")) == [
+    "Lay red",
+    "Lay green",
+    "Repeat the last 2 another 3 times Carried with gold for red",
+    if is_whole { "Reverse the last 8 Carried with gold for red" } else { "Reverse the last 8" },
+  ]
+  expect tab.count(css(".ideas .lost")) == (if is_whole { 1 } else { 2 })
+  expect tab.texts(css("#verdict"))
+    == ["You carried 8 of 16 blocks and {if is_whole { 3 } else { 2 }} of 4 ideas"]
+}
+
+test "a saved cloth is shown by today's rules for ideas" {
+  var attempts = sample_attempts()[..6].list()
+  attempts[2].answer = strip("YBR YBR YBR YBR")
+  attempts[4] = Attempt { model: strip("RWG GWR B G"), answer: strip("RWGG"), noticed: true }
+  attempts[5] = Attempt {
+    model: strip("YGRB BRGY YGRBBRGY"),
+    answer: strip("YGRB YGRBBRGY"),
+    noticed: true,
+  }
+
+  tab = open_with_saved(json.encode(chest_of([attempts])))
+  expect tab.texts(css(".cloth .ideas")).join(",").replace(" ideas", "")
+    == "4/4,4/4,3/4,5/6,3/6,5/6"
+  expect drawn(tab, ".cloth li:nth-child(5) .band") == strip("RWGG")
+  expect tab.count(css(".cloth li:nth-child(5) .band > :nth-child(8) .hole")) == 1
+  for place in 5..=8 {
+    expect tab.count(css(".cloth li:last-child .band > :nth-child({place}) .hole")) == 1
+  }
+}
+
 test "each cloth on the shelf has its own pace, and opens its own results" {
   var chest = chest_of([sample_attempts(), []])
   chest.set_pace(:quick)

@@ -57,6 +57,10 @@
   color: var(--wrong);
 }
 
+.stand-ins {
+  display: block;
+}
+
 .so-far {
   display: grid;
   grid-template-columns: repeat(16, minmax(0, 1.7rem));

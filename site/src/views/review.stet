@@ -6,7 +6,7 @@ import ../rules/compare { Mark }
 import ../rules/dye { Dye, spell }
 import ../rules/score { Idea }
 import ./block { Block, Gap }
-import ./words { describe_errors, describe_step }
+import ./words { describe_errors, describe_stand_ins, describe_step }
 
 pub view Review(attempt: Attempt) {
   live score = attempt.score()
@@ -34,7 +34,9 @@ pub view Review(attempt: Attempt) {
         }
       </h3>
       <p>
-        "Each step is an idea, which you carried if you wove it without an error. No fewer steps can make this strip."
+        "Each step is an idea, which you carried if you wove it without an error. "
+        "A repeat, reversal or recoloring may also keep a wrong color from an earlier step, if you only ever used that color in place of the same one. "
+        "No fewer steps can make this strip."
       </p>
     </hgroup>
     <ol class="ideas">
@@ -80,7 +82,12 @@ view IdeaRow(idea: Idea, model: [Dye]) {
     <span class="outcome" role="img" aria-label={if idea.is_carried { "Carried" } else { "Lost" }}>
       <Icon name={if idea.is_carried { icons.check } else { icons.x }}/>
     </span>
-    <span class="step">{describe_step(idea.step, model[..idea.start])}</span>
+    <span class="step">
+      {describe_step(idea.step, model[..idea.start])}
+      if not idea.stand_ins.is_empty() {
+        " " <small class="stand-ins muted">"Carried {describe_stand_ins(idea.stand_ins)}"</small>
+      }
+    </span>
     <span class="so-far">
       for i, dye in model[..idea.start + idea.step.size()] key i {
         <span

@@ -1,6 +1,6 @@
 // The page's words for a pattern say only how it's made, and never give it a name or a meaning.
 import ../rules/dye { Dye }
-import ../rules/score { Score }
+import ../rules/score { Score, StandIn }
 import ../rules/step { Step }
 
 pub fn describe_dyes(group: [Dye], one: Dye, other: Dye) -> Text {
@@ -20,6 +20,11 @@ pub fn describe_step(step: Step, woven: [Dye]) -> Text {
     :recolor(group, one, other) =>
       "Recolor the last {group}, {describe_dyes(woven[woven.size - group..], one, other)}"
   }
+}
+
+// Such as "with blue for black".
+pub fn describe_stand_ins(stand_ins: [StandIn]) -> Text {
+  "with " + stand_ins.map(it => "{it.woven.name} for {it.wanted.name}").join(" and ")
 }
 
 // Such as "2 errors: 1 wrong, 1 left out".

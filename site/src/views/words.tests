@@ -17,6 +17,14 @@ test "a recoloring is described by the dyes in its group, and not those before i
     == "Recolor the last 3, gold and red swapped"
 }
 
+test "an idea's stand-ins are each named once, with the player's color first" {
+  shown = strip("YKR YKR YKR YKR")
+  expect describe_stand_ins(score(shown, strip("YBR YBR YBR YBR")).ideas[3].stand_ins)
+    == "with blue for black"
+  expect describe_stand_ins(score(shown, strip("YBW YBW YBW YBW")).ideas[3].stand_ins)
+    == "with blue for black and white for red"
+}
+
 test "errors are counted by kind" {
   found = score(strip("YGRBKW YGRBKW"), strip("RBKW YKRBKWW"))
   expect describe_errors(found) == "4 errors: 1 wrong, 2 left out, 1 extra"
