@@ -282,6 +282,43 @@ test "the charts split the same strips by length, by steps and by what was notic
   expect tab.texts(css("#finding")) == ["Steps weighed on you more than length did"]
 }
 
+// Opens a finished cloth that has just the first so many quarters of each strip.
+fn open_with_quarters(quarters: [Int]) -> BrowserTab {
+  var attempts = sample_attempts()
+  for i, edit attempt in attempts {
+    attempt.answer = attempt.model[..attempt.model.size * quarters[i] / 4]
+  }
+
+  open_with_saved(json.encode(chest_of([attempts])))
+}
+
+fn bars(tab: BrowserTab) -> Text { tab.texts(css("#by-length dd, #by-steps dd")).join(" ") }
+
+test "a cloth with no more than half of each strip is too little to tell by" {
+  quarters = each(0, 2)
+  tab = open_with_quarters(List.filled(9, quarters))
+  expect bars(tab) == List.filled(6, "{quarters * 25}%").join(" ")
+  expect tab.texts(css("#finding")) == ["Too little came across to tell what weighed on you"]
+}
+
+test "three quarters of every strip blames neither length nor steps" {
+  tab = open_with_quarters(List.filled(9, 3))
+  expect bars(tab) == "75% 75% 75% 75% 75% 75%"
+  expect tab.texts(css("#finding")) == ["Neither length nor steps weighed you down"]
+}
+
+test "forgetting only the longest, hardest strip blames both length and steps" {
+  tab = open_with_quarters([4, 4, 4, 4, 4, 4, 0, 4, 4])
+  expect bars(tab) == "100% 100% 67% 100% 100% 56%"
+  expect tab.texts(css("#finding")) == ["Length and steps weighed on you about equally"]
+}
+
+test "carrying only the easy strips blames steps, however low the other bars are" {
+  tab = open_with_quarters([4, 4, 4, 0, 0, 0, 0, 0, 0])
+  expect bars(tab) == "33% 33% 33% 100% 0% 0%"
+  expect tab.texts(css("#finding")) == ["Steps weighed on you more than length did"]
+}
+
 test "what the player says they noticed reaches the chart" {
   tab = open_with_strips(8)
   _ = carry(tab)
