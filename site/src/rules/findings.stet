@@ -46,7 +46,7 @@ fn tally_where(cloth: Cloth, is_counted: fn(Attempt) -> Bool) -> Tally {
 }
 
 // What made strips harder to carry.
-pub type Burden = nothing_dropped | neither | steps | length | both
+pub type Burden = nothing_dropped | too_little | neither | steps | length | both
 
 // A smaller gap, in percentage points, can come from a single block.
 const least_gap = 5
@@ -55,10 +55,16 @@ const least_gap = 5
 spec fn drop(bars: [Tally]) -> Int? { (try bars.first()?.percent()) - (try bars.last()?.percent()) }
 
 pub fn Findings.burden(self) -> Burden {
-  claim if result != :nothing_dropped
+  spec are_all_low = every bar in @by_length + @by_steps {
+    if bar.percent() is some(percent) { percent < 55 }
+  }
+
+  claim if result != :nothing_dropped { (result == :too_little) == are_all_low }
+  claim if result is not :nothing_dropped | :too_little
       and (drop(@by_length), drop(@by_steps)) is (some(length), some(steps)) {
     (result == :neither) == (length < 5 and steps < 5)
-      and (result == :both) == (length >= 5 and steps >= 5 and -5 < length - steps < 5)
+      and (result == :both)
+        == (length >= 5 and steps >= 5 and length < 2 * steps and steps < 2 * length)
       and (if result == :steps { steps > length })
       and (if result == :length { length > steps })
   }

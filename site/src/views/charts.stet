@@ -6,6 +6,7 @@ import ../rules/tally { Tally }
 
 table headline(burden: Burden) -> Str {
   :nothing_dropped => "You didn't drop a single block"
+  :too_little      => "Too little came across to tell what weighed on you"
   :neither         => "Neither length nor steps weighed you down"
   :steps           => "Steps weighed on you more than length did"
   :length          => "Length weighed on you more than steps did"

@@ -33,6 +33,35 @@ pub proof fn nothing_dropped_means_every_block_carried(cloth: Cloth) {
   full_bars_make_a_full_total(Findings(cloth).by_steps)
 }
 
+spec fn is_half_lost(attempt: Attempt) -> Bool {
+  2 * score(attempt.model, attempt.answer).blocks_carried() <= attempt.model.size
+}
+
+// Nobody who lost half of every strip is told what did or didn't weigh on them.
+pub proof fn half_of_each_strip_is_too_little(cloth: Cloth) {
+  require not cloth.strips.is_empty() and cloth.strips.all(is_half_lost)
+
+  spec found = Findings(cloth)
+  claim found.burden() == :too_little
+
+  prove every i, bar in found.by_length { 2 * bar.blocks_carried <= bar.blocks } by {
+    halves_add_up(cloth.strips.filter(it => it.model.size == lengths[i]))
+  }
+
+  prove every i, bar in found.by_steps { 2 * bar.blocks_carried <= bar.blocks } by {
+    halves_add_up(cloth.strips.filter(it => shortest_recipe(it.model).size == step_counts[i]))
+  }
+
+  halves_add_up(cloth.strips)
+  nothing_dropped_means_every_block_carried(cloth)
+}
+
+proof fn halves_add_up(strips: [Attempt]) {
+  require strips.all(is_half_lost)
+  claim 2 * strips.sum(it => score(it.model, it.answer).blocks_carried())
+    <= strips.sum(it => it.model.size)
+}
+
 proof fn full_bars_make_a_full_total(bars: [Tally]) {
   spec carried = bars.sum(bar => bar.blocks_carried)
   claim carried <= bars.sum(bar => bar.blocks)
