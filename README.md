@@ -23,9 +23,6 @@ SPEC.md doesn't settle these. Each says what the page does today, and what it co
 - **Should the charts allow for what else varies?** Steps rise through a cloth, so their chart also
   shows practice and tiredness. The chart of noticing mixes easy strips with hard ones, and one
   strip has no structure to notice. The plan could be shuffled, and like compared with like.
-- **Should the headline be more careful?** Forgetting only the longest, hardest strip is blamed on
-  steps, and carrying nothing gets "Neither length nor steps weighed you down". Random guesses carry
-  about 40% of the blocks, which the bars don't show.
 - **Should a reload keep the strip?** It empties the loom without asking, and lets a player swap a
   strip that they've forgotten for a new one. The page could save the strip and the loom.
 - **Should one damaged cloth hide the others?** All are set aside together, and the page has no way
@@ -59,9 +56,13 @@ SPEC.md doesn't settle these. Each says what the page does today, and what it co
 - **No pattern has a name or a meaning.** A strip is described only by its colors and its steps.
   The figures on the blocks are there so that nobody has to go by color alone.
 - **The weaver's strip is out of sight whenever you can weave it,** except in practice.
-- A chart's bar is the share of blocks carried, to the nearest percent. The headline blames length
-  or steps if that chart's last bar is at least 5 points below its first. If both are, it blames
-  the larger fall, or both if they're less than 5 points apart.
+- A chart's bar is the share of blocks carried, to the nearest percent, and its *fall* is its first
+  bar less its last. The headline is the first of these that fits, by the percentages shown:
+  1. No block was dropped.
+  2. All six bars for length and steps are under 55%, so too little came across to tell.
+  3. Both falls are under 5 points, and neither is blamed.
+  4. Both are at least 5, and the larger is less than twice the smaller, so both are blamed.
+  5. The larger fall is blamed.
 - A loom has room for two blocks more than the strip. A copy that wouldn't fit is refused whole.
 - The browser keeps the cloth in progress and the last 12 finished ones. A strip that isn't yet sewn
   on is replaced by a new one after a reload, or if another tab changes the cloth.
@@ -126,7 +127,8 @@ These hold for every call that returns. They're about values, and none says what
 - Each bar counts just the strips with its length, its steps or its answer about noticing, and each
   chart's strips and blocks add up to the cloth's.
 - The headline says that no block was dropped exactly when none was, and otherwise follows the rule
-  above. Its wording, and each bar's label, are only tested.
+  above. It says that too little came across whenever half or more of every strip was lost. Its
+  wording, and each bar's label, are only tested.
 
 **What's saved**
 

@@ -48,8 +48,11 @@ fn tally_where(cloth: Cloth, is_counted: fn(Attempt) -> Bool) -> Tally {
 // What made strips harder to carry.
 pub type Burden = nothing_dropped | too_little | neither | steps | length | both
 
-// A smaller gap, in percentage points, can come from a single block.
-const least_gap = 5
+// A smaller fall, in percentage points, can come from a single block.
+const least_fall = 5
+
+// A lower bar isn't far from what random guesses carry.
+const least_telling_percent = 55
 
 // How many points a chart's last bar is below its first.
 spec fn drop(bars: [Tally]) -> Int? { (try bars.first()?.percent()) - (try bars.last()?.percent()) }
@@ -70,18 +73,24 @@ pub fn Findings.burden(self) -> Burden {
   }
 
   if @by_steps.all(it => it.blocks_carried == it.blocks) { return :nothing_dropped }
+  if are_low(@by_length) and are_low(@by_steps) { return :too_little }
 
   (length_cost, steps_cost) = (fall(@by_length), fall(@by_steps))
-  if max(length_cost, steps_cost) < least_gap { return :neither }
-  if min(length_cost, steps_cost) >= least_gap and (length_cost - steps_cost).abs() < least_gap {
-    return :both
-  }
+  (smaller, larger) = (min(length_cost, steps_cost), max(length_cost, steps_cost))
+  if larger < least_fall { return :neither }
+  if smaller >= least_fall and larger < 2 * smaller { return :both }
 
   if steps_cost > length_cost { :steps } else { :length }
 }
 
+fn are_low(tallies: [Tally]) -> Bool {
+  tallies.filter_map(Tally.percent).all(percent => percent < least_telling_percent)
+}
+
 // How many percentage points were lost from the first tally to the last.
 fn fall(tallies: [Tally]) -> Int {
+  claim if drop(tallies) is some(points) { result == points }
+
   percents = tallies.filter_map(Tally.percent)
   (percents.first() else 0) - (percents.last() else 0)
 }

@@ -53,7 +53,22 @@ pub proof fn half_of_each_strip_is_too_little(cloth: Cloth) {
   }
 
   halves_add_up(cloth.strips)
-  nothing_dropped_means_every_block_carried(cloth)
+  prove cloth.strips.sum(it => it.model.size) > 0 by { prove cloth.strips[0].model.size == 8 }
+  each_chart_adds_up_to_the_cloth(cloth)
+  prove found.by_steps.sum(bar => bar.blocks_carried) < found.by_steps.sum(bar => bar.blocks)
+  half_bars_are_too_little(found)
+}
+
+proof fn half_bars_are_too_little(found: Findings) {
+  require every bar in found.by_length { 2 * bar.blocks_carried <= bar.blocks }
+  require every bar in found.by_steps { 2 * bar.blocks_carried <= bar.blocks }
+  require found.by_steps.sum(bar => bar.blocks_carried) < found.by_steps.sum(bar => bar.blocks)
+  claim found.burden() == :too_little
+
+  full_bars_make_a_full_total(found.by_steps)
+  prove every bar in found.by_length + found.by_steps {
+    if bar.percent() is some(percent) { percent <= 50 }
+  }
 }
 
 proof fn halves_add_up(strips: [Attempt]) {
