@@ -282,6 +282,11 @@ test "the charts split the same strips by length, by steps and by what was notic
   expect tab.texts(css("#finding")) == ["Steps weighed on you more than length did"]
 }
 
+test "the words beside the charts say what random guesses carry" {
+  tab = open_with_strips(9)
+  expect tab.has_text(css("#finding + p"), "Random guesses carry about 40% of the blocks.")
+}
+
 // Opens a finished cloth that has just the first so many quarters of each strip.
 fn open_with_quarters(quarters: [Int]) -> BrowserTab {
   var attempts = sample_attempts()

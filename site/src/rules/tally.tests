@@ -1,4 +1,8 @@
+import random
+import ./dye { Dye }
+import ./invent { invent }
 import ./letters { strip }
+import ./plan { plan }
 
 fn percent_of(model: Str, answer: Str) -> Int? {
   tally([Attempt { model: strip(model), answer: strip(answer), noticed: true }]).percent()
@@ -10,4 +14,17 @@ test "a share is rounded to the nearest percent, and a half goes up" {
   expect percent_of("YGR", "Y") == 33
   expect percent_of("YGR", "YG") == 67
   expect percent_of("YGRBKWGY", "Y") == 13
+}
+
+test "random guesses carry about 40% of the blocks, as the page says" {
+  var rng = random.new(1), attempts = List<Attempt>()
+  for seed in 0..20 * plan.size {
+    model = invent(plan[seed % plan.size], seed)
+    var answer = List<Dye>()
+    for _ in model { answer.push(Dye.all[rng.below(Dye.all.size)]) }
+    attempts.push(Attempt { model, answer, noticed: false })
+  }
+
+  percent = tally(attempts).percent() else panic("there were strips")
+  expect 35 <= percent < 45
 }

@@ -19,7 +19,8 @@ pub view Charts(cloth: Cloth) {
   <hgroup>
     <h3 id="finding">{headline(@findings.burden())}</h3>
     <p>
-      "Each bar is the share of blocks that you carried. Nine strips give a hint, and not a measurement."
+      "Each bar is the share of blocks that you carried. Random guesses carry about 40% of the blocks. "
+      "Nine strips give a hint, and not a measurement."
     </p>
   </hgroup>
   <div class="charts">
