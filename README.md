@@ -16,18 +16,6 @@ It's written in Stet, whose pages are experimental, and has been tried only in C
     stet test --thorough --scripts    # runs the tests, a few of them in Chromium
     stet release                      # writes the site to site/dist
 
-## Open questions
-
-SPEC.md doesn't settle these. Each says what the page does today, and what it could do instead.
-
-- **Should the charts allow for what else varies?** Steps rise through a cloth, so their chart also
-  shows practice and tiredness. The chart of noticing mixes easy strips with hard ones, and one
-  strip has no structure to notice. The plan could be shuffled, and like compared with like.
-- **Should a reload keep the strip?** It empties the loom without asking, and lets a player swap a
-  strip that they've forgotten for a new one. The page could save the strip and the loom.
-- **Should one damaged cloth hide the others?** All are set aside together, and the page has no way
-  to bring them back. It could keep those that it can read.
-
 ## The rules
 
 - **An answer is judged by its final list of blocks,** however it was entered.
@@ -46,11 +34,11 @@ SPEC.md doesn't settle these. Each says what the page does today, and what it co
   says, and otherwise it's carried. An extra block costs no block, but spoils the idea of the block
   after it, or the last idea if it's at the end. If several recipes are equally short, the page uses
   the one whose later steps are longest.
-- **One wrong color doesn't lose the structure.** Once the strips are lined up, a color in the answer
-  is a *stand-in* if every block of it is paired with one and the same other color of the weaver's.
-  It spoils the first idea in which it appears. After that it spoils an idea that lays a single
-  block, but not a repeat, reversal or recoloring. Its blocks are still errors, and aren't carried.
-  Stand-ins have no say in how the strips are lined up.
+- **One wrong color doesn't lose the structure.** Once the strips are lined up, a color in the
+  answer is a *stand-in* if every block of it is paired with one and the same other color of the
+  weaver's. It spoils the first idea in which it appears. After that it spoils an idea that lays a
+  single block, but not a repeat, reversal or recoloring. Its blocks are still errors, and aren't
+  carried. Stand-ins have no say in how the strips are lined up.
 - **Length varies separately from steps.** A cloth pairs each of 8, 12 and 16 blocks with each of
   4, 6 and 8 steps. All its strips get the same time for study.
 - **No pattern has a name or a meaning.** A strip is described only by its colors and its steps.
@@ -66,6 +54,8 @@ SPEC.md doesn't settle these. Each says what the page does today, and what it co
 - A loom has room for two blocks more than the strip. A copy that wouldn't fit is refused whole.
 - The browser keeps the cloth in progress and the last 12 finished ones. A strip that isn't yet sewn
   on is replaced by a new one after a reload, or if another tab changes the cloth.
+- Only the strips and answers are saved, and never their scores, so an earlier cloth is shown by
+  today's rules.
 - **A cloth is discarded, shelved or sewn to only as the player saw it.** If another tab has changed
   it since, as while "Start over?" is open, it's kept, and the page says so.
 - What's saved is ignored as a whole if any strip lacks the plan's length or steps, or if
@@ -76,8 +66,18 @@ SPEC.md doesn't settle these. Each says what the page does today, and what it co
 
 - **A skipped step can't always be told from stopping early.** If what's left is exactly the start
   of the strip, it's read as stopping early, and the ideas after it are lost.
-- **A wrong color that the answer also uses for something else isn't excused.** One block of it that's
-  right, extra or in place of a second color is enough, and then it spoils every idea that it's in.
+- **A wrong color that the answer also uses for something else isn't excused.** One block of it
+  that's right, extra or in place of a second color is enough, and then it spoils every idea that
+  it's in.
+- **The charts don't allow for what else varies.** Steps rise through a cloth, so their chart also
+  shows practice and tiredness. The chart of noticing mixes easy strips with hard ones, and one
+  strip has no structure to notice.
+- **The bars don't allow for luck.** Random guesses carry about 40% of the blocks, as the words
+  beside the charts say.
+- **A reload empties the loom without asking,** and lets a player swap a strip that they've
+  forgotten for a new one.
+- **One damaged cloth hides the others.** All are set aside together, and the page has no way to
+  bring them back.
 
 ## What's proved
 
