@@ -152,7 +152,6 @@ fn find_slips(marks: [Mark], model_size: Int) -> List<Slip> {
   var slips = List<Slip>(), place = 0
   for column, mark in marks {
     invariant place == marks[..column].filter_map(Mark.wanted).size
-    invariant lists_errors(slips, marks, column, model_size)
 
     if mark.is_error() {
       slips.push(Slip { place: min(place, model_size - 1), stand_in: as_stand_in(mark, marks) })

@@ -168,6 +168,5 @@ proof fn one_more_mark(marks: [Mark], mark: Mark, starts: [Int], place: Int, is_
   if marks.first() is some(first) {
     stays = first.leaves_spoiled(is_spoiled, starts.has(place + 1))
     one_more_mark(marks[1..], mark, starts, place + Int(first is not :extra(_)), stays)
-    prove (marks + [mark])[1..] == marks[1..] + [mark]
   }
 }

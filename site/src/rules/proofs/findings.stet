@@ -55,7 +55,6 @@ pub proof fn half_of_each_strip_is_too_little(cloth: Cloth) {
   halves_add_up(cloth.strips)
   prove cloth.strips.sum(it => it.model.size) > 0 by { prove cloth.strips[0].model.size == 8 }
   each_chart_adds_up_to_the_cloth(cloth)
-  prove found.by_steps.sum(bar => bar.blocks_carried) < found.by_steps.sum(bar => bar.blocks)
   half_bars_are_too_little(found)
 }
 
@@ -65,7 +64,6 @@ proof fn half_bars_are_too_little(found: Findings) {
   require found.by_steps.sum(bar => bar.blocks_carried) < found.by_steps.sum(bar => bar.blocks)
   claim found.burden() == :too_little
 
-  full_bars_make_a_full_total(found.by_steps)
   prove every bar in found.by_length + found.by_steps {
     if bar.percent() is some(percent) { percent <= 50 }
   }

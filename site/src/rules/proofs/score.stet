@@ -58,19 +58,6 @@ spec fn is_judged_by(idea: Idea, slips: [Slip]) -> Bool {
     }
 }
 
-proof fn let_off_means_excused(
-  slip: Slip,
-  column: Int,
-  idea: Idea,
-  slips: [Slip],
-  marks: [Mark],
-  model_size: Int,
-) {
-  require lists_errors(slips, marks, marks.size, model_size)
-  require 0 <= column < marks.size and is_slip_at(slip, marks, column, model_size)
-  claim is_let_off(slip, idea, slips) == is_excused(column, idea, marks, model_size)
-}
-
 proof fn slips_tell_all(idea: Idea, slips: [Slip], marks: [Mark], model_size: Int) {
   require lists_errors(slips, marks, marks.size, model_size) and is_judged_by(idea, slips)
   claim idea.is_carried == not is_lost(idea, marks, model_size)
@@ -82,8 +69,6 @@ proof fn slips_tell_all(idea: Idea, slips: [Slip], marks: [Mark], model_size: In
         is_let_off(slip, idea, slips) == is_excused(column, idea, marks, model_size)
       }
     }
-  } by {
-    let_off_means_excused(slip, column, idea, slips, marks, model_size)
   }
 }
 
@@ -99,16 +84,6 @@ spec fn tile(ideas: [Idea], starts: [Int], model_size: Int) -> Bool {
     })
 }
 
-proof fn ideas_are_in_order(ideas: [Idea], starts: [Int], model_size: Int, one: Int, other: Int) {
-  require tile(ideas, starts, model_size) and 0 <= one < other < ideas.size
-  claim ideas[one].start + ideas[one].step.size() <= ideas[other].start
-  decreases other
-
-  if one < other - 1 {
-    ideas_are_in_order(ideas, starts, model_size, one, other - 1)
-  }
-}
-
 spec fn has_error_before(column: Int, idea: Idea, marks: [Mark], model_size: Int) -> Bool {
   require column <= marks.size
 
@@ -116,13 +91,6 @@ spec fn has_error_before(column: Int, idea: Idea, marks: [Mark], model_size: Int
     marks[earlier].is_error()
       and idea.start <= falls_on(marks, earlier, model_size) < idea.start + idea.step.size()
   }
-}
-
-proof fn columns_fall_in_order(marks: [Mark], one: Int, other: Int, model_size: Int) {
-  require 0 <= one <= other <= marks.size
-  claim falls_on(marks, one, model_size) <= falls_on(marks, other, model_size)
-
-  prove marks[..other] == marks[..one] + marks[one..other]
 }
 
 // `compare` counts spoiled ideas a column at a time. From this column on, which falls on the idea
@@ -152,44 +120,17 @@ proof fn spoiled_ideas_have_errors(
   prove every i in 0..ideas.size {
     (if i < index { starts[i] < starts[index] })
       and (if i > index { end <= starts[i] < model_size })
-  } by {
-    if i < index { ideas_are_in_order(ideas, starts, model_size, i, index) }
-    if i > index { ideas_are_in_order(ideas, starts, model_size, index, i) }
-    if i < ideas.size - 1 {
-      ideas_are_in_order(ideas, starts, model_size, i, ideas.size - 1)
-    }
   }
 
-  if column == marks.size {
-    prove index == ideas.size - 1
-    prove is_spoiled == has_error(ideas[index], marks, model_size)
-    return
-  }
+  if column == marks.size { return }
 
   mark = marks[column]
-  prove marks == marks[..column] + [mark] + marks[column + 1..]
   prove marks[..column + 1].filter_map(Mark.wanted).size == place + Int(mark is not :extra(_))
-  prove place + Int(mark is not :extra(_)) <= model_size
-  prove has_error_before(column + 1, ideas[index], marks, model_size)
-    == (is_spoiled or mark.is_error())
   if mark is :extra(_) or not starts.has(place + 1) {
     spoiled_ideas_have_errors(marks, column + 1, ideas, index, starts, model_size)
     return
   }
 
-  prove place + 1 == end and index + 1 < ideas.size
-  prove every other in 0..marks.size {
-    (falls_on(marks, other, model_size) < end) == (other <= column)
-  } by {
-    if other <= column {
-      columns_fall_in_order(marks, other, column, model_size)
-    } else {
-      columns_fall_in_order(marks, column + 1, other, model_size)
-    }
-  }
-
-  prove has_error(ideas[index], marks, model_size) == (is_spoiled or mark.is_error())
-  prove not has_error_before(column + 1, ideas[index + 1], marks, model_size)
   spoiled_ideas_have_errors(marks, column + 1, ideas, index + 1, starts, model_size)
 }
 
@@ -232,10 +173,6 @@ proof fn the_first_error_is_not_excused(column: Int, idea: Idea, marks: [Mark], 
   require marks.find_where(Mark.is_error) == some(column)
   require is_within(falls_on(marks, column, model_size), idea)
   claim not is_excused(column, idea, marks, model_size)
-
-  prove every later in column..marks.size { falls_on(marks, later, model_size) >= idea.start } by {
-    columns_fall_in_order(marks, column, later, model_size)
-  }
 }
 
 pub proof fn only_an_exact_copy_carries_every_idea(model: Strip, answer: Strip) {
@@ -323,7 +260,6 @@ proof fn a_carried_idea_is_paired(idea: Idea, marks: [Mark], model_size: Int) {
     and names_its_stand_ins(idea, marks, model_size)
   claim is_paired(idea, marks, model_size)
 
-  prove every named in idea.stand_ins { stands_in(named.woven, named.wanted, marks) }
   prove every column, mark in marks {
     if is_within(falls_on(marks, column, model_size), idea) and mark is :changed(wanted, woven) {
       idea.stand_ins.has(StandIn { woven, wanted })
