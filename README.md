@@ -67,8 +67,8 @@ It's written in Stet, whose pages are experimental, and has been tried only in C
 - **A skipped step can't always be told from stopping early.** If what's left is exactly the start
   of the strip, it's read as stopping early, and the ideas after it are lost.
 - **A wrong color that the answer also uses for something else isn't excused.** One block of it
-  that's right, extra or in place of a second color is enough, and then it spoils every idea that
-  it's in.
+  that's right, extra or in place of a second color is enough. Each of its errors then spoils its
+  own idea, so that one block can make a difference of several ideas.
 - **The charts don't allow for what else varies.** Steps rise through a cloth, so their chart also
   shows practice and tiredness. The chart of noticing mixes easy strips with hard ones, and one
   strip has no structure to notice.
