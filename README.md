@@ -3,7 +3,8 @@
 A memory game. You're an apprentice in a weavers' courtyard in Bonwire. Study an invented strip,
 cross the courtyard, and weave it again from memory. Nine strips make a cloth, which shows how many
 blocks and how many ideas you carried, and how that changed with length, with complexity, and with
-whether you noticed a structure.
+whether you noticed a structure. Or choose a *paired cloth*, which shows you the structure of four
+strips and not of four others like them, to measure what seeing it is worth.
 
 At the loom, lay blocks one at a time, or add a copy of the bracketed group with **Repeat**,
 **Reverse** or **Recolor**. A group runs from the block that you pick to the last one woven.
@@ -39,28 +40,62 @@ It's written in Stet, whose pages are experimental, and has been tried only in C
   weaver's. It spoils the first idea in which it appears. After that it spoils an idea that lays a
   single block, but not a repeat, reversal or recoloring. Its blocks are still errors, and aren't
   carried. Stand-ins have no say in how the strips are lined up.
-- **Length varies separately from steps.** A cloth pairs each of 8, 12 and 16 blocks with each of
-  4, 6 and 8 steps. All its strips get the same time for study.
+- **Length varies separately from steps.** A cloth of nine has each of 8, 12 and 16 blocks with each
+  of 4, 6 and 8 steps. All of a cloth's strips get the same time for study.
 - **No pattern has a name or a meaning.** A strip is described only by its colors and its steps.
   The figures on the blocks are there so that nobody has to go by color alone.
 - **The weaver's strip is out of sight whenever you can weave it,** except in practice.
-- A chart's bar is the share of blocks carried, to the nearest percent, and its *fall* is its first
-  bar less its last. The headline is the first of these that fits, by the percentages shown:
+- A chart's bar is the share of blocks carried, to the nearest percent, but it shows 99% and not
+  100% if a block was lost, and 1% and not 0% if one was carried.
+- A chart's *fall* is its first bar less its last. The headline of a cloth of nine is the first of
+  these that fits, by the percentages shown:
   1. No block was dropped.
   2. All six bars for length and steps are under 55%, so too little came across to tell.
   3. Both falls are under 5 points, and neither is blamed.
   4. Both are at least 5, and the larger is less than twice the smaller, so both are blamed.
   5. The larger fall is blamed.
 - A loom has room for two blocks more than the strip. A copy that wouldn't fit is refused whole.
-- The browser keeps the cloth in progress and the last 12 finished ones. A strip that isn't yet sewn
-  on is replaced by a new one after a reload, or if another tab changes the cloth.
+- **A cloth's kind and pace are fixed once a strip is sewn on,** and carry over to the next cloth. A
+  newcomer starts with a cloth of nine. Once that's finished, and until it's shelved, it offers a
+  paired one.
+- The browser keeps the cloth in progress and the last 12 finished ones, of either kind. A strip
+  that isn't yet sewn on is replaced by a new one after a reload, or if another tab changes the
+  cloth, its kind or its pace.
 - Only the strips and answers are saved, and never their scores, so an earlier cloth is shown by
-  today's rules.
+  today's rules. One that was saved with no kind is a cloth of nine.
 - **A cloth is discarded, shelved or sewn to only as the player saw it.** If another tab has changed
   it since, as while "Start over?" is open, it's kept, and the page says so.
-- What's saved is ignored as a whole if any strip lacks the plan's length or steps, or if
-  the shelf has an unfinished cloth or more than 12. The page never saves such a thing. It says that
-  it's starting afresh, and its next save moves that text to the key `chest.unread`.
+- What's saved is ignored as a whole if any strip differs from its plan in length, steps or guide,
+  if a pair's second strip is its first again, or if the shelf has an unfinished cloth or more than
+  12. The page never saves such a thing. It says that it's starting afresh, and its next save moves
+  that text to the key `chest.unread`.
+
+### A paired cloth
+
+| Strips | Blocks | Steps | Guided |
+|-|-|-|-|
+| 1, 2 | 12 | 6 | 2 |
+| 3, 4 | 16 | 6 | 3 |
+| 5, 6 | 12 | 8 | 5 |
+| 7, 8 | 16 | 8 | 8 |
+
+- **Every guided strip is set against a plain one** of the same length, steps and pace. It counts as
+  guided exactly if it was studied with a guide.
+- **A pair's second strip is never its first, even with the colors changed.** That means changed one
+  for one: a strip that merges two of the first's colors is a different strip.
+- **A guide shows the very recipe that the strip is scored by:** each repeat, reversal or
+  recoloring, the group that it copies, and any colors exchanged. A screen reader gets it in words.
+  None of it is there while the player crosses or weaves. Block size and time are as on a plain strip.
+- The page shows a sample guide before the first strip, and says before each whether it's guided.
+  It asks about noticing only after a plain strip, and only those are in the chart of noticing.
+- The headline is the first of these that fits, by the percentages shown:
+  1. The sides differ by 9 blocks or more, and it says by how many.
+  2. Both bars are under 55%, so too little came across to tell.
+  3. Both are at least 95%, so the strips were too easy. It suggests the next quicker pace, if any.
+  4. There's no clear difference.
+- If the browser keeps two or more finished paired cloths at a cloth's pace, that one included, its
+  result also has the bars and pairs over all of them, with no headline. A finished cloth counts
+  before it's shelved, so there can be 13.
 
 ## Limits
 
