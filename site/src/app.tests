@@ -315,7 +315,7 @@ test "three quarters of every strip blames neither length nor steps" {
 test "forgetting only the longest, hardest strip blames both length and steps" {
   tab = open_with_quarters([4, 4, 4, 4, 4, 4, 0, 4, 4])
   expect bars(tab) == "100% 100% 67% 100% 100% 56%"
-  expect tab.texts(css("#finding")) == ["Length and steps weighed on you about equally"]
+  expect tab.texts(css("#finding")) == ["Both length and steps weighed on you"]
 }
 
 test "carrying only the easy strips blames steps, however low the other bars are" {

@@ -10,7 +10,7 @@ table headline(burden: Burden) -> Str {
   :neither         => "Neither length nor steps weighed you down"
   :steps           => "Steps weighed on you more than length did"
   :length          => "Length weighed on you more than steps did"
-  :both            => "Length and steps weighed on you about equally"
+  :both            => "Both length and steps weighed on you"
 }
 
 pub view Charts(cloth: Cloth) {
