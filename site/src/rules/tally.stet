@@ -36,19 +36,32 @@ pub fn tally(attempts: [Attempt]) -> Tally {
   total
 }
 
-// The share of blocks carried, to the nearest percent. It's none if there were no strips.
+// The share of blocks carried, as a bar shows it. It's none if there were no strips.
 pub fn Tally.percent(self) -> Int? {
   claim (result is none) == (@blocks == 0)
 
-  // It's within half a point of the true share, and a half rounds up.
+  // It's within half a point of the true share, and a half rounds up. But 1 stands for any smaller
+  // share too, and 99 for any larger one.
   claim if result is some(percent) {
+    (percent == 1 or (2 * percent - 1) * @blocks <= 200 * @blocks_carried)
+      and (percent == 99 or 200 * @blocks_carried < (2 * percent + 1) * @blocks)
+  }
+
+  // In as few blocks as one cloth has, it's always the nearest percent.
+  claim if result is some(percent) and @blocks <= 112 {
     (2 * percent - 1) * @blocks <= 200 * @blocks_carried < (2 * percent + 1) * @blocks
   }
 
-  // In as few blocks as a cloth has, rounding never hides a lost block, or the only one carried.
-  claim if result is some(percent) and @blocks <= 108 {
+  // Rounding never hides a lost block, or the only one carried.
+  claim if result is some(percent) {
     (percent == 100) == (@blocks_carried == @blocks) and (percent == 0) == (@blocks_carried == 0)
   }
 
-  if @blocks == 0 { none } else { (@blocks_carried * 100 + @blocks / 2) / @blocks }
+  if @blocks == 0 { return none }
+
+  nearest = (@blocks_carried * 100 + @blocks / 2) / @blocks
+  if nearest == 100 and @blocks_carried < @blocks { return 99 }
+  if nearest == 0 and @blocks_carried > 0 { return 1 }
+
+  nearest
 }

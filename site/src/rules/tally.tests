@@ -16,6 +16,13 @@ test "a share is rounded to the nearest percent, and a half goes up" {
   expect percent_of("YGRBKWGY", "Y") == 13
 }
 
+test "a share is 100% or 0% only if every block or none was carried" {
+  percents = [0, 1, 3, 4, 220, 221, 223, 224].filter_map(
+    blocks_carried => Tally { blocks: 224, blocks_carried }.percent()
+  )
+  expect percents == [0, 1, 1, 2, 98, 99, 99, 100]
+}
+
 test "random guesses carry about 40% of the blocks, as the page says" {
   var rng = random.new(1), attempts = List<Attempt>()
   for seed in 0..20 * plan.size {
