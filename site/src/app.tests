@@ -4,7 +4,7 @@ import ./player { carry, drawn, follow, hand_in, lay, on_loom, open_with_saved, 
 import ./rules/cloth { Attempt }
 import ./rules/dye { Dye, spell }
 import ./rules/letters { strip }
-import ./rules/plan { plan }
+import ./rules/plan { plan_of_nine }
 import ./rules/recipe { shortest_recipe }
 import ./rules/sample { chest_of, sample_attempts }
 
@@ -203,7 +203,7 @@ test "a saved cloth that doesn't follow the plan is ignored" {
 
 test "a saved cloth with the plan's lengths, but not its steps, is ignored" {
   strips =
-    plan.map(it => Attempt { model: List.filled(it.length, :red), answer: [], noticed: true })
+    plan_of_nine.map(it => Attempt { model: List.filled(it.length, :red), answer: [], noticed: true })
   cloth = `{"pace":"quick","strips":` + json.encode(strips) + "}"
   tab = open_with_saved(each(`{"cloth":` + cloth + "}", `{"finished":[` + cloth + "]}"))
   expect tab.is_visible("Strip 1 of 9") and tab.count(css(".shelf")) == 0

@@ -1,6 +1,7 @@
 // What a player does and sees, for the page's tests.
 import json
 import test_tabs { BrowserTab, css, open_tab, wait }
+import ./rules/cloth { Attempt }
 import ./rules/dye { Dye }
 import ./rules/sample { chest_of, sample_attempts }
 import ./rules/step { Step }
@@ -73,4 +74,10 @@ pub fn open_with_saved(text: Str) -> BrowserTab {
 pub fn open_with_strips(count: Int, finished_cloths: Int = 0) -> BrowserTab {
   attempts = List.filled(finished_cloths, sample_attempts()) + [sample_attempts()[..count]]
   open_with_saved(json.encode(chest_of(attempts)))
+}
+
+// A cloth as the page saved it before there were kinds or guides.
+pub fn saved_before_kinds(pace: Str, attempts: [Attempt]) -> Text {
+  strips = attempts.map(it => json.fill(`{"model":?,"answer":?,"noticed":?}`, it.model, it.answer, it.noticed))
+  "\{\"pace\":\"{pace}\",\"strips\":[{strips.join(",")}]}"
 }

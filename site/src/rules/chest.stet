@@ -1,7 +1,7 @@
 // All that the page saves: the cloth being woven, and the finished ones, newest first.
 import json { Json }
 import ./cloth { Attempt, Cloth, Pace }
-import ./invent { meets }
+import ./plan { Kind }
 
 pub const max_finished = 12
 
@@ -23,10 +23,10 @@ pub fn Chest.new() -> Chest { Chest {} }
 
 // `seen` is the cloth that the strip was woven for, which another tab may have changed since.
 pub fn Chest.sew(edit self, attempt: Attempt, seen: Cloth) -> Bool {
-  spec is_next = seen.next_assignment() is some(next) and meets(attempt.model, next)
+  spec is_next = seen.next_assignment() is some(next) and attempt.fits(next)
   claim result == (old @cloth == seen and is_next)
   claim @cloth.strips == (if result { seen.strips + [attempt] } else { old @cloth.strips })
-  claim @cloth.pace == old @cloth.pace
+  claim @cloth.pace == old @cloth.pace and @cloth.kind == old @cloth.kind
 
   if @cloth != seen { return false }
 
@@ -35,10 +35,12 @@ pub fn Chest.sew(edit self, attempt: Attempt, seen: Cloth) -> Bool {
 
 pub fn Chest.set_pace(edit self, pace: Pace) { @cloth.set_pace(pace) }
 
+pub fn Chest.set_kind(edit self, kind: Kind) { @cloth.set_kind(kind) }
+
 // A cloth that isn't finished is thrown away, but only if it's the one that the player has `seen`.
 pub fn Chest.start_cloth(edit self, seen: Cloth) -> Bool {
   claim result == (old @cloth == seen)
-  claim @cloth == (if result { Cloth(seen.pace) } else { old @cloth })
+  claim @cloth == (if result { Cloth(seen.pace, kind: seen.kind) } else { old @cloth })
 
   // The earlier cloths stay, in order, and the oldest goes only to make room for a thirteenth.
   claim if not (result and seen.is_finished()) {
@@ -56,6 +58,6 @@ pub fn Chest.start_cloth(edit self, seen: Cloth) -> Bool {
     @finished.truncate(max_finished)
   }
 
-  @cloth = Cloth(@cloth.pace)
+  @cloth = Cloth(@cloth.pace, kind: @cloth.kind)
   true
 }

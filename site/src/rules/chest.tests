@@ -1,4 +1,4 @@
-import ./sample { cloth_of, sample_attempts }
+import ./sample { chest_of, cloth_of, exact_pairs, sample_attempts }
 
 test "a full chest gives up its oldest cloth" {
   var chest = Chest {}, attempts = sample_attempts()
@@ -26,4 +26,16 @@ test "a saved shelf is read only if it has at most twelve cloths" {
   whole = cloth_of(sample_attempts())
   expect can_read_shelf(List.filled(12, whole))
   expect not can_read_shelf(List.filled(13, whole))
+}
+
+test "a paired cloth is finished at eight strips, and is shelved beside cloths of nine" {
+  count = each(7, 8)
+  expect can_read_shelf([cloth_of(sample_attempts()), cloth_of(exact_pairs()[..count])])
+    == (count == 8)
+}
+
+test "the kind carries over, whether the last cloth is shelved or discarded" {
+  var chest = chest_of([exact_pairs()[..each(3, 8)]])
+  expect chest.start_cloth(copy chest.cloth)
+  expect chest.cloth == Cloth(:steady, kind: :paired)
 }

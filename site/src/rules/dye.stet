@@ -21,5 +21,32 @@ pub fn Dye.swapped(self, one: Dye, other: Dye) -> Dye {
   if self == one { other } else if self == other { one } else { self }
 }
 
+// Whether one strip is the other, perhaps with its colors changed one for one.
+pub fn is_same_pattern(one: [Dye], other: [Dye]) -> Bool {
+  claim result == (one.size == other.size and every i in 0..one.size {
+    every j in 0..i { (one[i] == one[j]) == (other[i] == other[j]) }
+  })
+
+  if one.size != other.size { return false }
+
+  for i in 0..one.size {
+    for j in 0..i {
+      if (one[i] == one[j]) != (other[i] == other[j]) { return false }
+    }
+  }
+
+  true
+}
+
+// No way of giving each color a different one of its own can disguise a strip.
+pub proof fn new_colors_make_no_new_pattern(strip: [Dye], changed: [Dye], change: fn(Dye) -> Dye) {
+  require changed == strip.map(change)
+  require every one: Dye {
+    every other: Dye { one == other or change(one) != change(other) }
+  }
+
+  claim is_same_pattern(strip, changed)
+}
+
 // A strip in words, as a screen reader says it.
 pub fn spell(blocks: [Dye]) -> Text { blocks.map(dye => dye.name).join(", ") }

@@ -1,13 +1,15 @@
 // Invents strips by following random steps. Random steps often make something simpler than they
 // meant to, so a strip is kept only if its shortest recipe is as long as was asked.
 import random
-import ./dye { Dye, Strip }
+import ./dye { Dye, Strip, is_same_pattern }
 import ./plan { Assignment }
 import ./recipe { shortest_recipe }
 import ./step { Step }
 
 pub fn meets(strip: Strip, assignment: Assignment) -> Bool {
-  strip.size == assignment.length and shortest_recipe(strip).size == assignment.steps
+  strip.size == assignment.length
+    and shortest_recipe(strip).size == assignment.steps
+    and not (assignment.unlike is some(other) and is_same_pattern(other, strip))
 }
 
 pub fn invent(assignment: Assignment, seed: Int) -> Strip {

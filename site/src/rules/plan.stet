@@ -1,13 +1,23 @@
-// The nine strips of a cloth. Each length meets each number of steps, so that the effect of one can
-// be told from the effect of the other.
+// The strips that each kind of cloth asks for.
+import json { Json }
+import ./dye { Strip }
 
-pub data Assignment { length: Int, steps: Int }
+// `unlike` is a strip that this one mustn't be, in any colors. The cloth fills it in.
+pub data Assignment { length: Int, steps: Int, is_guided: Bool = false, unlike: Strip? = none }
+
+pub table Kind | label: Str    | plan: [Assignment] {
+  nine         | "Nine strips" | plan_of_nine
+  paired       | "Paired"      | plan_of_pairs
+}
+
+pub Kind is Json
 
 pub const lengths: List<Int> = [8, 12, 16]
 pub const step_counts: List<Int> = [4, 6, 8]
 
-// The steps rise, while the lengths come in a different order each time.
-pub const plan: List<Assignment> = [
+// Each length meets each number of steps, so that the effect of one can be told from the effect of
+// the other. The steps rise, while the lengths come in a different order each time.
+pub const plan_of_nine: List<Assignment> = [
   Assignment { length: 8, steps: 4 },
   Assignment { length: 16, steps: 4 },
   Assignment { length: 12, steps: 4 },
@@ -21,11 +31,32 @@ pub const plan: List<Assignment> = [
 
 claim every length in lengths {
   every steps in step_counts {
-    plan.count(it => it.length == length and it.steps == steps) == 1
+    plan_of_nine.count(it => it.length == length and it.steps == steps) == 1
   }
 }
 
-claim every i in 1..plan.size { plan[i - 1].steps <= plan[i].steps }
+claim every i in 1..plan_of_nine.size { plan_of_nine[i - 1].steps <= plan_of_nine[i].steps }
+claim every assignment in plan_of_nine { not assignment.is_guided }
+
+pub const plan_of_pairs: List<Assignment> = [
+  Assignment { length: 12, steps: 6 },
+  Assignment { length: 12, steps: 6, is_guided: true },
+  Assignment { length: 16, steps: 6, is_guided: true },
+  Assignment { length: 16, steps: 6 },
+  Assignment { length: 12, steps: 8, is_guided: true },
+  Assignment { length: 12, steps: 8 },
+  Assignment { length: 16, steps: 8 },
+  Assignment { length: 16, steps: 8, is_guided: true },
+]
+
+// The two strips of a pair differ only in the guide.
+claim every pair in 0..4 {
+  plan_of_pairs[2 * pair + 1]
+    == Assignment { ..plan_of_pairs[2 * pair], is_guided: not plan_of_pairs[2 * pair].is_guided }
+}
+
+// Practice favors neither side: their places in the cloth add up to the same.
+claim range_list(0, plan_of_pairs.size).sum(i => if plan_of_pairs[i].is_guided { i } else { -i }) == 0
 
 // Length has no say in this.
 pub table difficulty(steps: Int) -> Str {

@@ -1,12 +1,14 @@
-// A whole cloth, scored by hand. Each comment has the blocks carried, and then the ideas.
+// Whole cloths, scored by hand.
 import ./chest { Chest }
-import ./cloth { Attempt, Cloth }
+import ./cloth { Attempt, Cloth, Pace }
 import ./letters { strip }
+import ./plan { Kind }
 
 fn attempt(model: Str, answer: Str, noticed: Bool = true) -> Attempt {
   Attempt { model: strip(model), answer: strip(answer), noticed }
 }
 
+// Each comment has the blocks carried, and then the ideas.
 pub fn sample_attempts() -> List<Attempt> {
   [
     attempt("YGGY YGGY", "YGGY YGGY"),                      // 8 of 8, 4 of 4
@@ -21,8 +23,31 @@ pub fn sample_attempts() -> List<Attempt> {
   ]
 }
 
-pub fn cloth_of(attempts: [Attempt]) -> Cloth {
-  var cloth = Cloth(:steady)
+fn exact(model: Str, is_guided: Bool = false) -> Attempt {
+  Attempt { model: strip(model), answer: strip(model), noticed: false, is_guided }
+}
+
+// A whole paired cloth, with no errors.
+pub fn exact_pairs() -> List<Attempt> {
+  [
+    exact("GYRB BRYG GYRB"),
+    exact("WKRG WKRG GRKW", is_guided: true),
+    exact("YGRB YKRB BRKY BRGY", is_guided: true),
+    exact("YGRB BRGY YGRB BRGY"),
+    exact("GK YRBWY YWBRY", is_guided: true),
+    exact("RYGBK KBGYR WG"),
+    exact("RYGBKW WKBGYR BGYR"),
+    exact("KWBYGR KWBYGR RGYB", is_guided: true),
+  ]
+}
+
+// A cloth is paired if it begins with twelve blocks.
+fn kind_for(attempts: [Attempt]) -> Kind {
+  if attempts.first()?.model.size == some(12) { :paired } else { :nine }
+}
+
+pub fn cloth_of(attempts: [Attempt], pace: Pace = :steady) -> Cloth {
+  var cloth = Cloth(pace, kind: kind_for(attempts))
   for next in attempts {
     if not cloth.sew(next) { panic("the sample doesn't follow the plan") }
   }
@@ -35,6 +60,7 @@ pub fn chest_of(cloths: [List<Attempt>]) -> Chest {
   var chest = Chest()
   for attempts in cloths {
     _ = chest.start_cloth(copy chest.cloth)
+    chest.set_kind(kind_for(attempts))
     for next in attempts {
       if not chest.sew(next, copy chest.cloth) { panic("the sample doesn't follow the plan") }
     }

@@ -1,6 +1,6 @@
 import ./invent { invent }
 import ./letters { strip }
-import ./plan { plan }
+import ./plan { plan_of_nine }
 
 // Its recipe is three blocks, a reversal and a repeat.
 const model = "YGR RGY YGRRGY"
@@ -80,7 +80,7 @@ test "a color that's also right, extra or put for a second color is no stand-in"
 }
 
 test "a new color for an old one, throughout, loses no copy of a group that has it" (seed: u32) {
-  seen = invent(plan[Int(seed) % plan.size], seed)
+  seen = invent(plan_of_nine[Int(seed) % plan_of_nine.size], seed)
   unused = Dye.all.first_where(dye => not seen.has(dye)) else return
   for forgotten in seen {
     for idea in score(seen, seen.map(dye => dye.swapped(forgotten, unused))).ideas {

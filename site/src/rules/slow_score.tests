@@ -3,7 +3,7 @@ import ./compare { Mark }
 import ./dye { Dye }
 import ./invent { invent }
 import ./letters { strip }
-import ./plan { plan }
+import ./plan { plan_of_nine }
 import ./recipe { shortest_recipe }
 import ./score { score }
 import ./step { Step }
@@ -102,7 +102,7 @@ fn expect_slow_score(model: List<Dye>, answer: List<Dye>) {
   expect found.ideas.map(idea => idea.is_carried) == are_carried(recipe, marks)
 }
 
-fn invented(seed: u32) -> List<Dye> { invent(plan[Int(seed) % plan.size], seed) }
+fn invented(seed: u32) -> List<Dye> { invent(plan_of_nine[Int(seed) % plan_of_nine.size], seed) }
 
 test "an answer that skips any one step, or does it twice, is scored by the rules" (seed: u32) {
   model = invented(seed)

@@ -2,7 +2,7 @@ import random
 import ./dye { Dye }
 import ./invent { invent }
 import ./letters { strip }
-import ./plan { plan }
+import ./plan { plan_of_nine }
 
 fn percent_of(model: Str, answer: Str) -> Int? {
   tally([Attempt { model: strip(model), answer: strip(answer), noticed: true }]).percent()
@@ -25,8 +25,8 @@ test "a share is 100% or 0% only if every block or none was carried" {
 
 test "random guesses carry about 40% of the blocks, as the page says" {
   var rng = random.new(1), attempts = List<Attempt>()
-  for seed in 0..20 * plan.size {
-    model = invent(plan[seed % plan.size], seed)
+  for seed in 0..20 * plan_of_nine.size {
+    model = invent(plan_of_nine[seed % plan_of_nine.size], seed)
     var answer = List<Dye>()
     for _ in model { answer.push(Dye.all[rng.below(Dye.all.size)]) }
     attempts.push(Attempt { model, answer, noticed: false })

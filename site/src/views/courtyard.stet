@@ -2,7 +2,6 @@
 // growing on the wall between them.
 import ../rules/cloth { Cloth }
 import ../rules/dye { Dye }
-import ../rules/plan { plan }
 import ./band { Bands, band_length }
 import ./block { block_height, ground_color }
 import ./people { Seated, Standing }
@@ -43,8 +42,8 @@ pub view Courtyard(spot: Spot, cloth: Cloth) {
 
 view Hanging(cloth: Cloth) {
   <g transform="translate(535 72) scale(0.48)">
-    <rect width={band_length} height={plan.size * block_height} fill="#f6ead2"/>
-    for row in 1..plan.size {
+    <rect width={band_length} height={cloth.kind.plan.size * block_height} fill="#f6ead2"/>
+    for row in 1..cloth.kind.plan.size {
       <path
         d="M0 {row * block_height}h{band_length}"
         stroke="#b99f72"

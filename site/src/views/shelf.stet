@@ -2,7 +2,6 @@
 import ../game
 import ../rules/chest { max_finished }
 import ../rules/cloth { Cloth }
-import ../rules/plan { plan }
 import ./band { Bands, band_length }
 import ./block { block_height }
 import ./charts { Charts }
@@ -17,7 +16,7 @@ pub view Shelf(cloths: [Cloth]) {
     <div class="shelf">
       for i, cloth in cloths key i {
         <button on.click={game.look_back(cloth)}>
-          <svg viewBox="0 0 {band_length} {plan.size * block_height}" aria-hidden="true">
+          <svg viewBox="0 0 {band_length} {cloth.strips.size * block_height}" aria-hidden="true">
             <Bands cloth={cloth}/>
           </svg>
           <span>{describe_totals(cloth)}</span>

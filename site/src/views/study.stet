@@ -2,7 +2,7 @@
 import ../game
 import ../rules/cloth { Pace }
 import ../rules/dye { Strip }
-import ../rules/plan { Assignment, difficulty, plan }
+import ../rules/plan { Assignment, difficulty }
 import ./block { Swatch }
 import ./frame { CoveredModel, Model }
 
@@ -12,7 +12,7 @@ pub view Ready(assignment: Assignment) {
   <section class="panel">
     <header>
       <hgroup>
-        <h2>"Strip {@sewn + 1} of {plan.size}"</h2>
+        <h2>"Strip {@sewn + 1} of {game.cloth.kind.plan.size}"</h2>
         <p id="assignment">
           <strong>"{difficulty(assignment.steps)}: "</strong>
           "{assignment.length} blocks, made in {assignment.steps} steps."

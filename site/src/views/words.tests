@@ -1,6 +1,6 @@
 import ../rules/invent { invent }
 import ../rules/letters { strip }
-import ../rules/plan { plan }
+import ../rules/plan { plan_of_nine }
 import ../rules/score { score }
 
 expect describe_step(:block(:red), []) == "Lay red"
@@ -31,7 +31,7 @@ test "errors are counted by kind" {
 }
 
 test "an invented strip is described only by how it's made" (seed: u32) {
-  model = invent(plan[Int(seed) % plan.size], seed)
+  model = invent(plan_of_nine[Int(seed) % plan_of_nine.size], seed)
   how = "Lay Repeat Reverse Recolor the last twice another times in place of and swapped"
   for idea in score(model, []).ideas {
     for word in describe_step(idea.step, model[..idea.start]).replace(",", "").words() {
