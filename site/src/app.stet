@@ -21,7 +21,7 @@ claim never uses Apprentice.hand_in except [game.sew]
 
 // Practice shows two looms, which leaves no room for the courtyard.
 live spot: Spot? = match game.stage {
-  :ready | :studying(_) | :looking_back(_) => :by_weaver
+  :ready | :studying(_, _) | :looking_back(_) => :by_weaver
   :crossing(_) => :walking
   :weaving(_) | :reviewing(_) => :at_own_loom
   :practicing(_) => none
@@ -64,7 +64,7 @@ view Stage() {
     } else {
       <Finished/>
     }
-    :studying(model) => <Study model={model}/>
+    :studying(model, _) => <Study model={model}/>
     :crossing(length) => <Crossing length={length}/>
     :weaving(length) => <Weave length={length}/>
     :reviewing(attempt) => <Review attempt={attempt}/>

@@ -38,7 +38,7 @@ pub fn uncover() {
   bench.clear()
   @seconds_studied = 0
   @uncovered_for = @cloth
-  @apprentice.study(invent(assignment, Random.below(1_000_000_000)))
+  @apprentice.study(invent(assignment, Random.below(1_000_000_000)), assignment.is_guided)
 }
 
 pub fn cross() { @apprentice.cross() }
@@ -77,7 +77,7 @@ pub fn start_cloth(seen: Cloth) {
 // Another tab may have sewn this strip's place, or changed the pace that it was studied at.
 fn hear_other_tab() {
   if @cloth == @uncovered_for { return }
-  if @stage is :studying(_) | :crossing(_) | :weaving(_) { set_strip_aside() }
+  if @stage is :studying(_, _) | :crossing(_) | :weaving(_) { set_strip_aside() }
 }
 
 fn set_strip_aside() {
@@ -87,7 +87,7 @@ fn set_strip_aside() {
 }
 
 task time_the_study {
-  run while @stage is :studying(_)
+  run while @stage is :studying(_, _)
 
   while @seconds_left != some(0) {
     await sleep(1s)

@@ -1,13 +1,14 @@
 // Where the player is, what's on their loom, and the strip that they're trying to carry.
 import ./cloth { Attempt, Cloth }
 import ./dye { Strip }
+import ./guide { Guide, guide_to }
 import ./lesson { Lesson }
 import ./loom { Loom }
 
 // A stage holds all that the page may draw of the weaver's strip.
 pub type Stage =
   | ready
-  | studying(model: Strip)
+  | studying(model: Strip, guide: Guide?)
   | crossing(length: Int)
   | weaving(length: Int)
   | reviewing(Attempt)
@@ -15,33 +16,48 @@ pub type Stage =
   | looking_back(Cloth)
 
 // The model is private, so other files see it only through the stage, or by handing in an answer.
-pub type Apprentice { pub readonly stage: Stage, pub readonly loom: Loom, model: Strip }
-  claim if @stage is :studying(shown) { shown == @model }
+pub type Apprentice {
+  pub readonly stage: Stage,
+  pub readonly loom: Loom,
+  pub readonly is_guided: Bool,
+  model: Strip,
+}
+  claim if @stage is :studying(shown, guide) {
+    shown == @model and (if @is_guided { guide == guide_to(@model) } else { guide is none })
+  }
   claim if @stage is :crossing(length) | :weaving(length) { length == @model.size }
   // Nothing is woven until the player has crossed the courtyard.
-  claim if @stage is :studying(_) | :crossing(_) {
+  claim if @stage is :studying(_, _) | :crossing(_) {
     @loom.blocks.is_empty() and @loom.room == @model.size + 2
   }
   // There's no second look at a strip, and no going back to it once it's been handed in.
   claim every method except [study] {
     @model == old @model
-      and (if @stage is :studying(_) { old @stage is :studying(_) })
-      and (if @stage is :crossing(_) { old @stage is :studying(_) | :crossing(_) })
+      and @is_guided == old @is_guided
+      and (if @stage is :studying(_, _) { old @stage is :studying(_, _) })
+      and (if @stage is :crossing(_) { old @stage is :studying(_, _) | :crossing(_) })
       and (if @stage is :weaving(_) { old @stage is :crossing(_) | :weaving(_) })
   }
 
-pub fn Apprentice.new() -> Apprentice { Apprentice { stage: :ready, loom: Loom(0), model: [] } }
+pub fn Apprentice.new() -> Apprentice {
+  Apprentice { stage: :ready, loom: Loom(0), is_guided: false, model: [] }
+}
 
-pub fn Apprentice.study(edit self, model: Strip) {
-  claim @stage == :studying(model)
+pub fn Apprentice.study(edit self, model: Strip, is_guided: Bool) {
+  claim @stage is :studying(shown, guide) and shown == model and (guide is not none) == is_guided
 
-  self = Apprentice { stage: :studying(model), loom: Loom(model.size), model }
+  guide: Guide? = if is_guided { guide_to(model) } else { none }
+  self = Apprentice { stage: :studying(model, guide), loom: Loom(model.size), is_guided, model }
 }
 
 pub fn Apprentice.cross(edit self) {
-  claim if old @stage is :studying(_) { @stage is :crossing(_) } else { identical(self, old self) }
+  claim if old @stage is :studying(_, _) {
+    @stage is :crossing(_)
+  } else {
+    identical(self, old self)
+  }
 
-  if @stage is :studying(_) { @stage = :crossing(@model.size) }
+  if @stage is :studying(_, _) { @stage = :crossing(@model.size) }
 }
 
 pub fn Apprentice.sit_down(edit self) {
@@ -62,11 +78,11 @@ pub fn Apprentice.set_loom(edit self, loom: Loom) {
   if @stage is :weaving(_) | :practicing(_) { @loom = loom }
 }
 
-// The answer is the blocks on the loom, and the model is the strip that was studied.
+// The answer is the blocks on the loom, and the model is the strip as it was studied.
 pub fn Apprentice.hand_in(edit self, noticed: Bool) -> Attempt? {
   claim (result is not none) == (old @stage is :weaving(_))
   claim if result is some(attempt) {
-    attempt == Attempt { model: @model, answer: old @loom.blocks, noticed }
+    attempt == Attempt { model: @model, answer: old @loom.blocks, noticed, is_guided: @is_guided }
       and @stage == :reviewing(attempt)
   } else {
     identical(self, old self)
@@ -74,7 +90,7 @@ pub fn Apprentice.hand_in(edit self, noticed: Bool) -> Attempt? {
 
   if @stage is not :weaving(_) { return none }
 
-  attempt = Attempt { model: @model, answer: @loom.blocks, noticed }
+  attempt = Attempt { model: @model, answer: @loom.blocks, noticed, is_guided: @is_guided }
   @stage = :reviewing(attempt)
   attempt
 }

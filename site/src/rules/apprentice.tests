@@ -8,7 +8,7 @@ fn try_to_lay_red(edit apprentice: Apprentice) {
 
 test "only what's woven between sitting down and handing in is the answer" {
   var apprentice = Apprentice()
-  apprentice.study(strip("RGGR"))
+  apprentice.study(strip("RGGR"), false)
   try_to_lay_red(edit apprentice)
   apprentice.cross()
   try_to_lay_red(edit apprentice)
@@ -22,4 +22,16 @@ test "only what's woven between sitting down and handing in is the answer" {
   apprentice.sit_down()
   try_to_lay_red(edit apprentice)
   expect apprentice.loom.blocks == [:red] and apprentice.hand_in(true) is none
+}
+
+test "a strip is handed in as guided just if it was studied with a guide, whatever came before it" {
+  var apprentice = Apprentice()
+  model = strip("RGGR")
+  for is_guided in [false, true, true, false] {
+    apprentice.study(model, is_guided)
+    expect apprentice.stage == :studying(model, if is_guided { guide_to(model) } else { none })
+    apprentice.cross()
+    apprentice.sit_down()
+    expect apprentice.hand_in(false)?.is_guided == some(is_guided)
+  }
 }
