@@ -64,7 +64,7 @@ view Stage() {
     } else {
       <Finished/>
     }
-    :studying(model, _) => <Study model={model}/>
+    :studying(model, guide) => <Study model={model} guide={guide}/>
     :crossing(length) => <Crossing length={length}/>
     :weaving(length) => <Weave length={length}/>
     :reviewing(attempt) => <Review attempt={attempt}/>

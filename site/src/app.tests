@@ -202,8 +202,12 @@ test "a saved cloth that doesn't follow the plan is ignored" {
 }
 
 test "a saved cloth with the plan's lengths, but not its steps, is ignored" {
-  strips =
-    plan_of_nine.map(it => Attempt { model: List.filled(it.length, :red), answer: [], noticed: true })
+  strips = plan_of_nine.map(it => Attempt {
+    model: List.filled(it.length, :red),
+    answer: [],
+    noticed: true,
+  })
+
   cloth = `{"pace":"quick","strips":` + json.encode(strips) + "}"
   tab = open_with_saved(each(`{"cloth":` + cloth + "}", `{"finished":[` + cloth + "]}"))
   expect tab.is_visible("Strip 1 of 9") and tab.count(css(".shelf")) == 0

@@ -1,6 +1,6 @@
 // Choosing a paired cloth, and weaving it.
 import test_tabs { css }
-import ./player { open_with_saved, saved_before_kinds }
+import ./player { open_with_paired_strips, open_with_saved, saved_before_kinds }
 import ./rules/sample { sample_attempts }
 
 with test_tabs

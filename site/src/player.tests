@@ -3,7 +3,7 @@ import json
 import test_tabs { BrowserTab, css, open_tab, wait }
 import ./rules/cloth { Attempt }
 import ./rules/dye { Dye }
-import ./rules/sample { chest_of, sample_attempts }
+import ./rules/sample { chest_of, exact_pairs, sample_attempts }
 import ./rules/step { Step }
 import ./views/words { describe_dyes }
 
@@ -76,8 +76,16 @@ pub fn open_with_strips(count: Int, finished_cloths: Int = 0) -> BrowserTab {
   open_with_saved(json.encode(chest_of(attempts)))
 }
 
+pub fn open_with_paired_strips(count: Int) -> BrowserTab {
+  var chest = chest_of([exact_pairs()[..count]])
+  chest.set_kind(:paired)
+  open_with_saved(json.encode(chest))
+}
+
 // A cloth as the page saved it before there were kinds or guides.
 pub fn saved_before_kinds(pace: Str, attempts: [Attempt]) -> Text {
-  strips = attempts.map(it => json.fill(`{"model":?,"answer":?,"noticed":?}`, it.model, it.answer, it.noticed))
+  strips = attempts.map(
+    it => json.fill(`{"model":?,"answer":?,"noticed":?}`, it.model, it.answer, it.noticed)
+  )
   "\{\"pace\":\"{pace}\",\"strips\":[{strips.join(",")}]}"
 }

@@ -23,9 +23,10 @@ pub fn Dye.swapped(self, one: Dye, other: Dye) -> Dye {
 
 // Whether one strip is the other, perhaps with its colors changed one for one.
 pub fn is_same_pattern(one: [Dye], other: [Dye]) -> Bool {
-  claim result == (one.size == other.size and every i in 0..one.size {
-    every j in 0..i { (one[i] == one[j]) == (other[i] == other[j]) }
-  })
+  claim result
+    == (one.size == other.size and every i in 0..one.size {
+      every j in 0..i { (one[i] == one[j]) == (other[i] == other[j]) }
+    })
 
   if one.size != other.size { return false }
 

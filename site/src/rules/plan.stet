@@ -56,7 +56,8 @@ claim every pair in 0..4 {
 }
 
 // Practice favors neither side: their places in the cloth add up to the same.
-claim range_list(0, plan_of_pairs.size).sum(i => if plan_of_pairs[i].is_guided { i } else { -i }) == 0
+claim range_list(0, plan_of_pairs.size).sum(i => if plan_of_pairs[i].is_guided { i } else { -i })
+  == 0
 
 // Length has no say in this.
 pub table difficulty(steps: Int) -> Str {

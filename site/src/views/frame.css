@@ -1,5 +1,6 @@
 .frame {
   --beam: clamp(4px, 1.2vw, 14px);
+  --place-columns: repeat(var(--places), calc(100% / var(--most-places)));
   position: relative;
   padding: 1.6rem var(--beam);
   border-radius: 6px;
@@ -21,7 +22,7 @@
 .warp {
   position: relative;
   display: grid;
-  grid-template-columns: repeat(var(--places), calc(100% / var(--most-places)));
+  grid-template-columns: var(--place-columns);
   justify-content: center;
   background: linear-gradient(transparent 42%, var(--thread) 0 calc(42% + 1.5px), transparent 0) 0 0 / 100% 12.5%;
 }
@@ -45,8 +46,6 @@
 }
 
 @media (width < 700px) {
-  .warp {
-    --block-shape: calc(7 / var(--places));
-    grid-template-columns: repeat(var(--places), minmax(0, 1fr));
-  }
+  .frame { --place-columns: repeat(var(--places), minmax(0, 1fr)); }
+  .warp { --block-shape: calc(7 / var(--places)); }
 }

@@ -3,9 +3,11 @@ import ../rules/dye { Dye, max_blocks, spell }
 import ./block { Block }
 
 // Each child takes one of its places. Blocks are the same size on every loom, if there's room.
-pub view Frame(places: Int, children: view(), ...div) {
-  <div class="frame" ...>
-    <div class="warp" style.--places={places} style.--most-places={max_blocks}>children()</div>
+// What's `below` the warp can line up with its places by the style --place-columns.
+pub view Frame(places: Int, children: view(), below: view() = view() {}, ...div) {
+  <div class="frame" style.--places={places} style.--most-places={max_blocks} ...>
+    <div class="warp">children()</div>
+    below()
   </div>
 }
 

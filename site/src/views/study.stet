@@ -2,9 +2,11 @@
 import ../game
 import ../rules/cloth { Pace }
 import ../rules/dye { Strip }
+import ../rules/guide { Guide }
 import ../rules/plan { Assignment, difficulty }
 import ./block { Swatch }
 import ./frame { CoveredModel, Model }
+import ./guided { GuidedStrip }
 
 pub view Ready(assignment: Assignment) {
   live sewn = game.cloth.strips.size
@@ -67,14 +69,20 @@ view PaceChoice() {
   </div>
 }
 
-pub view Study(model: Strip) {
+pub view Study(model: Strip, guide: Guide?) {
   task bring_into_sight { Window.scroll_into_view("model") }
 
   <section class="panel">
     <header>
       <hgroup>
         <h2>"Study the strip"</h2>
-        <p>"Does anything repeat, reverse or change color?"</p>
+        <p>
+          if guide is none {
+            "Does anything repeat, reverse or change color?"
+          } else {
+            "The marks under it show how it's made."
+          }
+        </p>
       </hgroup>
       <button
         class="primary"
@@ -85,7 +93,11 @@ pub view Study(model: Strip) {
         "Cross the courtyard"
       </button>
     </header>
-    <Model blocks={model}/>
+    if guide is some(hints) {
+      <GuidedStrip id="model" name="The weaver's strip" blocks={model} guide={hints}/>
+    } else {
+      <Model blocks={model}/>
+    }
     if (game.seconds_left, game.cloth.pace.seconds) is (some(left), some(total)) {
       <Countdown left={left} total={total}/>
     }

@@ -1,5 +1,6 @@
 // The page's words for a pattern say only how it's made, and never give it a name or a meaning.
 import ../rules/dye { Dye }
+import ../rules/guide { Hint }
 import ../rules/score { Score, StandIn }
 import ../rules/step { Step }
 
@@ -20,6 +21,21 @@ pub fn describe_step(step: Step, woven: [Dye]) -> Text {
     :recolor(group, one, other) =>
       "Recolor the last {group}, {describe_dyes(woven[woven.size - group..], one, other)}"
   }
+}
+
+// Such as "Blocks 9 to 16 are blocks 1 to 8 reversed".
+pub fn describe_hint(hint: Hint, model: [Dye]) -> Text {
+  how = match hint.step {
+    :block(_) => panic("a guide has only copies")
+    :repeat(_, 1) => "repeated"
+    :repeat(_, 2) => "repeated twice"
+    :repeat(_, times) => "repeated {times} times"
+    :reverse(_) => "reversed"
+    :recolor(_, one, other) =>
+      "with " + describe_dyes(model[hint.group_start()..hint.start], one, other)
+  }
+
+  "Blocks {hint.start + 1} to {hint.end()} are blocks {hint.group_start() + 1} to {hint.start} {how}"
 }
 
 // Such as "with blue for black".

@@ -1,3 +1,4 @@
+import ../rules/guide { guide_to }
 import ../rules/invent { invent }
 import ../rules/letters { strip }
 import ../rules/plan { plan_of_nine }
@@ -15,6 +16,29 @@ test "a recoloring is described by the dyes in its group, and not those before i
     == "Recolor the last 2, gold in place of red"
   expect describe_step(:recolor(3, :gold, :red), woven)
     == "Recolor the last 3, gold and red swapped"
+}
+
+fn guide_in_words(letters: Str) -> List<Text> {
+  model = strip(letters)
+  guide_to(model).map(hint => describe_hint(hint, model))
+}
+
+test "a guide has the same steps as the review" {
+  expect guide_in_words("YGRB YKRB BRKY BRGY") == [
+    "Blocks 5 to 8 are blocks 1 to 4 with black in place of green",
+    "Blocks 9 to 16 are blocks 1 to 8 reversed",
+  ]
+
+  model = strip("YGRB YKRB BRKY BRGY")
+  expect score(model, []).ideas[4..].map(idea => describe_step(idea.step, model[..idea.start]))
+    == ["Recolor the last 4, black in place of green", "Reverse the last 8"]
+}
+
+test guide_in_words {
+  "W YGR YGR"       => ["Blocks 5 to 7 are blocks 2 to 4 repeated"]
+  "YGR YGR YGR"     => ["Blocks 4 to 9 are blocks 1 to 3 repeated twice"]
+  "YKR YKR YKR YKR" => ["Blocks 4 to 12 are blocks 1 to 3 repeated 3 times"]
+  "Y GRB GYB"       => ["Blocks 5 to 7 are blocks 2 to 4 with gold in place of red"]
 }
 
 test "an idea's stand-ins are each named once, with the player's color first" {
