@@ -20,6 +20,7 @@ var uncovered_for = Cloth(:steady)
 
 pub live stage = @apprentice.stage
 pub live loom = @apprentice.loom
+pub live is_guided = @apprentice.is_guided
 
 live chest = storage.slot("chest", Chest(), on.outside_change: hear_other_tab())
 pub live cloth = @chest.value.cloth

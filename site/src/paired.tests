@@ -1,7 +1,13 @@
 // Choosing a paired cloth, and weaving it.
+import json
 import test_tabs { css }
-import ./player { open_with_paired_strips, open_with_saved, saved_before_kinds }
-import ./rules/sample { sample_attempts }
+import ./player {
+  carry, drawn, lay, on_loom, open_with_paired_strips, open_with_saved, saved_before_kinds,
+}
+import ./rules/dye { is_same_pattern }
+import ./rules/letters { strip }
+import ./rules/recipe { shortest_recipe }
+import ./rules/sample { chest_of, exact_pairs, sample_attempts }
 
 with test_tabs
 
@@ -12,4 +18,54 @@ test "cloths that were saved before there were kinds are cloths of nine" {
   expect tab.is_visible("Strip 4 of 9") and tab.count(css("#unreadable")) == 0
   expect tab.texts(css("#totals")) == ["You've carried 35 of 36 blocks and 11 of 12 ideas."]
   expect tab.texts(css(".shelf span")) == List.filled(2, "89 of 108 blocks and 44 of 54 ideas")
+}
+
+test "every strip is confirmed, with a warning if it's short, but only a plain one asks about noticing" {
+  (sewn, is_guided) = each((0, false), (1, true))
+  tab = open_with_paired_strips(sewn)
+  model = carry(tab)
+  lay(tab, model[..11])
+  tab.click("Finish the strip")
+  expect tab.is_visible("Did you notice a structure?") == not is_guided
+  expect tab.is_visible("Hand in this strip?") == is_guided
+  expect tab.texts(css("dialog .alert")) == ["Your strip has 11 blocks, and the weaver's had 12."]
+  tab.click("Keep weaving")
+  lay(tab, model[11..])
+  expect on_loom(tab) == model
+  tab.click("Finish the strip")
+  expect tab.count(css("dialog .alert")) == 0
+  tab.click(if is_guided { "Hand it in" } else { "Yes, I saw how it was made" })
+  expect tab.texts(css("#verdict")) == ["You carried 12 of 12 blocks and 6 of 6 ideas"]
+  tab.reload()
+  expect tab.is_visible("Strip {sewn + 2} of 8")
+}
+
+test "a pair's second strip is guided and unlike its first, however often it's replaced" {
+  set_time_limit(120s)
+  tab = open_with_paired_strips(1)
+  for _ in 0..8 {
+    tab.click("Uncover the strip")
+    model = drawn(tab, "#model .warp")
+    expect model.size == 12 and shortest_recipe(model).size == 6
+    expect tab.count(css("#model .guide")) == 1
+    expect not is_same_pattern(model, strip("GYRB BRYG GYRB"))
+    tab.reload()
+  }
+}
+
+test "a saved paired cloth is damaged if it repeats a strip, or its guides or kind are wrong" {
+  saved = json.encode(chest_of([exact_pairs()[..2]]))
+  second = json.encode(exact_pairs()[1].model)
+  text: Text = each<Text>(
+    saved,
+    saved.replace(second, json.encode(strip("GYRB BRYG GYRB"))),
+    saved.replace(second, json.encode(strip("KWYR RYWK KWYR"))),
+    saved.replace(`"is_guided":true`, `"is_guided":false`),
+    saved.replace(`"is_guided":false`, `"is_guided":true`),
+    saved.replace("paired", "nine"),
+    saved.replace("paired", "tripled"),
+  )
+  tab = open_with_saved(text)
+  expect tab.is_visible(if text == saved { "Strip 3 of 8" } else { "Strip 1 of 9" })
+  expect tab.is_visible(css("#unreadable")) == (text != saved)
 }

@@ -1,4 +1,4 @@
-// The apprentice's side of the courtyard. It's told the model's length, and nothing more.
+// The apprentice's side of the courtyard. Of the model's blocks, it's told only how many there are.
 import widgets/dialog
 import ../bench
 import ../game
@@ -14,28 +14,38 @@ pub view Weave(length: Int) {
       <button class="primary" on.click={game.finish()}>"Finish the strip"</button>
     </header>
     <Workbench/>
-    if game.is_finishing { <NoticeQuestion length={length}/> }
+    if game.is_finishing { <HandIn length={length}/> }
   </section>
 }
 
-// This comes before the score, which would color the answer.
-view NoticeQuestion(length: Int) {
-  woven = bench.loom.blocks.size
-
+// The question about noticing comes before the score, which would color the answer.
+view HandIn(length: Int) {
   <dialog.Dialog aria-label="Before you compare" on.close={game.keep_weaving()}>
     <div class="stack">
-      <h2>"Did you notice a structure?"</h2>
-      <p class="muted">
-        "That's any repeat, reversal or recoloring that helped you remember. What you say won't change your score."
-      </p>
-      if woven != length {
-        <p class="alert warning">
-          "Your strip has {woven.with_noun("block", "blocks")}, and the weaver's had {length}."
+      if game.is_guided {
+        <h2>"Hand in this strip?"</h2>
+        <LengthWarning length={length}/>
+        <button on.click={game.sew(noticed: false)}>"Hand it in"</button>
+      } else {
+        <h2>"Did you notice a structure?"</h2>
+        <p class="muted">
+          "That's any repeat, reversal or recoloring that helped you remember. What you say won't change your score."
         </p>
+        <LengthWarning length={length}/>
+        <button on.click={game.sew(noticed: true)}>"Yes, I saw how it was made"</button>
+        <button on.click={game.sew(noticed: false)}>"No, I went block by block"</button>
       }
-      <button on.click={game.sew(noticed: true)}>"Yes, I saw how it was made"</button>
-      <button on.click={game.sew(noticed: false)}>"No, I went block by block"</button>
       <button class="ghost" on.click={game.keep_weaving()}>"Keep weaving"</button>
     </div>
   </dialog.Dialog>
+}
+
+view LengthWarning(length: Int) {
+  woven = bench.loom.blocks.size
+
+  if woven != length {
+    <p class="alert warning">
+      "Your strip has {woven.with_noun("block", "blocks")}, and the weaver's had {length}."
+    </p>
+  }
 }
