@@ -69,6 +69,8 @@ pub fn Cloth.is_finished(self) -> Bool {
   @strips.size == @kind.plan.size
 }
 
+pub fn Cloth.has_all_pairs(self) -> Bool { @kind == :paired and @is_finished() }
+
 pub fn Attempt.fits(self, assignment: Assignment) -> Bool {
   meets(@model, assignment) and @is_guided == assignment.is_guided
 }

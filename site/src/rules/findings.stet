@@ -1,4 +1,4 @@
-// What a finished cloth says about its weaver's memory.
+// What a finished cloth of nine says about its weaver's memory.
 import ./cloth { Attempt, Cloth }
 import ./plan { lengths, step_counts }
 import ./recipe { shortest_recipe }
@@ -52,7 +52,7 @@ pub type Burden = nothing_dropped | too_little | neither | steps | length | both
 const least_fall = 5
 
 // A lower bar isn't far from what random guesses carry.
-const least_telling_percent = 55
+pub const least_telling_percent = 55
 
 // How many points a chart's last bar is below its first.
 spec fn drop(bars: [Tally]) -> Int? { (try bars.first()?.percent()) - (try bars.last()?.percent()) }

@@ -41,6 +41,18 @@ pub fn exact_pairs() -> List<Attempt> {
   ]
 }
 
+// Each side carries just so many blocks, counted from the start of its first strip.
+pub fn pairs_carrying(guided: Int, plain: Int) -> List<Attempt> {
+  var attempts = exact_pairs(), guided_left = guided, plain_left = plain
+  for edit next in attempts {
+    edit left = if next.is_guided { guided_left } else { plain_left }
+    next.answer.truncate(min(left, next.model.size))
+    left -= next.answer.size
+  }
+
+  attempts
+}
+
 // A cloth is paired if it begins with twelve blocks.
 fn kind_for(attempts: [Attempt]) -> Kind {
   if attempts.first()?.model.size == some(12) { :paired } else { :nine }

@@ -1,0 +1,100 @@
+// What paired cloths say that seeing the structure is worth.
+import ./cloth { Attempt, Cloth }
+import ./dye { is_same_pattern }
+import ./findings { least_telling_percent }
+import ./recipe { shortest_recipe }
+import ./score { score }
+import ./tally { Tally, is_tally_of, tally }
+
+pub data Pair { guided: Attempt, plain: Attempt }
+
+pub fn pairs_of(cloth: Cloth) -> List<Pair> {
+  require cloth.has_all_pairs()
+
+  // Each strip is on its own side, once.
+  claim result.size == 4
+  claim result.map(pair => pair.guided) == cloth.strips.filter(it => it.is_guided)
+  claim result.map(pair => pair.plain) == cloth.strips.filter(it => not it.is_guided)
+
+  // Neither side gets an easier strip, or one that its partner's review has explained.
+  claim every pair in result {
+    pair.guided.model.size == pair.plain.model.size
+      and shortest_recipe(pair.guided.model).size == shortest_recipe(pair.plain.model).size
+      and not is_same_pattern(pair.guided.model, pair.plain.model)
+  }
+
+  List.filled_by(cloth.strips.size / 2, i => pair_up(cloth.strips[2 * i], cloth.strips[2 * i + 1]))
+}
+
+fn pair_up(first: Attempt, second: Attempt) -> Pair {
+  if first.is_guided {
+    Pair { guided: first, plain: second }
+  } else {
+    Pair { guided: second, plain: first }
+  }
+}
+
+// The last three count pairs, by which strip carried more blocks.
+pub data Contrast { guided: Tally, plain: Tally, guided_ahead: Int, plain_ahead: Int, level: Int }
+
+spec fn carried(attempt: Attempt) -> Int { score(attempt.model, attempt.answer).blocks_carried() }
+
+pub fn Contrast.new(pairs: [Pair]) -> Contrast {
+  claim is_tally_of(result.guided, pairs.map(pair => pair.guided))
+  claim is_tally_of(result.plain, pairs.map(pair => pair.plain))
+  claim result.guided_ahead == pairs.count(pair => carried(pair.guided) > carried(pair.plain))
+  claim result.plain_ahead == pairs.count(pair => carried(pair.guided) < carried(pair.plain))
+  claim result.level == pairs.count(pair => carried(pair.guided) == carried(pair.plain))
+
+  leads =
+    pairs.map(pair => pair.guided.score().blocks_carried() - pair.plain.score().blocks_carried())
+  Contrast {
+    guided: tally(pairs.map(pair => pair.guided)),
+    plain: tally(pairs.map(pair => pair.plain)),
+    guided_ahead: leads.count(lead => lead > 0),
+    plain_ahead: leads.count(lead => lead < 0),
+    level: leads.count(lead => lead == 0),
+  }
+}
+
+// The player isn't asked about a guided strip, so it has neither answer.
+pub fn tally_by_notice(cloth: Cloth, noticed: Bool) -> Tally {
+  claim is_tally_of(result, cloth.strips.filter(it => not it.is_guided and it.noticed == noticed))
+
+  tally(cloth.strips.filter(it => not it.is_guided and it.noticed == noticed))
+}
+
+// What the guide was worth. A difference is in blocks.
+pub type Worth = more_guided(Int) | more_plain(Int) | too_little | too_easy | unclear
+
+const least_clear_lead = 9
+const least_easy_percent = 95
+
+pub fn Contrast.worth(self) -> Worth {
+  spec gain = @guided.blocks_carried - @plain.blocks_carried
+  claim if gain >= 9 { result is :more_guided(blocks) and blocks == gain }
+  claim if gain <= -9 { result is :more_plain(blocks) and blocks == -gain }
+  claim if -9 < gain < 9 { result is :too_little | :too_easy | :unclear }
+  claim if -9 < gain < 9 and (@guided.percent(), @plain.percent()) is (some(guided), some(plain)) {
+    (result == :too_little) == (guided < 55 and plain < 55)
+      and (result == :too_easy) == (guided >= 95 and plain >= 95)
+  }
+
+  lead = @guided.blocks_carried - @plain.blocks_carried
+  if lead >= least_clear_lead { return :more_guided(lead) }
+  if -lead >= least_clear_lead { return :more_plain(-lead) }
+
+  percents = [@guided, @plain].filter_map(Tally.percent)
+  if percents.all(percent => percent < least_telling_percent) { return :too_little }
+  if percents.all(percent => percent >= least_easy_percent) { return :too_easy }
+
+  :unclear
+}
+
+// Nobody is told that the guide helped, or that it hindered, unless some pair shows it.
+pub proof fn a_difference_shows_in_some_pair(pairs: [Pair]) {
+  spec found = Contrast(pairs)
+  claim if found.worth() is :more_guided(_) { found.guided_ahead > 0 }
+  claim if found.worth() is :more_plain(_) { found.plain_ahead > 0 }
+  claim found.guided_ahead + found.plain_ahead + found.level == pairs.size
+}
