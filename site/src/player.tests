@@ -1,7 +1,7 @@
 // What a player does and sees, for the page's tests.
 import json
 import test_tabs { BrowserTab, css, open_tab, wait }
-import ./rules/cloth { Attempt }
+import ./rules/cloth { Attempt, Cloth }
 import ./rules/dye { Dye }
 import ./rules/sample { chest_of, exact_pairs, sample_attempts }
 import ./rules/step { Step }
@@ -80,6 +80,10 @@ pub fn open_with_paired_strips(count: Int) -> BrowserTab {
   var chest = chest_of([exact_pairs()[..count]])
   chest.set_kind(:paired)
   open_with_saved(json.encode(chest))
+}
+
+pub fn open_with_cloths(cloth: Cloth, shelf: List<Cloth> = []) -> BrowserTab {
+  open_with_saved(json.fill(`{"cloth":?,"finished":?}`, cloth, shelf))
 }
 
 // A cloth as the page saved it before there were kinds or guides.

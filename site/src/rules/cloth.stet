@@ -16,6 +16,12 @@ pub table Pace | label: Str   | seconds: Int? {
 
 pub Pace is Json
 
+pub table Pace.quicker(self) -> Pace? {
+  :quick => none
+  :steady => :quick
+  :unhurried => :steady
+}
+
 // `noticed` is whether the player said that they saw a structure, before they knew their score.
 // They aren't asked about a strip that they studied with a guide.
 pub data Attempt { model: Strip, answer: Strip, noticed: Bool, is_guided: Bool = false }

@@ -53,6 +53,16 @@ pub fn pairs_carrying(guided: Int, plain: Int) -> List<Attempt> {
   attempts
 }
 
+// One side is exact, and the other has the first three quarters of each strip.
+pub fn pairs_favoring(is_guided: Bool) -> List<Attempt> {
+  var attempts = exact_pairs()
+  for edit next in attempts {
+    if next.is_guided != is_guided { next.answer.truncate(next.model.size * 3 / 4) }
+  }
+
+  attempts
+}
+
 // A cloth is paired if it begins with twelve blocks.
 fn kind_for(attempts: [Attempt]) -> Kind {
   if attempts.first()?.model.size == some(12) { :paired } else { :nine }

@@ -38,6 +38,17 @@ dd strong {
   text-align: end;
 }
 
+.carried {
+  display: block;
+  grid-column: 2;
+  margin-top: -0.4rem;
+  font-size: 0.875rem;
+}
+
+.count {
+  font-weight: 700;
+}
+
 .track {
   background: var(--paper);
 }
@@ -51,3 +62,4 @@ dd strong {
 #by-length { --bar: #3566d8; }
 #by-steps { --bar: #d0281c; }
 #by-notice { --bar: #138a43; }
+.by-guide { --bar: #3566d8; }

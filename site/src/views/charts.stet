@@ -1,8 +1,19 @@
-// Compares the share of blocks carried by length, by steps, and by whether a structure was noticed.
+// Compares the share of blocks carried by length and steps, or with a guide and without, and by
+// whether a structure was noticed.
 import ../rules/cloth { Cloth }
+import ../rules/contrast { Contrast, Worth, pairs_of, tally_by_notice }
 import ../rules/findings { Burden, Findings }
 import ../rules/plan { lengths, step_counts }
 import ../rules/tally { Tally }
+import ./words { describe_tally }
+
+// The cloth is a finished one.
+pub view Charts(cloth: Cloth) {
+  match cloth.kind {
+    :nine => <ChartsOfNine cloth={cloth}/>
+    :paired => <ChartsOfPairs cloth={cloth}/>
+  }
+}
 
 table headline(burden: Burden) -> Str {
   :nothing_dropped => "You didn't drop a single block"
@@ -13,7 +24,7 @@ table headline(burden: Burden) -> Str {
   :both            => "Both length and steps weighed on you"
 }
 
-pub view Charts(cloth: Cloth) {
+view ChartsOfNine(cloth: Cloth) {
   live findings = Findings(cloth)
 
   <hgroup>
@@ -34,17 +45,67 @@ pub view Charts(cloth: Cloth) {
         <Bar label="{steps} steps" tally={@findings.by_steps[i]}/>
       }
     </Chart>
-    <Chart id="by-notice" title="Did you notice a structure?">
-      <Bar
-        label="Yes, {@findings.noticed.strips.with_noun("strip", "strips")}"
-        tally={@findings.noticed}
-      />
-      <Bar
-        label="No, {@findings.unnoticed.strips.with_noun("strip", "strips")}"
-        tally={@findings.unnoticed}
-      />
-    </Chart>
+    <NoticeChart title="Did you notice a structure?" yes={@findings.noticed} no={@findings.unnoticed}/>
   </div>
+}
+
+fn describe_worth(worth: Worth) -> Text {
+  match worth {
+    :more_guided(blocks) => "You carried {blocks} more blocks with a guide"
+    :more_plain(blocks) => "You carried {blocks} more blocks without a guide"
+    :too_little => "Too little came across to tell"
+    :too_easy => "These strips were too easy to tell"
+    :unclear => "No clear difference this time"
+  }
+}
+
+view ChartsOfPairs(cloth: Cloth) {
+  live contrast = Contrast(pairs_of(cloth))
+
+  <hgroup>
+    <h3 id="finding">{describe_worth(@contrast.worth())}</h3>
+    if @contrast.worth() == :too_easy and cloth.pace.quicker() is some(pace) {
+      <p id="advice">"Try a paired cloth with less time: {pace.label} for each strip."</p>
+    }
+    <p>
+      "Each bar is the share of blocks that you carried. Random guesses carry about 40% of the blocks. "
+      "Four pairs give a hint, and not a measurement."
+    </p>
+  </hgroup>
+  <div id="this-cloth" class="charts">
+    <Sides contrast={@contrast}/>
+    <NoticeChart
+      title="On plain strips, did you notice a structure?"
+      yes={tally_by_notice(cloth, true)}
+      no={tally_by_notice(cloth, false)}
+    />
+  </div>
+}
+
+view Sides(contrast: Contrast) {
+  <Chart class="by-guide" title="With a guide, and without">
+    <Bar label="Guided" tally={contrast.guided}/>
+    <dd class="carried muted">{describe_tally(contrast.guided)}</dd>
+    <Bar label="Plain" tally={contrast.plain}/>
+    <dd class="carried muted">{describe_tally(contrast.plain)}</dd>
+  </Chart>
+  <Chart class="by-pair" title="Which strip of a pair carried more blocks?">
+    <PairCount label="Guided" count={contrast.guided_ahead}/>
+    <PairCount label="Plain" count={contrast.plain_ahead}/>
+    <PairCount label="The same" count={contrast.level}/>
+  </Chart>
+}
+
+view PairCount(label: Str, count: Int) {
+  <dt>{label}</dt>
+  <dd class="count">{count.with_noun("pair", "pairs")}</dd>
+}
+
+view NoticeChart(title: Str, yes: Tally, no: Tally) {
+  <Chart id="by-notice" title={title}>
+    <Bar label="Yes, {yes.strips.with_noun("strip", "strips")}" tally={yes}/>
+    <Bar label="No, {no.strips.with_noun("strip", "strips")}" tally={no}/>
+  </Chart>
 }
 
 view Chart(title: Str, children: view(), ...figure) {

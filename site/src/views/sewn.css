@@ -6,7 +6,7 @@ figure, .cloth, .line {
 .line {
   --bead: clamp(5px, 1.1vw, 12px);
   display: grid;
-  grid-template-columns: 3.2em minmax(0, 1fr) calc(var(--bead) * 9.5);
+  grid-template-columns: var(--blocks-width, 3.2em) minmax(0, 1fr) calc(var(--bead) * 9.5);
   align-items: center;
   gap: clamp(0.25rem, 1.2vw, 0.9rem);
   font-size: clamp(0.7rem, 1.8vw, 1rem);
@@ -21,6 +21,15 @@ figure, .cloth, .line {
 
 .blocks {
   text-align: end;
+}
+
+.paired {
+  --blocks-width: 3.6em;
+}
+
+.guided {
+  display: block;
+  color: var(--primary-text);
 }
 
 .fringed {

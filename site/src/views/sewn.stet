@@ -4,14 +4,12 @@ import ../rules/cloth { Attempt, Cloth }
 import ../rules/tally { tally }
 import ./band { Band, band_length }
 import ./block { block_height }
+import ./words { describe_tally }
 
-pub fn describe_totals(cloth: Cloth) -> Text {
-  total = tally(cloth.strips)
-  "{total.blocks_carried} of {total.blocks} blocks and {total.ideas_carried} of {total.ideas} ideas"
-}
+pub fn describe_totals(cloth: Cloth) -> Text { describe_tally(tally(cloth.strips)) }
 
 pub view SewnCloth(cloth: Cloth) {
-  <figure>
+  <figure class.paired={cloth.kind == :paired}>
     <div class="line heads" aria-hidden="true">
       <span class="blocks">"Blocks"</span><span></span><span>"Ideas"</span>
     </div>
@@ -31,6 +29,7 @@ view SewnStrip(attempt: Attempt) {
   <li class="line">
     <span class="blocks">
       "{@score.blocks_carried()}/{attempt.model.size}"<span class="sr-only">" blocks"</span>
+      if attempt.is_guided { " " <strong class="guided">"Guided"</strong> }
     </span>
     <div class="fringed">
       <svg viewBox="0 0 {band_length} {block_height}" preserveAspectRatio="none" aria-hidden="true">

@@ -3,6 +3,7 @@ import ../rules/dye { Dye }
 import ../rules/guide { Hint }
 import ../rules/score { Score, StandIn }
 import ../rules/step { Step }
+import ../rules/tally { Tally }
 
 pub fn describe_dyes(group: [Dye], one: Dye, other: Dye) -> Text {
   if not group.has(other) { return "{other.name} in place of {one.name}" }
@@ -54,4 +55,8 @@ pub fn describe_errors(score: Score) -> Text {
   ]
   parts = kinds.filter(((count, _)) => count > 0).map(((count, kind)) => "{count} {kind}")
   "{score.errors().with_noun("error", "errors")}: {parts.join(", ")}"
+}
+
+pub fn describe_tally(total: Tally) -> Text {
+  "{total.blocks_carried} of {total.blocks} blocks and {total.ideas_carried} of {total.ideas} ideas"
 }
