@@ -13,7 +13,7 @@ import ./views/study { Crossing, Ready, Study }
 import ./views/weave { Weave }
 
 // Nothing else can write over what's saved. Each of these calls the Chest method of the same name.
-claim never uses Storage.set except [game.set_pace, game.sew, game.start_cloth]
+claim never uses Storage.set except [game.set_pace, game.set_kind, game.sew, game.start_cloth]
 
 // Nothing else can bring the weaver's strip into sight.
 claim never uses Apprentice.study except [game.uncover]

@@ -8,6 +8,7 @@ import ./rules/cloth { Cloth, Pace }
 import ./rules/invent { invent }
 import ./rules/lesson { Lesson }
 import ./rules/loom { Loom }
+import ./rules/plan { Kind }
 
 const crossing_time = 3s
 
@@ -32,6 +33,8 @@ pub live seconds_left = @cloth.pace.seconds.map(seconds => seconds - @seconds_st
 pub live can_cross = @seconds_studied >= 1
 
 pub fn set_pace(pace: Pace) { @chest.change(it => it.set_pace(pace)) }
+
+pub fn set_kind(kind: Kind) { @chest.change(it => it.set_kind(kind)) }
 
 // The model is invented only now, so that no reload can give a second look at it.
 pub fn uncover() {
@@ -75,7 +78,7 @@ pub fn start_cloth(seen: Cloth) {
   }
 }
 
-// Another tab may have sewn this strip's place, or changed the pace that it was studied at.
+// Another tab may have sewn this strip's place, or changed the cloth's pace or kind.
 fn hear_other_tab() {
   if @cloth == @uncovered_for { return }
   if @stage is :studying(_, _) | :crossing(_) | :weaving(_) { set_strip_aside() }

@@ -1,8 +1,8 @@
 // Choosing a paired cloth, and weaving it.
 import json
-import test_tabs { css }
+import test_tabs { css, open_tab }
 import ./player {
-  carry, drawn, lay, on_loom, open_with_paired_strips, open_with_saved, saved_before_kinds,
+  carry, drawn, hand_in, lay, on_loom, open_with_paired_strips, open_with_saved, saved_before_kinds,
 }
 import ./rules/dye { is_same_pattern }
 import ./rules/letters { strip }
@@ -68,4 +68,50 @@ test "a saved paired cloth is damaged if it repeats a strip, or its guides or ki
   tab = open_with_saved(text)
   expect tab.is_visible(if text == saved { "Strip 3 of 8" } else { "Strip 1 of 9" })
   expect tab.is_visible(css("#unreadable")) == (text != saved)
+}
+
+test "a newcomer has a cloth of nine, and sees a sample guide on choosing a paired one" {
+  tab = open_tab("/")
+  expect tab.texts(css("[aria-pressed=true]")) == ["Cloth of nine", "10 seconds"]
+  expect tab.count(css("#sample, #guidance")) == 0
+  tab.click("Paired cloth")
+  tab.click("5 seconds")
+  tab.reload()
+  expect tab.is_visible("Strip 1 of 8")
+  expect tab.texts(css("[aria-pressed=true]")) == ["Paired cloth", "5 seconds"]
+  expect tab.texts(css("#sample .hint")) == ["Recolor green → blue", "Reverse", "Repeat ×2"]
+  expect tab.texts(css("#sample .guide-words li")).size == 3
+  tab.click("Cloth of nine")
+  expect tab.is_visible("Strip 1 of 9") and tab.count(css("#sample")) == 0
+}
+
+test "a whole paired cloth is as it's announced, and its kind is fixed and then carries over" {
+  set_time_limit(120s)
+  tab = open_tab("/")
+  tab.click("Paired cloth")
+  var met = List<Text>()
+  for number in 1..=8 {
+    expect tab.is_visible("Strip {number} of 8")
+    expect tab.is_visible("Cloth of nine") == (number == 1)
+    expect tab.is_visible("A sample guide") == (number == 1)
+    announced = tab.texts(css("#guidance strong")).join("")
+    model = carry(tab)
+    met.push("{announced} {model.size} in {shortest_recipe(model).size}")
+    if announced == "Guided:" {
+      lay(tab, model[..3])
+      tab.click("Finish the strip")
+      tab.click("Hand it in")
+    } else {
+      hand_in(tab)
+    }
+
+    tab.click(if number < 8 { "Next strip" } else { "See your cloth" })
+  }
+
+  expect met[..4] == ["Plain: 12 in 6", "Guided: 12 in 6", "Guided: 16 in 6", "Plain: 16 in 6"]
+  expect met[4..] == ["Guided: 12 in 8", "Plain: 12 in 8", "Plain: 16 in 8", "Guided: 16 in 8"]
+  expect tab.texts(css("#finding")) == ["You carried 12 more blocks with a guide"]
+  expect tab.texts(css("#by-notice dt")) == ["Yes, 4 strips", "No, 0 strips"]
+  tab.click("Weave another cloth")
+  expect tab.is_visible("Strip 1 of 8") and tab.is_visible("Cloth of nine")
 }

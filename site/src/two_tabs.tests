@@ -1,11 +1,11 @@
 // What happens when another tab saves something while this one is in use.
 import json
 import test_tabs { BrowserTab, becomes_true, css, open_tab, role, wait }
-import ./player { carry, hand_in, lay, open_with_saved, open_with_strips }
+import ./player { carry, hand_in, lay, open_with_paired_strips, open_with_saved, open_with_strips }
 import ./rules/chest { Chest }
 import ./rules/cloth { Pace }
 import ./rules/letters { strip }
-import ./rules/sample { chest_of, sample_attempts }
+import ./rules/sample { chest_of, exact_pairs, sample_attempts }
 
 with test_tabs
 
@@ -118,4 +118,38 @@ test "however the saved text changes, a strip is set aside just if its cloth doe
   tab.store(:local, "chest", saved)
   wait(100ms)
   expect tab.is_visible("Uncover the strip") == not is_same_cloth
+}
+
+test "a strip is set aside if another tab changes the kind, wherever the player has got to" {
+  (first, second) = (open_tab("/"), open_tab("/"))
+  first.click("Uncover the strip")
+  wait(each(1s, 11s, 14s))
+  second.click("Paired cloth")
+  expect becomes_true(1s, () => first.is_visible("Strip 1 of 8"))
+  expect first.is_visible("Your cloth changed in another tab, so this strip was set aside.")
+}
+
+test "a tab that hasn't heard of the first strip can't change the kind" {
+  (attempts, button, heading) = each(
+    (sample_attempts(), "Paired cloth", "Strip 2 of 9"),
+    (exact_pairs(), "Cloth of nine", "Strip 2 of 8"),
+  )
+  tab = open_tab("/")
+  saved = json.encode(chest_of([attempts[..1]]))
+  tab.store(:local, "chest", saved, is_heard: false)
+  tab.click(button)
+  expect tab.stored(:local, "chest") == saved and tab.is_visible(heading)
+}
+
+test "a guided strip can't take the place of the next one, when another tab has sewn its own" {
+  tab = open_with_paired_strips(2)
+  _ = carry(tab)
+  tab.click("Finish the strip")
+
+  // Strip 4 has the same length and steps as this one.
+  saved = json.encode(chest_of([exact_pairs()[..3]]))
+  tab.store(:local, "chest", saved, is_heard: false)
+  tab.click("Hand it in")
+  expect tab.stored(:local, "chest") == saved and tab.is_visible("Strip 4 of 8")
+  expect tab.is_visible("Your cloth changed in another tab, so this strip was set aside.")
 }

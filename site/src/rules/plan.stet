@@ -5,9 +5,15 @@ import ./dye { Strip }
 // `unlike` is a strip that this one mustn't be, in any colors. The cloth fills it in.
 pub data Assignment { length: Int, steps: Int, is_guided: Bool = false, unlike: Strip? = none }
 
-pub table Kind | label: Str    | plan: [Assignment] {
-  nine         | "Nine strips" | plan_of_nine
-  paired       | "Paired"      | plan_of_pairs
+pub table Kind | plan: [Assignment] {
+  nine         | plan_of_nine
+  paired       | plan_of_pairs
+}
+
+// This isn't a column, so that new words aren't taken for a change to what's saved.
+pub table Kind.label(self) -> Str {
+  :nine   => "Cloth of nine"
+  :paired => "Paired cloth"
 }
 
 pub Kind is Json

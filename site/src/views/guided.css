@@ -1,6 +1,6 @@
 .guide {
   display: grid;
-  gap: 0.25rem;
+  gap: 0.4rem;
   margin-bottom: -1rem;
   padding-top: 0.2rem;
   overflow-y: clip;

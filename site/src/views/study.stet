@@ -2,14 +2,15 @@
 import ../game
 import ../rules/cloth { Pace }
 import ../rules/dye { Strip }
-import ../rules/guide { Guide }
-import ../rules/plan { Assignment, difficulty }
+import ../rules/guide { Guide, guide_to }
+import ../rules/plan { Assignment, Kind, difficulty }
 import ./block { Swatch }
 import ./frame { CoveredModel, Model }
 import ./guided { GuidedStrip }
 
 pub view Ready(assignment: Assignment) {
   live sewn = game.cloth.strips.size
+  live is_paired = game.cloth.kind == :paired
 
   <section class="panel">
     <header>
@@ -19,16 +20,45 @@ pub view Ready(assignment: Assignment) {
           <strong>"{difficulty(assignment.steps)}: "</strong>
           "{assignment.length} blocks, made in {assignment.steps} steps."
         </p>
+        if @is_paired { <Guidance is_guided={assignment.is_guided}/> }
       </hgroup>
-      <button class="primary" autofocus on.click={game.uncover()}>"Uncover the strip"</button>
+      <button class="primary" autofocus aria-describedby={if @is_paired { "guidance" } else { none }} on.click={game.uncover()}>"Uncover the strip"</button>
     </header>
     <CoveredModel length={assignment.length} words="Ready when you are"/>
-    if @sewn == 0 { <Welcome/> }
+    if @sewn == 0 {
+      if @is_paired { <SampleGuide/> } else { <Welcome/> }
+    }
     <footer>
-      if @sewn == 0 { <PaceChoice/> }
+      if @sewn == 0 { <KindChoice/><PaceChoice/> }
       <button on.click={game.practice(:repeat)}>"Practice at the loom"</button>
     </footer>
   </section>
+}
+
+view Guidance(is_guided: Bool) {
+  <p id="guidance">
+    if is_guided {
+      <strong>"Guided: "</strong>"marks will show how it's made."
+    } else {
+      <strong>"Plain: "</strong>"this one has no guide."
+    }
+  </p>
+}
+
+// No cloth has a strip of fifteen blocks, so this gives none away.
+const sample: Strip = [
+  :gold, :green, :red, :gold, :blue, :red, :red, :blue, :gold, :red, :blue, :gold, :red, :blue, :gold,
+]
+
+view SampleGuide() {
+  <hgroup>
+    <h3>"A sample guide"</h3>
+    <p>
+      "A paired cloth has four pairs of strips. One of each pair has a guide like this while you study it, and the other is plain. "
+      "A dashed bracket marks a group, and the solid one beside it marks its copy."
+    </p>
+  </hgroup>
+  <GuidedStrip id="sample" name="A sample strip" blocks={sample} guide={guide_to(sample)}/>
 }
 
 view Welcome() {
@@ -54,6 +84,14 @@ view Welcome() {
       "Lay a few blocks, then repeat, reverse or recolor them. Nine strips make a cloth."
     </li>
   </ol>
+}
+
+view KindChoice() {
+  <div class="segmented" role="group" aria-label="Kind of cloth">
+    for kind in Kind.all {
+      <button aria-pressed={game.cloth.kind == kind} on.click={game.set_kind(kind)}>{kind.label()}</button>
+    }
+  </div>
 }
 
 view PaceChoice() {
