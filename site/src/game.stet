@@ -71,8 +71,8 @@ pub fn practice(lesson: Lesson) {
 pub fn look_back(earlier: Cloth) { @apprentice.look_back(earlier) }
 
 // `seen` is the cloth that the player chose to shelve or discard.
-pub fn start_cloth(seen: Cloth) {
-  is_started = @chest.change(it => it.start_cloth(seen))
+pub fn start_cloth(seen: Cloth, kind: Kind? = none) {
+  is_started = @chest.change(it => it.start_cloth(seen, kind: kind))
   if not is_started {
     toasts.show("Your cloth changed in another tab, so it was kept.")
   }

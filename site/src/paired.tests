@@ -11,13 +11,24 @@ import ./rules/sample { chest_of, exact_pairs, sample_attempts }
 
 with test_tabs
 
-test "cloths that were saved before there were kinds are cloths of nine" {
+test "cloths that were saved before there were kinds are cloths of nine, and lead to a paired one" {
+  set_time_limit(120s)
   begun = saved_before_kinds("quick", sample_attempts()[..3])
   whole = saved_before_kinds("steady", sample_attempts())
   tab = open_with_saved("\{\"cloth\":{begun},\"finished\":[{whole},{whole}]}")
   expect tab.is_visible("Strip 4 of 9") and tab.count(css("#unreadable")) == 0
   expect tab.texts(css("#totals")) == ["You've carried 35 of 36 blocks and 11 of 12 ideas."]
   expect tab.texts(css(".shelf span")) == List.filled(2, "89 of 108 blocks and 44 of 54 ideas")
+  for number in 4..=9 {
+    _ = carry(tab)
+    hand_in(tab)
+    tab.click(if number < 9 { "Next strip" } else { "See your cloth" })
+  }
+
+  tab.click("Weave a paired cloth")
+  expect tab.texts(css(".shelf strong")) == List.filled(3, "Cloth of nine")
+  expect tab.is_visible("Strip 1 of 8")
+  expect tab.texts(css("[aria-pressed=true]")) == ["Paired cloth", "5 seconds"]
 }
 
 test "every strip is confirmed, with a warning if it's short, but only a plain one asks about noticing" {
@@ -114,4 +125,16 @@ test "a whole paired cloth is as it's announced, and its kind is fixed and then 
   expect tab.texts(css("#by-notice dt")) == ["Yes, 4 strips", "No, 0 strips"]
   tab.click("Weave another cloth")
   expect tab.is_visible("Strip 1 of 8") and tab.is_visible("Cloth of nine")
+}
+
+test "both kinds share the shelf of twelve, which says which each is" {
+  set_time_limit(120s)
+  tab = open_with_saved(json.encode(chest_of(List.filled(12, sample_attempts()) + [exact_pairs()])))
+  expect not tab.is_visible("Weave a paired cloth")
+  tab.click("Weave another cloth")
+  expect tab.texts(css(".shelf strong"))
+    == ["Paired cloth"] + List<Text>.filled(11, "Cloth of nine")
+  tab.click(css(".shelf button:first-child"))
+  expect tab.texts(css("#finding")) == ["These strips were too easy to tell"]
+  expect tab.count(css(".cloth .guided")) == 4
 }

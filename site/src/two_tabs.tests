@@ -55,6 +55,7 @@ table Choice | strips: Int | button: Str {
   sew        | 0           | "No, I went block by block"
   discard    | 3           | "Discard the cloth"
   shelve     | 9           | "Weave another cloth"
+  pair       | 9           | "Weave a paired cloth"
 }
 
 fn open_just_before(choice: Choice) -> BrowserTab {
@@ -65,7 +66,7 @@ fn open_just_before(choice: Choice) -> BrowserTab {
       tab.click("Finish the strip")
     }
     :discard => tab.click("Start over")
-    :shelve => {}
+    :shelve | :pair => {}
   }
 
   tab
@@ -80,11 +81,11 @@ fn saved_chest(pace: Pace, strips: Int) -> Text {
 
 test "a choice is saved just if the cloth is as the player saw it, and otherwise they're told" {
   set_time_limit(120s)
-  choice = Choice.all[each(0..3)]
+  choice = Choice.all[each(0..4)]
   (pace, strips) = (each(Pace.steady, Pace.quick), each(0, 3, 9))
 
   // Shelving takes one press, so only a tab that hasn't yet heard can be showing an old cloth.
-  is_heard = choice != :shelve and each(true, false)
+  is_heard = choice is not :shelve | :pair and each(true, false)
   tab = open_just_before(choice)
   saved = saved_chest(pace, strips)
   tab.store(:local, "chest", saved, is_heard: is_heard)

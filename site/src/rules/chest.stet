@@ -38,9 +38,10 @@ pub fn Chest.set_pace(edit self, pace: Pace) { @cloth.set_pace(pace) }
 pub fn Chest.set_kind(edit self, kind: Kind) { @cloth.set_kind(kind) }
 
 // A cloth that isn't finished is thrown away, but only if it's the one that the player has `seen`.
-pub fn Chest.start_cloth(edit self, seen: Cloth) -> Bool {
+// The new one is of the same kind, unless another is given.
+pub fn Chest.start_cloth(edit self, seen: Cloth, kind: Kind? = none) -> Bool {
   claim result == (old @cloth == seen)
-  claim @cloth == (if result { Cloth(seen.pace, kind: seen.kind) } else { old @cloth })
+  claim @cloth == (if result { Cloth(seen.pace, kind: kind else seen.kind) } else { old @cloth })
 
   // The earlier cloths stay, in order, and the oldest goes only to make room for a thirteenth.
   claim if not (result and seen.is_finished()) {
@@ -58,6 +59,6 @@ pub fn Chest.start_cloth(edit self, seen: Cloth) -> Bool {
     @finished.truncate(max_finished)
   }
 
-  @cloth = Cloth(@cloth.pace, kind: @cloth.kind)
+  @cloth = Cloth(@cloth.pace, kind: kind else @cloth.kind)
   true
 }

@@ -43,6 +43,14 @@ pub view Finished() {
     <Charts cloth={game.cloth}/>
     <footer>
       <button class="primary" on.click={game.start_cloth(game.cloth)}>"Weave another cloth"</button>
+      if game.cloth.kind == :nine { <PairedOffer/> }
     </footer>
   </section>
+}
+
+view PairedOffer() {
+  <div class="row">
+    <span id="offer">"What is seeing the structure worth? Try four strips with a guide, and four without."</span>
+    <button aria-describedby="offer" on.click={game.start_cloth(game.cloth, kind: :paired)}>"Weave a paired cloth"</button>
+  </div>
 }

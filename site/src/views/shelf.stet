@@ -19,6 +19,7 @@ pub view Shelf(cloths: [Cloth]) {
           <svg viewBox="0 0 {band_length} {cloth.strips.size * block_height}" aria-hidden="true">
             <Bands cloth={cloth}/>
           </svg>
+          <strong>{cloth.kind.label()}</strong>
           <span>{describe_totals(cloth)}</span>
           <small class="muted">{cloth.pace.label}</small>
         </button>
