@@ -5,6 +5,7 @@ import ./bench
 import ./rules/apprentice { Apprentice }
 import ./rules/chest { Chest }
 import ./rules/cloth { Cloth, Pace }
+import ./rules/contrast { Pool, pool_with }
 import ./rules/invent { invent }
 import ./rules/lesson { Lesson }
 import ./rules/loom { Loom }
@@ -31,6 +32,8 @@ pub live seconds_left = @cloth.pace.seconds.map(seconds => seconds - @seconds_st
 
 // A double click on Uncover mustn't send the player off before they've seen anything.
 pub live can_cross = @seconds_studied >= 1
+
+pub fn pool(shown: Cloth) -> Pool? { pool_with(shown, @chest.value) }
 
 pub fn set_pace(pace: Pace) { @chest.change(it => it.set_pace(pace)) }
 

@@ -1,8 +1,8 @@
 // What a paired cloth shows once its strips are sewn on.
-import test_tabs { BrowserTab, css }
+import test_tabs { BrowserTab, css, open_tab, wait }
 import ./player { open_with_cloths }
-import ./rules/cloth { Pace }
-import ./rules/sample { cloth_of, exact_pairs, pairs_carrying, pairs_favoring }
+import ./rules/cloth { Cloth, Pace }
+import ./rules/sample { cloth_of, exact_pairs, pairs_carrying, pairs_favoring, sample_attempts }
 
 with test_tabs
 
@@ -78,4 +78,82 @@ test "a paired cloth charts noticing for its plain strips, and neither length no
   tab = open_with_cloths(cloth_of(attempts))
   expect tab.texts(css("#by-notice dl > *")) == ["Yes, 1 strip", "50%", "No, 3 strips", "100%"]
   expect tab.count(css("#by-length, #by-steps")) == 0
+}
+
+fn pooled(tab: BrowserTab) -> List<Text> {
+  tab.texts(css("#pool-size, #pooled .by-guide dd, #pooled .by-pair dd"))
+}
+
+fn look_back(tab: BrowserTab, place: Int) { tab.click(css(".shelf button:nth-child({place})")) }
+
+test "each paired cloth also shows all those at its pace, before and after the newest is shelved" {
+  set_time_limit(120s)
+  var short = pairs_favoring(true)
+  _ = short[4].answer.pop()
+  usual = cloth_of(pairs_favoring(true))
+  quick = cloth_of(pairs_favoring(false), pace: :quick)
+  tab = open_with_cloths(usual, shelf: [
+    usual,
+    quick,
+    cloth_of(short),
+    cloth_of(sample_attempts()),
+    usual,
+  ])
+  over_four = pooled(tab)
+  expect over_four[0] == "Over 4 paired cloths"
+  expect over_four[1] == "99%" and over_four[2] == "223 of 224 blocks and 111 of 112 ideas"
+  expect over_four[3] == "75%" and over_four[4].starts_with("168 of 224 blocks")
+  expect over_four[5..] == ["16 pairs", "0 pairs", "0 pairs"]
+  for shelved in [0, 1] {
+    for place, is_pooled in List.filled(shelved, true) + [true, false, true, false, true] {
+      look_back(tab, place + 1)
+      expect if is_pooled { pooled(tab) == over_four } else { pooled(tab).is_empty() }
+      expect tab.count(css("#finding")) == 1
+      tab.click("Back to weaving")
+    }
+
+    if shelved == 0 { tab.click("Weave another cloth") }
+  }
+}
+
+test "two finished paired cloths are pooled, but not one and an unfinished one" {
+  count = each(7, 8)
+  tab = open_with_cloths(cloth_of(exact_pairs()[..count]), shelf: [cloth_of(pairs_favoring(false))])
+  look_back(tab, 1)
+  expect percents(tab) == ["75%", "100%"]
+  if count == 7 {
+    expect pooled(tab).is_empty()
+  } else {
+    expect tab.texts(css("#pool-size, #pooled strong")) == ["Over 2 paired cloths", "88%", "100%"]
+    expect pairs(tab, within: "#pooled") == "Guided, 0 pairs, Plain, 4 pairs, The same, 4 pairs"
+  }
+}
+
+test "a full shelf and the newest are thirteen cloths, until another tab pushes the oldest off" {
+  set_time_limit(120s)
+  nothing = cloth_of(pairs_carrying(0, 0))
+  tab = open_with_cloths(
+    nothing,
+    shelf: List<Cloth>.filled(11, nothing) + [cloth_of(pairs_carrying(1, 0))],
+  )
+  look_back(tab, 12)
+  expect tab.texts(css("#pool-size, #pooled strong")) == ["Over 13 paired cloths", "1%", "0%"]
+  open_tab("/").click("Weave another cloth")
+  wait(100ms)
+  expect percents(tab) == ["2%", "0%"] and pooled(tab).is_empty()
+}
+
+test "no screen of a paired cloth is cut off at the narrowest width of each layout" {
+  set_time_limit(120s)
+  tab = open_with_cloths(
+    cloth_of(sample_attempts()),
+    shelf: List.filled(2, cloth_of(exact_pairs())),
+  )
+  tab.resize(each(320, 700), 740)
+  panels = css("html, .panel, figure")
+  expect not tab.overflows_horizontally(panels)
+  tab.click("Weave a paired cloth")
+  expect not tab.overflows_horizontally(panels)
+  look_back(tab, 2)
+  expect not pooled(tab).is_empty() and not tab.overflows_horizontally(panels)
 }

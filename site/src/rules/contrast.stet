@@ -1,4 +1,5 @@
 // What paired cloths say that seeing the structure is worth.
+import ./chest { Chest }
 import ./cloth { Attempt, Cloth }
 import ./dye { is_same_pattern }
 import ./findings { least_telling_percent }
@@ -39,12 +40,16 @@ pub data Contrast { guided: Tally, plain: Tally, guided_ahead: Int, plain_ahead:
 
 spec fn carried(attempt: Attempt) -> Int { score(attempt.model, attempt.answer).blocks_carried() }
 
+pub spec fn is_contrast_of(found: Contrast, pairs: [Pair]) -> Bool {
+  is_tally_of(found.guided, pairs.map(pair => pair.guided))
+    and is_tally_of(found.plain, pairs.map(pair => pair.plain))
+    and found.guided_ahead == pairs.count(pair => carried(pair.guided) > carried(pair.plain))
+    and found.plain_ahead == pairs.count(pair => carried(pair.guided) < carried(pair.plain))
+    and found.level == pairs.count(pair => carried(pair.guided) == carried(pair.plain))
+}
+
 pub fn Contrast.new(pairs: [Pair]) -> Contrast {
-  claim is_tally_of(result.guided, pairs.map(pair => pair.guided))
-  claim is_tally_of(result.plain, pairs.map(pair => pair.plain))
-  claim result.guided_ahead == pairs.count(pair => carried(pair.guided) > carried(pair.plain))
-  claim result.plain_ahead == pairs.count(pair => carried(pair.guided) < carried(pair.plain))
-  claim result.level == pairs.count(pair => carried(pair.guided) == carried(pair.plain))
+  claim is_contrast_of(result, pairs)
 
   leads =
     pairs.map(pair => pair.guided.score().blocks_carried() - pair.plain.score().blocks_carried())
@@ -55,6 +60,26 @@ pub fn Contrast.new(pairs: [Pair]) -> Contrast {
     plain_ahead: leads.count(lead => lead < 0),
     level: leads.count(lead => lead == 0),
   }
+}
+
+// Several paired cloths, taken together.
+pub data Pool { cloths: Int, contrast: Contrast }
+
+// All the finished paired cloths at this one's pace, whether or not the newest is shelved yet. It's
+// none if this one is alone, or if another tab has since pushed it off the shelf.
+pub fn pool_with(cloth: Cloth, chest: Chest) -> Pool? {
+  spec peers = ([chest.cloth] + chest.finished).filter(
+    it => it.kind == :paired and it.strips.size == 8 and it.pace == cloth.pace
+  )
+  claim (result is not none) == (peers.size >= 2 and peers.has(cloth))
+  claim if result is some(pool) {
+    pool.cloths == peers.size and is_contrast_of(pool.contrast, peers.flat_map(pairs_of))
+  }
+
+  cloths = ([chest.cloth] + chest.finished).filter(it => it.has_all_pairs() and it.pace == cloth.pace)
+  if cloths.size < 2 or not cloths.has(cloth) { return none }
+
+  Pool { cloths: cloths.size, contrast: Contrast(cloths.flat_map(pairs_of)) }
 }
 
 // The player isn't asked about a guided strip, so it has neither answer.

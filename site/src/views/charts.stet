@@ -1,7 +1,8 @@
 // Compares the share of blocks carried by length and steps, or with a guide and without, and by
 // whether a structure was noticed.
-import ../rules/cloth { Cloth }
-import ../rules/contrast { Contrast, Worth, pairs_of, tally_by_notice }
+import ../game
+import ../rules/cloth { Cloth, Pace }
+import ../rules/contrast { Contrast, Pool, Worth, pairs_of, tally_by_notice }
 import ../rules/findings { Burden, Findings }
 import ../rules/plan { lengths, step_counts }
 import ../rules/tally { Tally }
@@ -80,6 +81,15 @@ view ChartsOfPairs(cloth: Cloth) {
       no={tally_by_notice(cloth, false)}
     />
   </div>
+  if game.pool(cloth) is some(pool) { <PooledCharts pool={pool} pace={cloth.pace}/> }
+}
+
+view PooledCharts(pool: Pool, pace: Pace) {
+  <hgroup>
+    <h3 id="pool-size">"Over {pool.cloths} paired cloths"</h3>
+    <p>"That's every finished one that this browser keeps at this pace ({pace.label.lower_ascii()}), including this one."</p>
+  </hgroup>
+  <div id="pooled" class="charts"><Sides contrast={pool.contrast}/></div>
 }
 
 view Sides(contrast: Contrast) {
