@@ -7,6 +7,7 @@
 .shelf button {
   display: grid;
   grid-template-columns: minmax(0, 1fr);
+  grid-template-rows: 1fr;
   gap: 0.3rem;
   height: auto;
   padding: 0.8rem;
