@@ -17,8 +17,8 @@ pub table Pace | label: Str   | seconds: Int? {
 pub Pace is Json
 
 pub table Pace.quicker(self) -> Pace? {
-  :quick => none
-  :steady => :quick
+  :quick     => none
+  :steady    => :quick
   :unhurried => :steady
 }
 

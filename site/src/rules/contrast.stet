@@ -76,7 +76,8 @@ pub fn pool_with(cloth: Cloth, chest: Chest) -> Pool? {
     pool.cloths == peers.size and is_contrast_of(pool.contrast, peers.flat_map(pairs_of))
   }
 
-  cloths = ([chest.cloth] + chest.finished).filter(it => it.has_all_pairs() and it.pace == cloth.pace)
+  cloths =
+    ([chest.cloth] + chest.finished).filter(it => it.has_all_pairs() and it.pace == cloth.pace)
   if cloths.size < 2 or not cloths.has(cloth) { return none }
 
   Pool { cloths: cloths.size, contrast: Contrast(cloths.flat_map(pairs_of)) }
@@ -122,4 +123,19 @@ pub proof fn a_difference_shows_in_some_pair(pairs: [Pair]) {
   claim if found.worth() is :more_guided(_) { found.guided_ahead > 0 }
   claim if found.worth() is :more_plain(_) { found.plain_ahead > 0 }
   claim found.guided_ahead + found.plain_ahead + found.level == pairs.size
+
+  leads_add_up(pairs)
+}
+
+proof fn leads_add_up(pairs: [Pair]) {
+  spec guided =
+    pairs.map(pair => pair.guided).sum(it => score(it.model, it.answer).blocks_carried())
+  spec plain = pairs.map(pair => pair.plain).sum(it => score(it.model, it.answer).blocks_carried())
+  spec ahead = pairs.count(pair => carried(pair.guided) > carried(pair.plain))
+  spec behind = pairs.count(pair => carried(pair.guided) < carried(pair.plain))
+  claim (ahead > 0 or guided <= plain) and (behind > 0 or plain <= guided)
+  claim ahead + behind + pairs.count(pair => carried(pair.guided) == carried(pair.plain))
+    == pairs.size
+
+  if pairs.size > 0 { leads_add_up(pairs[1..]) }
 }

@@ -1,7 +1,7 @@
 // A guide shows how a strip is made, while it's studied.
 import ./dye { Dye, Strip }
-import ./recipe { shortest_recipe }
-import ./score { Idea, score }
+import ./recipe { shortest_recipe, weaves }
+import ./score { score, steps_add_up }
 import ./step { Step }
 
 // A step that copies a group. The group ends at `start`, which is where the copy begins.
@@ -14,10 +14,16 @@ pub fn Hint.group_start(self) -> Int { @start - @step.group_size() }
 pub fn Hint.end(self) -> Int { @start + @step.size() }
 
 pub fn guide_to(model: Strip) -> Guide {
-  recipe = shortest_recipe(model)
-  hints =
-    List.filled_by(recipe.size, i => Hint { step: recipe[i], start: recipe[..i].sum(Step.size) })
-  hints.filter(hint => hint.step is not :block(_))
+  steps_in_place(shortest_recipe(model)).filter(hint => hint.step is not :block(_))
+}
+
+fn steps_in_place(recipe: [Step]) -> List<Hint> {
+  claim result.size == recipe.size
+  claim every i, hint in result {
+    hint.step == recipe[i] and hint.start == recipe[..i].sum(Step.size)
+  }
+
+  List.filled_by(recipe.size, i => Hint { step: recipe[i], start: recipe[..i].sum(Step.size) })
 }
 
 // Whatever is woven, the guide had just the copies among the ideas that it's scored by, in order.
@@ -26,6 +32,9 @@ pub proof fn a_guide_shows_the_scored_ideas(model: Strip, answer: Strip) {
     == score(model, answer).ideas
       .map(idea => Hint { step: idea.step, start: idea.start })
       .filter(hint => hint.step is not :block(_))
+
+  prove steps_in_place(shortest_recipe(model))
+    == score(model, answer).ideas.map(idea => Hint { step: idea.step, start: idea.start })
 }
 
 // A guide never misleads: following a hint gives the very blocks that it marks.
@@ -33,5 +42,31 @@ pub proof fn every_hint_is_true(model: Strip) {
   claim every hint in guide_to(model) {
     0 <= hint.group_start() < hint.start < hint.end() <= model.size
       and hint.step.adds(model[..hint.start], model[hint.start..hint.end()])
+  }
+
+  recipe = shortest_recipe(model)
+  prove every i, hint in steps_in_place(recipe) {
+    0 <= hint.start
+      and hint.end() <= model.size
+      and hint.step.adds(model[..hint.start], model[hint.start..hint.end()])
+  } by {
+    a_step_adds_its_blocks(recipe, model, model.size, i)
+  }
+}
+
+proof fn a_step_adds_its_blocks(recipe: [Step], strip: [Dye], count: Int, i: Int) {
+  require weaves(recipe, strip, count) and 0 <= i < recipe.size
+
+  spec start = recipe[..i].sum(Step.size)
+  spec end = start + recipe[i].size()
+  claim 0 <= start
+    and end <= count <= strip.size
+    and recipe[i].adds(strip[..start], strip[start..end])
+
+  (earlier, last_start) = (recipe[..recipe.size - 1], count - recipe[recipe.size - 1].size())
+  if i < earlier.size {
+    a_step_adds_its_blocks(earlier, strip, last_start, i)
+  } else {
+    steps_add_up(earlier, strip, last_start)
   }
 }

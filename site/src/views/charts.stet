@@ -46,7 +46,11 @@ view ChartsOfNine(cloth: Cloth) {
         <Bar label="{steps} steps" tally={@findings.by_steps[i]}/>
       }
     </Chart>
-    <NoticeChart title="Did you notice a structure?" yes={@findings.noticed} no={@findings.unnoticed}/>
+    <NoticeChart
+      title="Did you notice a structure?"
+      yes={@findings.noticed}
+      no={@findings.unnoticed}
+    />
   </div>
 }
 
@@ -87,7 +91,9 @@ view ChartsOfPairs(cloth: Cloth) {
 view PooledCharts(pool: Pool, pace: Pace) {
   <hgroup>
     <h3 id="pool-size">"Over {pool.cloths} paired cloths"</h3>
-    <p>"That's every finished one that this browser keeps at this pace ({pace.label.lower_ascii()}), including this one."</p>
+    <p>
+      "That's every finished one that this browser keeps at this pace ({pace.label.lower_ascii()}), including this one."
+    </p>
   </hgroup>
   <div id="pooled" class="charts"><Sides contrast={pool.contrast}/></div>
 }

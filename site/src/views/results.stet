@@ -50,7 +50,11 @@ pub view Finished() {
 
 view PairedOffer() {
   <div class="row">
-    <span id="offer">"What is seeing the structure worth? Try four strips with a guide, and four without."</span>
-    <button aria-describedby="offer" on.click={game.start_cloth(game.cloth, kind: :paired)}>"Weave a paired cloth"</button>
+    <span id="offer">
+      "What is seeing the structure worth? Try four strips with a guide, and four without."
+    </span>
+    <button aria-describedby="offer" on.click={game.start_cloth(game.cloth, kind: :paired)}>
+      "Weave a paired cloth"
+    </button>
   </div>
 }

@@ -22,7 +22,14 @@ pub view Ready(assignment: Assignment) {
         </p>
         if @is_paired { <Guidance is_guided={assignment.is_guided}/> }
       </hgroup>
-      <button class="primary" autofocus aria-describedby={if @is_paired { "guidance" } else { none }} on.click={game.uncover()}>"Uncover the strip"</button>
+      <button
+        class="primary"
+        autofocus
+        aria-describedby={if @is_paired { "guidance" } else { none }}
+        on.click={game.uncover()}
+      >
+        "Uncover the strip"
+      </button>
     </header>
     <CoveredModel length={assignment.length} words="Ready when you are"/>
     if @sewn == 0 {
@@ -47,7 +54,8 @@ view Guidance(is_guided: Bool) {
 
 // No cloth has a strip of fifteen blocks, so this gives none away.
 const sample: Strip = [
-  :gold, :green, :red, :gold, :blue, :red, :red, :blue, :gold, :red, :blue, :gold, :red, :blue, :gold,
+  :gold, :green, :red, :gold, :blue, :red, :red, :blue, :gold, :red, :blue, :gold, :red, :blue,
+  :gold,
 ]
 
 view SampleGuide() {
@@ -89,7 +97,9 @@ view Welcome() {
 view KindChoice() {
   <div class="segmented" role="group" aria-label="Kind of cloth">
     for kind in Kind.all {
-      <button aria-pressed={game.cloth.kind == kind} on.click={game.set_kind(kind)}>{kind.label()}</button>
+      <button aria-pressed={game.cloth.kind == kind} on.click={game.set_kind(kind)}>
+        {kind.label()}
+      </button>
     }
   </div>
 }

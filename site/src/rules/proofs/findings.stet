@@ -53,7 +53,7 @@ pub proof fn half_of_each_strip_is_too_little(cloth: Cloth) {
   }
 
   halves_add_up(cloth.strips)
-  prove cloth.strips.sum(it => it.model.size) > 0 by { prove cloth.strips[0].model.size == 8 }
+  prove cloth.strips.sum(it => it.model.size) > 0 by { prove cloth.strips[0].model.size >= 8 }
   each_chart_adds_up_to_the_cloth(cloth)
   half_bars_are_too_little(found)
 }

@@ -6,7 +6,7 @@ proof fn kept_blocks_are_in_both(marks: [Mark]) {
   claim marks.count(Mark.is_kept) <= marks.filter_map(Mark.woven).size
 }
 
-proof fn steps_add_up(recipe: [Step], strip: [Dye], count: Int) {
+pub proof fn steps_add_up(recipe: [Step], strip: [Dye], count: Int) {
   require weaves(recipe, strip, count)
   claim recipe.sum(Step.size) == count
 
