@@ -125,7 +125,6 @@ proof fn spoiled_ideas_have_errors(
   if column == marks.size { return }
 
   mark = marks[column]
-  prove marks[..column + 1].filter_map(Mark.wanted).size == place + Int(mark is not :extra(_))
   if mark is :extra(_) or not starts.has(place + 1) {
     spoiled_ideas_have_errors(marks, column + 1, ideas, index, starts, model_size)
     return
