@@ -138,3 +138,10 @@ test "both kinds share the shelf of twelve, which says which each is" {
   expect tab.texts(css("#finding")) == ["These strips were too easy to tell"]
   expect tab.count(css(".cloth .guided")) == 4
 }
+
+test "random clicking breaks nothing in a paired cloth" {
+  set_time_limit(120s)
+  tab = open_with_paired_strips(each(1, 7))
+  _ = carry(tab)
+  tab.run_random_steps(80)
+}
