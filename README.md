@@ -104,15 +104,20 @@ It's written in Stet, whose pages are experimental, and has been tried only in C
 - **A wrong color that the answer also uses for something else isn't excused.** One block of it
   that's right, extra or in place of a second color is enough. Each of its errors then spoils its
   own idea, so that one block can make a difference of several ideas.
-- **The charts don't allow for what else varies.** Steps rise through a cloth, so their chart also
-  shows practice and tiredness. The chart of noticing mixes easy strips with hard ones, and one
-  strip has no structure to notice.
+- **A cloth of nine's charts don't allow for what else varies.** Steps rise through it, so their
+  chart also shows practice and tiredness. The chart of noticing mixes easy strips with hard ones,
+  and one strip has no structure to notice.
+- **A paired cloth measures being shown the structure.** A player may well find it unaided on a plain
+  strip, and reading the guide takes some of the same time. A pair's strips match in length and
+  steps, but not in which steps they use.
 - **The bars don't allow for luck.** Random guesses carry about 40% of the blocks, as the words
   beside the charts say.
 - **A reload empties the loom without asking,** and lets a player swap a strip that they've
   forgotten for a new one.
 - **One damaged cloth hides the others.** All are set aside together, and the page has no way to
   bring them back.
+- **A version of the page from before paired cloths can't read one** that has a strip. In a tab
+  that's been left open, or after a rollback, it sets all the saved cloths aside as damaged.
 
 ## What's proved
 
@@ -145,54 +150,79 @@ These hold for every call that returns. They're about values, and none says what
 **Out of sight**
 
 - The loom stays empty until the player has crossed the courtyard. While they cross and weave, the
-  stage that the views are given has only the strip's length. The strip itself is a private field.
+  stage that the views are given has only the strip's length, and no guide. The strip itself is a
+  private field, though the views can ask whether it was guided.
 - There's no way back to studying but by uncovering a strip, and none from the review to the loom.
   That uncovering invents a new strip is only tested.
-- What's handed in is the strip that was studied and the blocks then on the loom.
+- What's handed in is the strip that was studied and the blocks then on the loom. It's marked as
+  guided exactly if the stage had its guide while it was studied.
 
 **The cloth**
 
-- The plan pairs each length with each number of steps exactly once, and its steps never fall.
-- An invented strip has the length and the steps that were asked for, and a cloth takes a strip just
-  if it's of the kind that's next in the plan. Both are checked on every call. That the inventor
-  always finds a strip is only tested.
-- Once a strip is sewn on, neither it nor the cloth's time for study can be changed.
-- The totals are the sums of the strips' scores. A percentage is the nearest one, and is 100 or 0
-  only if every block or none was carried.
+- The plan of nine has each length with each number of steps exactly once. Its steps never fall, and
+  it has no guides.
+- An invented strip is what was asked for, and a cloth takes a strip just if it's what the cloth asks
+  for next. Both are checked on every call. That the inventor always finds a strip, and that a cloth
+  asks for no more than its plan and a new pattern, are only tested.
+- Once a strip is sewn on, neither it nor the cloth's kind or time for study can be changed.
+- The totals are the sums of the strips' scores. A percentage is 100 or 0 only if every block or none
+  was carried. It's the nearest one, except where that makes it 99 or 1.
+
+**A cloth of nine's result**
+
 - Each bar counts just the strips with its length, its steps or its answer about noticing, and each
   chart's strips and blocks add up to the cloth's.
 - The headline says that no block was dropped exactly when none was, and otherwise follows the rule
   above. It says that too little came across whenever half or more of every strip was lost. Its
   wording, and each bar's label, are only tested.
 
+**A paired cloth**
+
+- A guide has just the repeats, reversals and recolorings among the ideas that the strip is scored
+  by, in their places, whatever the answer. Following each gives the very blocks that it marks.
+  Drawing it and putting it in words are only tested.
+- A finished one has four pairs, each of a guided and a plain strip with the same length and steps,
+  and every strip is on its own side once. No pair is one strip twice, however its colors are changed
+  one for one. The two sides' places in the cloth add up to the same.
+- Each bar counts just its own side's strips, and each pair counts once, for the strip that carried
+  more blocks or as the same. The chart of noticing counts only plain strips.
+- The headline follows the rule above, and never says that more was carried with a guide, or without
+  one, unless some pair shows it. Its wording, and the suggestion of less time, are only tested.
+- The figures over several cloths count just the finished paired ones at that pace, shelved or not.
+  There are such figures exactly when two or more are kept, and this cloth is one of them.
+
 **What's saved**
 
-- Every cloth follows the plan in both length and steps, and the shelf has at most 12 cloths, all
-  finished. Saved text is checked for these as it's read.
+- Every cloth follows its plan in length, steps and guides, no pair repeats a pattern, and the shelf
+  has at most 12 cloths, all finished. Saved text is checked for these as it's read. That cloths from
+  before there were kinds are still read is only tested.
 - A strip is sewn on, or a new cloth started, only if the saved cloth is the one that the player
   saw. That the page remembers which one they saw is only tested.
-- Starting a cloth shelves the last one if it's finished, and keeps the earlier ones in order. Only
-  the oldest is ever dropped, to make room for a thirteenth. Sewing and choosing a pace leave the
-  shelf alone. The compiler checks that only those three functions of game.stet save anything. That
-  each calls its rule, and that the browser keeps the result, is only tested.
+- Starting a cloth keeps the pace, and the kind unless another is asked for. It shelves the last one
+  if it's finished, and keeps the earlier ones in order. Only the oldest is ever dropped, to make room
+  for a thirteenth. Sewing and choosing a pace or a kind leave the shelf alone. The compiler checks
+  that only those four functions of game.stet save anything. That each calls its rule, and that the
+  browser keeps the result, is only tested.
 
 ## What's only tested
 
 Everything that the page draws and says, including that it names no pattern, and the clock, the
 keys, Undo, practice, two tabs at once, and the fit on a phone. Page tests check that the buttons
 and single blocks earn the same score, and that the loom's screen is the same whichever strip was
-studied.
+studied. In Chromium they check that a guide's brackets are under the right blocks, and that those
+blocks are as large as a plain strip's.
 
 ## The code
 
 In site/src, rules/ has the rules and their claims, with no vars or views, and rules/proofs/ has
 the longer lemmas. game.stet, bench.stet and keys.stet hold the state, and views/ draws it.
 
-Reading a saved cloth works out its recipes. So a change to the code in step.stet or recipe.stet may
-need `stet accept`, and one that changes a strip's number of steps would make saved cloths
-unreadable (`stet doc SCHEMAS`).
+Reading a saved cloth works out its recipes. So a change to the code in step.stet or recipe.stet, or
+to a plan or `is_same_pattern`, may need `stet accept`. One that changes a strip's number of steps
+would make saved cloths unreadable (`stet doc SCHEMAS`).
 
 The page uses Stet's look, icons, dialog, toasts, shortcuts and extra/undo. It leaves
 extra/diff_view, which compares text and not blocks, and extra/data_table, since the cloth is a
 picture and the results are bars. It has no tabs, which would let a player leave in the middle of a
-strip, and no tooltips, since the buttons show what they'd add and a phone can't hover.
+strip, and no tooltips, since the buttons show what they'd add, a guide has to be read at a glance,
+and a phone can't hover.
