@@ -58,17 +58,32 @@ It's written in Stet, whose pages are experimental, and has been tried only in C
 - **A cloth's kind and pace are fixed once a strip is sewn on,** and carry over to the next cloth. A
   newcomer starts with a cloth of nine. Once that's finished, and until it's shelved, it offers a
   paired one.
-- The browser keeps the cloth in progress and the last 12 finished ones, of either kind. A strip
-  that isn't yet sewn on is replaced by a new one after a reload, or if another tab changes the
-  cloth, its kind or its pace.
+- The browser keeps the cloth in progress and the last 12 finished ones, of either kind.
 - Only the strips and answers are saved, and never their scores, so an earlier cloth is shown by
   today's rules. One that was saved with no kind is a cloth of nine.
 - **A cloth is discarded, shelved or sewn to only as the player saw it.** If another tab has changed
   it since, as while "Start over?" is open, it's kept, and the page says so.
-- What's saved is ignored as a whole if any strip differs from its plan in length, steps or guide,
-  if a pair's second strip is its first again, or if the shelf has an unfinished cloth or more than
-  12. The page never saves such a thing. It says that it's starting afresh, and its next save moves
-  that text to the key `chest.unread`.
+- The saved cloths are ignored as a whole if any strip differs from its plan in length, steps or
+  guide, if a pair's second strip is its first again, or if the shelf has an unfinished cloth or more
+  than 12. The page never saves such a thing. It says that it's starting afresh, and its next save
+  of a cloth moves that text to the key `chest.unread`.
+- **A solid red bracket always marks a group.** A guide marks each copy with a striped bar.
+
+### An unfinished strip
+
+- **Once a strip is uncovered, it's kept until it's handed in or set aside,** and no reload or other
+  tab gets the player a different one. The page opens where they left off, and says so. Practice and
+  the review aren't kept.
+- **A reload never changes the blocks on the loom, or the score that they earn.** The group is the
+  same too. Undo and Redo start empty, and any dialog is closed.
+- **A reload gives no more time for study, and no second look.** Study goes on with the time that was
+  left, less the second that was under way. A walk across the courtyard starts again.
+- **All tabs share the one strip.** In another tab, "Uncover the strip" picks it up as a reload would.
+  From then on, each follows the other, and a change to the loom empties the other's Undo.
+- **A kept strip is sewn on once at most, and only to the cloth that it was uncovered for.** If
+  another tab discards that cloth, or changes its kind or pace, the strip is set aside for good.
+- If what's kept of it is damaged, or doesn't fit the cloth's next place, just that is dropped, and
+  the page says so once.
 
 ### A paired cloth
 
@@ -112,8 +127,8 @@ It's written in Stet, whose pages are experimental, and has been tried only in C
   steps, but not in which steps they use.
 - **The bars don't allow for luck.** Random guesses carry about 40% of the blocks, as the words
   beside the charts say.
-- **A reload empties the loom without asking,** and lets a player swap a strip that they've
-  forgotten for a new one.
+- **A player who sets out to can still get another strip:** the first of a cloth by changing its pace
+  or kind in a second tab, and any by editing the browser's storage, where the strip can be read too.
 - **One damaged cloth hides the others.** All are set aside together, and the page has no way to
   bring them back.
 - **A version of the page from before paired cloths can't read one** that has a strip. In a tab
