@@ -19,6 +19,9 @@
   --wood: #7a4a26;
   --right: light-dark(#126b36, #6fd394);
   --wrong: light-dark(#b3210f, #ff927f);
+
+  /* The line of the bracket that marks a group, and nothing else. */
+  --bracket: 3px solid var(--primary-text);
 }
 
 html, body {

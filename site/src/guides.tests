@@ -44,6 +44,14 @@ test "a guide names each copy and its colors, and a screen reader gets it in wor
   ]
 }
 
+test "the sample guide's words describe its marks" {
+  tab = open_with_paired_strips(0)
+  expect tab.screen().contains(
+    "A solid red bracket marks a group, as it does at your loom, and a striped bar marks each copy of it."
+  )
+  expect tab.count(css("#sample .group")) == 3 and tab.count(css("#sample .copy")) == 4
+}
+
 test "after a guide, the loom is the same whichever strip was studied" {
   tab = open_with_paired_strips(2)
   first = carry(tab)
@@ -63,7 +71,7 @@ fn above(bracket: BoundingBox, blocks: [BoundingBox]) -> List<Int> {
   places
 }
 
-test "each bracket is under just its own blocks, and no label is covered or cut off" {
+test "each mark is under just its own blocks, and no label is covered or cut off" {
   set_time_limit(120s)
   tab = uncover_strip(each(2, 3, 8))
   tab.resize(each(320, 1000), 740)

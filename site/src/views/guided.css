@@ -16,30 +16,31 @@
   position: relative;
   grid-row: 1;
   grid-column: var(--first) / span var(--size);
-  height: 0.7rem;
+  height: 10px;
   margin-inline: 1px;
 }
 
 .group {
-  border: 2px dashed var(--foreground);
+  border: var(--bracket);
   border-top: none;
 }
 
 .copy {
-  border: 4px solid var(--primary-text);
-  border-top: none;
+  border: 1px solid var(--foreground);
+  background: repeating-linear-gradient(135deg, var(--foreground) 0 2px, transparent 2px 6px);
+  forced-color-adjust: none;
 }
 
-/* A fine thread leads up from each end of a bracket to the blocks that it marks. */
+/* A fine thread leads up from each end of a mark to the blocks that it marks. */
 .group::before, .copy::before {
   content: "";
   position: absolute;
-  inset: -20rem -3px 100%;
+  inset: -20rem -4px 100%;
   border-inline: 1px solid var(--thread);
 }
 
 .copy::before {
-  inset-inline: -5px;
+  inset-inline: -2px;
 }
 
 .caption {

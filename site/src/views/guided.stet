@@ -23,7 +23,7 @@ pub view GuidedStrip(name: Str, blocks: [Dye], guide: [Hint], ...div) {
   </div>
 }
 
-// A dashed bracket under the group, and a solid one under each copy of it.
+// The loom's bracket under the group, and a striped bar under each copy of it.
 view HintRow(hint: Hint, blocks: [Dye]) {
   size = hint.step.group_size()
 

@@ -63,7 +63,7 @@ view SampleGuide() {
     <h3>"A sample guide"</h3>
     <p>
       "A paired cloth has four pairs of strips. One of each pair has a guide like this while you study it, and the other is plain. "
-      "A dashed bracket marks a group, and the solid one beside it marks its copy."
+      "A solid red bracket marks a group, as it does at your loom, and a striped bar marks each copy of it."
     </p>
   </hgroup>
   <GuidedStrip id="sample" name="A sample strip" blocks={sample} guide={guide_to(sample)}/>

@@ -27,12 +27,11 @@
   position: absolute;
   inset: calc(100% + 5px) 0 auto;
   height: 10px;
-  border: solid var(--primary-text);
-  border-width: 0 0 3px;
+  border-bottom: var(--bracket);
 }
 
-.first::after { border-left-width: 3px; }
-.last::after { border-right-width: 3px; }
+.first::after { border-left: var(--bracket); }
+.last::after { border-right: var(--bracket); }
 
 .place:not(.spare) {
   background: #7a4a2620;
