@@ -1,4 +1,5 @@
 // The player's loom. It keeps the blocks, and no record of the steps that made them.
+import json { Json }
 import ./dye { Strip }
 import ./step { Count, Step }
 
@@ -14,6 +15,8 @@ pub type Loom {
   claim @blocks.size <= @room
   claim @group_start == 0 or 0 < @group_start < @blocks.size
   claim every method { @room == old @room }
+
+pub Loom is Json
 
 pub fn Loom.new(model_length: Int) -> Loom {
   claim result.blocks.is_empty() and result.room == model_length + 2

@@ -1,8 +1,11 @@
 // Whole cloths, scored by hand.
+import json
 import ./chest { Chest }
 import ./cloth { Attempt, Cloth, Pace }
 import ./letters { strip }
+import ./loom { Loom }
 import ./plan { Kind }
+import ./unfinished { Progress }
 
 fn attempt(model: Str, answer: Str, noticed: Bool = true) -> Attempt {
   Attempt { model: strip(model), answer: strip(answer), noticed }
@@ -89,4 +92,16 @@ pub fn chest_of(cloths: [List<Attempt>]) -> Chest {
   }
 
   chest
+}
+
+// A loom for a strip of this length.
+pub fn loom_of(length: Int, letters: Str) -> Loom {
+  var loom = Loom(length)
+  for dye in strip(letters) { loom.weave(:block(dye)) }
+  loom
+}
+
+// An unfinished strip as the page saves it, whether or not it fits.
+pub fn saved_unfinished(cloth: Cloth, model: Str, progress: Progress) -> Text {
+  json.fill(`{"id":1,"cloth":?,"model":?,"progress":?}`, cloth, strip(model), progress)
 }
