@@ -12,11 +12,18 @@ import ./views/shelf { EarlierCloth, Shelf }
 import ./views/study { Crossing, Ready, Study }
 import ./views/weave { Weave }
 
-// Nothing else can write over what's saved. Each of these calls the Chest method of the same name.
-claim never uses Storage.set except [game.set_pace, game.set_kind, game.sew, game.start_cloth]
+// Nothing else can write over what's saved. The first four each call the Chest method of the same
+// name, and the last saves only the unfinished strip.
+claim never uses Storage.set except [
+  game.set_pace,
+  game.set_kind,
+  game.sew,
+  game.start_cloth,
+  game.change_kept,
+]
 
 // Nothing else can bring the weaver's strip into sight.
-claim never uses Apprentice.study except [game.uncover]
+claim never uses Apprentice.study except [game.take_up]
 claim never uses Apprentice.hand_in except [game.sew]
 
 // Practice shows two looms, which leaves no room for the courtyard.

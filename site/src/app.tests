@@ -174,12 +174,14 @@ test "a reload keeps the cloth and its pace, but gives no second look at a strip
   lay(tab, carry(tab))
   hand_in(tab)
   tab.click("Next strip")
-  glimpsed = carry(tab)
+  _ = carry(tab)
   tab.reload()
-  expect tab.is_visible("Strip 2 of 9")
+  expect tab.is_visible("Weave it from memory") and tab.count(css("#model")) == 0
+  hand_in(tab)
+  tab.click("Next strip")
+  expect tab.is_visible("Strip 3 of 9")
   tab.click("Uncover the strip")
   expect tab.texts(role(:timer)) == ["5 seconds left"]
-  expect drawn(tab, "#model .warp") != glimpsed
 }
 
 test "the game goes on when nothing can be saved" {

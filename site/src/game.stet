@@ -2,29 +2,34 @@
 import storage
 import widgets/toasts
 import ./bench
-import ./rules/apprentice { Apprentice }
+import ./rules/apprentice { Apprentice, catch_up }
 import ./rules/chest { Chest }
 import ./rules/cloth { Cloth, Pace }
 import ./rules/contrast { Pool, pool_with }
-import ./rules/invent { invent }
 import ./rules/lesson { Lesson }
 import ./rules/loom { Loom }
 import ./rules/plan { Kind }
+import ./rules/unfinished { Unfinished }
 
 const crossing_time = 3s
 
 var apprentice = Apprentice()
 pub var is_finishing = false
-var seconds_studied = 0
 
-// The cloth as it was when the strip was uncovered.
-var uncovered_for = Cloth(:steady)
+// Which strip this tab last took up.
+var strip_id = 0
 
 pub live stage = @apprentice.stage
 pub live loom = @apprentice.loom
 pub live is_guided = @apprentice.is_guided
+live is_carrying = @stage is :studying(_, _) | :crossing(_) | :weaving(_)
 
-live chest = storage.slot("chest", Chest(), on.outside_change: hear_other_tab())
+// The unfinished strip has a slot of its own, so that damage to it can't hide the cloths, and
+// laying a block doesn't save them all again.
+live kept = storage.slot<Unfinished?>("unfinished", none, on.outside_change: follow_strip())
+live seconds_studied = if @kept.value?.progress is some(:studying(seconds)) { seconds } else { 0 }
+
+live chest = storage.slot("chest", Chest(), on.outside_change: follow_strip())
 pub live cloth = @chest.value.cloth
 pub live earlier_cloths = @chest.value.finished
 pub live is_chest_unreadable = @chest.is_unreadable
@@ -35,22 +40,49 @@ pub live can_cross = @seconds_studied >= 1
 
 pub fn pool(shown: Cloth) -> Pool? { pool_with(shown, @chest.value) }
 
-pub fn set_pace(pace: Pace) { @chest.change(it => it.set_pace(pace)) }
-
-pub fn set_kind(kind: Kind) { @chest.change(it => it.set_kind(kind)) }
-
-// The model is invented only now, so that no reload can give a second look at it.
-pub fn uncover() {
-  assignment = @cloth.next_assignment() else return
-  bench.clear()
-  @seconds_studied = 0
-  @uncovered_for = @cloth
-  @apprentice.study(invent(assignment, Random.below(1_000_000_000)), assignment.is_guided)
+pub fn set_pace(pace: Pace) {
+  if @chest.change(it => it.set_pace(pace)) { forget_strip() }
 }
 
-pub fn cross() { @apprentice.cross() }
+pub fn set_kind(kind: Kind) {
+  if @chest.change(it => it.set_kind(kind)) { forget_strip() }
+}
 
-pub fn set_loom(changed: Loom) { @apprentice.set_loom(changed) }
+pub fn uncover() {
+  // A tab that hasn't heard of a newer cloth mustn't replace the strip that's kept for it.
+  seen = copy @cloth
+  @chest.read_again()
+  if @cloth != seen or seen.is_finished() { return }
+
+  seed = Random.below(1_000_000_000)
+  if change_kept(it => unfinished.uncover(edit it, seen, seed)) { take_up() } else { pick_up() }
+}
+
+task open_where_left_off {
+  if @kept.value?.cloth == some(@cloth) { pick_up() }
+}
+
+fn pick_up() {
+  change_kept(it => if edit it is some(strip) { strip.pick_up() })
+  take_up()
+  toasts.show("Picked up where you left off.")
+}
+
+fn take_up() {
+  strip = @kept.value else return
+  bench.clear()
+  @strip_id = strip.id
+  @apprentice.study(strip.model, strip.is_guided())
+  follow_strip()
+}
+
+pub fn cross() { change_strip(it => it.cross()) }
+
+pub fn set_loom(changed: Loom) {
+  seen = copy @loom
+  @apprentice.set_loom(changed)
+  if @stage is :weaving(_) { change_strip(it => it.set_loom(changed, seen)) }
+}
 
 pub fn finish() { @is_finishing = @stage is :weaving(_) }
 
@@ -59,8 +91,8 @@ pub fn keep_weaving() { @is_finishing = false }
 pub fn sew(noticed: Bool) {
   attempt = @apprentice.hand_in(noticed) else return
   @is_finishing = false
-  seen = copy @uncovered_for
-  is_sewn = @chest.change(it => it.sew(attempt, seen))
+  strip = remove_strip() else return set_strip_aside()
+  is_sewn = @chest.change(it => it.sew(attempt, strip.cloth))
   if not is_sewn { set_strip_aside() }
 }
 
@@ -76,15 +108,43 @@ pub fn look_back(earlier: Cloth) { @apprentice.look_back(earlier) }
 // `seen` is the cloth that the player chose to shelve or discard.
 pub fn start_cloth(seen: Cloth, kind: Kind? = none) {
   is_started = @chest.change(it => it.start_cloth(seen, kind: kind))
-  if not is_started {
+  if is_started {
+    forget_strip()
+  } else {
     toasts.show("Your cloth changed in another tab, so it was kept.")
   }
 }
 
-// Another tab may have sewn this strip's place, or changed the cloth's pace or kind.
-fn hear_other_tab() {
-  if @cloth == @uncovered_for { return }
-  if @stage is :studying(_, _) | :crossing(_) | :weaving(_) { set_strip_aside() }
+fn change_kept<R: Owned>(change: pure fn(edit Unfinished?) -> R) -> R { @kept.change(change) }
+
+// Whichever tab has the strip, it mustn't come back if the cloth is changed back.
+fn forget_strip() { change_kept(it => it = none) }
+
+// Gives none if this tab's strip is no longer kept.
+fn remove_strip() -> Unfinished? {
+  id = @strip_id
+  change_kept(it => unfinished.remove(edit it, id))
+}
+
+// A move is made on the kept strip, and then every tab that has that strip follows it.
+fn change_strip(change: pure fn(edit Unfinished)) {
+  id = @strip_id
+  change_kept(it => if edit it is some(strip) and strip.id == id { change(edit strip) })
+  follow_strip()
+}
+
+// Another tab may have gone on with this strip, handed it in, or changed its cloth.
+fn follow_strip() {
+  if not @is_carrying { return }
+
+  if @kept.value is some(strip) and strip.id == @strip_id and strip.cloth == @cloth {
+    seen = copy @loom
+    catch_up(edit @apprentice, strip.progress)
+    if @loom != seen { bench.clear() }
+  } else {
+    _ = remove_strip()
+    set_strip_aside()
+  }
 }
 
 fn set_strip_aside() {
@@ -96,17 +156,17 @@ fn set_strip_aside() {
 task time_the_study {
   run while @stage is :studying(_, _)
 
-  while @seconds_left != some(0) {
+  while @seconds_left is not none or not @can_cross {
+    // This is read before the wait, so that two tabs don't both count the same second.
+    seconds = @seconds_studied + 1
     await sleep(1s)
-    if Window.is_visible() { @seconds_studied += 1 }
+    if Window.is_visible() { change_strip(it => it.study_until(seconds)) }
   }
-
-  cross()
 }
 
 task walk_across {
   run while @stage is :crossing(_)
 
   await sleep(crossing_time)
-  @apprentice.sit_down()
+  change_strip(it => it.sit_down())
 }

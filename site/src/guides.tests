@@ -56,6 +56,7 @@ test "after a guide, the loom is the same whichever strip was studied" {
   tab = open_with_paired_strips(2)
   first = carry(tab)
   (screen, blocks) = (tab.screen(), tab.count(css("[data-dye]")))
+  tab.store(:local, "unfinished", none, is_heard: false)
   tab.reload()
   expect carry(tab) != first
   expect tab.screen() == screen and tab.count(css("[data-dye]")) == blocks

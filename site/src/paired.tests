@@ -60,6 +60,7 @@ test "a pair's second strip is guided and unlike its first, however often it's r
     expect model.size == 12 and shortest_recipe(model).size == 6
     expect tab.count(css("#model .guide")) == 1
     expect not is_same_pattern(model, strip("GYRB BRYG GYRB"))
+    tab.store(:local, "unfinished", none, is_heard: false)
     tab.reload()
   }
 }

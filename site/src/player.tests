@@ -3,8 +3,9 @@ import json
 import test_tabs { BrowserTab, css, open_tab, wait }
 import ./rules/cloth { Attempt, Cloth }
 import ./rules/dye { Dye }
-import ./rules/sample { chest_of, exact_pairs, sample_attempts }
+import ./rules/sample { chest_of, exact_pairs, sample_attempts, saved_unfinished }
 import ./rules/step { Step }
+import ./rules/unfinished { Progress }
 import ./views/words { describe_dyes }
 
 // Reads the blocks that are drawn in an element, each of which is a child of it or inside one.
@@ -63,9 +64,12 @@ pub fn follow(tab: BrowserTab, recipe: [Step]) {
   }
 }
 
-pub fn open_with_saved(text: Str) -> BrowserTab {
+pub fn has_picked_up(tab: BrowserTab) -> Bool { tab.is_visible("Picked up where you left off.") }
+
+pub fn open_with_saved(text: Str, unfinished: Str? = none) -> BrowserTab {
   tab = open_tab("/")
   tab.store(:local, "chest", text)
+  tab.store(:local, "unfinished", unfinished)
   tab.reload()
   tab
 }
@@ -80,6 +84,12 @@ pub fn open_with_paired_strips(count: Int) -> BrowserTab {
   var chest = chest_of([exact_pairs()[..count]])
   chest.set_kind(:paired)
   open_with_saved(json.encode(chest))
+}
+
+// Opens the page with these strips sewn, and the next one under way.
+pub fn open_with_unfinished(sewn: List<Attempt>, model: Str, progress: Progress) -> BrowserTab {
+  chest = chest_of([sewn])
+  open_with_saved(json.encode(chest), unfinished: saved_unfinished(chest.cloth, model, progress))
 }
 
 pub fn open_with_cloths(cloth: Cloth, shelf: List<Cloth> = []) -> BrowserTab {

@@ -12,7 +12,7 @@ with test_tabs
 test "when two tabs weave the same strip, only the first to finish sews it on" {
   (first, second) = (open_tab("/"), open_tab("/"))
   _ = carry(first)
-  _ = carry(second)
+  second.click("Uncover the strip")
   lay(second, strip("YG"))
   second.click(each("Finish the strip", "Recolor"))
   hand_in(first)

@@ -4,6 +4,7 @@ import ./dye { Strip }
 import ./guide { Guide, guide_to }
 import ./lesson { Lesson }
 import ./loom { Loom }
+import ./unfinished { Progress }
 
 // A stage holds all that the page may draw of the weaver's strip.
 pub type Stage =
@@ -105,3 +106,13 @@ pub fn Apprentice.practice(edit self, lesson: Lesson) {
 pub fn Apprentice.look_back(edit self, cloth: Cloth) { @stage = :looking_back(cloth) }
 
 pub fn Apprentice.move_on(edit self) { @stage = :ready }
+
+// Takes the player on to where a kept strip has got to, and never back.
+pub fn catch_up(edit apprentice: Apprentice, progress: Progress) {
+  if progress is :studying(_) { return }
+
+  apprentice.cross()
+  :weaving(loom) = progress else return
+  apprentice.sit_down()
+  apprentice.set_loom(loom)
+}

@@ -1,4 +1,4 @@
-// All that the page saves: the cloth being woven, and the finished ones, newest first.
+// The saved cloths: the one being woven, and the finished ones, newest first.
 import json { Json }
 import ./cloth { Attempt, Cloth, Pace }
 import ./plan { Kind }
@@ -33,9 +33,23 @@ pub fn Chest.sew(edit self, attempt: Attempt, seen: Cloth) -> Bool {
   @cloth.sew(attempt)
 }
 
-pub fn Chest.set_pace(edit self, pace: Pace) { @cloth.set_pace(pace) }
+// Returns whether that changed the cloth.
+pub fn Chest.set_pace(edit self, pace: Pace) -> ignorable Bool {
+  claim result == (@cloth != old @cloth)
 
-pub fn Chest.set_kind(edit self, kind: Kind) { @cloth.set_kind(kind) }
+  before = @cloth.pace
+  @cloth.set_pace(pace)
+  @cloth.pace != before
+}
+
+// Returns whether that changed the cloth.
+pub fn Chest.set_kind(edit self, kind: Kind) -> ignorable Bool {
+  claim result == (@cloth != old @cloth)
+
+  before = @cloth.kind
+  @cloth.set_kind(kind)
+  @cloth.kind != before
+}
 
 // A cloth that isn't finished is thrown away, but only if it's the one that the player has `seen`.
 // The new one is of the same kind, unless another is given.

@@ -1,0 +1,143 @@
+// An unfinished strip is kept through a reload.
+import test_tabs { css, open_tab, role, wait }
+import ./player {
+  carry, drawn, hand_in, has_picked_up, lay, on_loom, open_with_paired_strips, open_with_strips,
+  open_with_unfinished,
+}
+import ./rules/letters { strip }
+import ./rules/sample { exact_pairs, sample_attempts }
+
+with test_tabs
+
+test "a guided strip keeps its blocks and its group, and is sewn on as guided" {
+  tab = open_with_unfinished(exact_pairs()[..2], "YGRB YKRB BRKY BRGY", :crossing)
+  wait(3s)
+  lay(tab, strip("YGRB YKRB"))
+  tab.click("Block 5, gold. Start the group here")
+  tab.reload()
+  expect has_picked_up(tab) and on_loom(tab) == strip("YGRB YKRB")
+  expect tab.texts(css("#progress, #group strong")) == ["8 of 16 blocks woven", "Group of 4."]
+  expect tab.is_disabled("Undo") and tab.is_disabled("Redo")
+  expect tab.count(css("#model, .guide")) == 0
+
+  tab.click("Block 1, gold. Start the group here")
+  tab.click("Reverse")
+  tab.click("Finish the strip")
+  expect not tab.is_visible("Did you notice a structure?")
+  tab.click("Hand it in")
+  expect tab.texts(css("#verdict")) == ["You carried 16 of 16 blocks and 6 of 6 ideas"]
+  tab.click("Next strip")
+  expect tab.count(css(".cloth li:nth-child(3) .guided")) == 1
+}
+
+test "closing the page with a dialog open keeps the loom, and hands nothing in" {
+  first = open_with_unfinished(sample_attempts()[..3], "GYRB BRYG GYRB", :crossing)
+  wait(3s)
+  lay(first, strip("GYRB BRYG GYRB"))
+  first.click("Unpick one")
+  first.click(each("Finish the strip", "Keys"))
+  expect first.count(role(:dialog)) == 1
+  first.close()
+
+  tab = open_tab("/")
+  expect tab.count(role(:dialog)) == 0 and on_loom(tab) == strip("GYRB BRYG GYR")
+  expect tab.count(css("#courtyard .band")) == 3
+  hand_in(tab)
+  expect tab.texts(css("#verdict")) == ["You carried 11 of 12 blocks and 5 of 6 ideas"]
+}
+
+test "reloading an empty loom doesn't swap its strip" {
+  tab = open_tab("/")
+  model = carry(tab)
+  for _ in 0..3 {
+    tab.reload()
+    expect tab.texts(css("#progress")) == ["0 of 8 blocks woven"] and on_loom(tab).is_empty()
+  }
+
+  hand_in(tab)
+  expect drawn(tab, "#wanted") == model
+  expect tab.texts(css("#verdict")) == ["You carried 0 of 8 blocks and 0 of 4 ideas"]
+}
+
+test "what's undone stays undone, and Undo goes back no further than the reload" {
+  tab = open_tab("/")
+  _ = carry(tab)
+  lay(tab, strip("YGR"))
+  tab.click("Undo")
+  tab.reload()
+  expect on_loom(tab) == strip("YG") and tab.is_disabled("Redo")
+  lay(tab, strip("B"))
+  tab.click("Undo")
+  expect on_loom(tab) == strip("YG") and tab.is_disabled("Undo")
+}
+
+test "a reload moves on from the review, and practice isn't kept" {
+  tab = open_with_strips(3)
+  _ = carry(tab)
+  hand_in(tab)
+  tab.reload()
+  expect tab.is_visible("Strip 5 of 9") and tab.is_visible("Ready when you are")
+  expect tab.count(css(".cloth li")) == 4 and not has_picked_up(tab)
+
+  tab.click("Practice at the loom")
+  lay(tab, strip("YGR"))
+  tab.reload()
+  expect tab.is_visible("Strip 5 of 9") and not has_picked_up(tab)
+  tab.click("Practice at the loom")
+  expect on_loom(tab).is_empty()
+}
+
+test "study goes on with the same strip and guide, and the time that was left" {
+  tab = open_with_paired_strips(1)
+  tab.click("Uncover the strip")
+  (model, guide) = (drawn(tab, "#model .warp"), tab.texts(css(".guide-words li")))
+  wait(3500ms)
+  tab.reload()
+  expect has_picked_up(tab) and tab.texts(role(:timer)) == ["6 seconds left"]
+  expect drawn(tab, "#model .warp") == model and tab.texts(css(".guide-words li")) == guide
+  wait(6s)
+  expect tab.is_visible("Crossing the courtyard…")
+}
+
+test "quick reloads don't stop the clock" {
+  tab = open_tab("/")
+  tab.click("5 seconds")
+  tab.click("Uncover the strip")
+  for _ in 0..5 {
+    expect tab.is_visible("Study the strip")
+    wait(900ms)
+    tab.reload()
+  }
+
+  expect tab.is_visible("Crossing the courtyard…") and tab.count(css("[data-dye]")) == 0
+}
+
+test "with no clock, study goes on until the player crosses, and then there's no way back" {
+  tab = open_tab("/")
+  tab.click("No clock")
+  tab.click("Uncover the strip")
+  model = drawn(tab, "#model .warp")
+  tab.reload()
+  wait(1m)
+  expect drawn(tab, "#model .warp") == model
+  tab.click("Cross the courtyard")
+  wait(2s)
+  tab.reload()
+  expect has_picked_up(tab) and tab.count(css("[data-dye]")) == 0
+  wait(2s)
+  expect tab.is_visible("Crossing the courtyard…")
+  wait(1s)
+  expect tab.is_visible("Weave it from memory")
+}
+
+test "the loom works when nothing can be saved" {
+  tab = open_tab("/")
+  is_full_at_first = each(true, false)
+  tab.set_storage_full(is_full_at_first)
+  model = carry(tab)
+  tab.set_storage_full(true)
+  lay(tab, model + strip("R"))
+  tab.click("Undo")
+  hand_in(tab)
+  expect tab.texts(css("#verdict")) == ["You carried 8 of 8 blocks and 4 of 4 ideas"]
+}
