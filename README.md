@@ -83,7 +83,7 @@ It's written in Stet, whose pages are experimental, and has been tried only in C
 - **A kept strip is sewn on once at most, and only to the cloth that it was uncovered for.** If
   another tab discards that cloth, or changes its kind or pace, the strip is set aside for good.
 - If what's kept of it is damaged, or doesn't fit the cloth's next place, just that is dropped, and
-  the page says so once.
+  the page says so once. A tab that still has the strip carries on, and saves it again.
 
 ### A paired cloth
 

@@ -13,13 +13,14 @@ import ./views/study { Crossing, Ready, Study }
 import ./views/weave { Weave }
 
 // Nothing else can write over what's saved. The first four each call the Chest method of the same
-// name, and the last saves only the unfinished strip.
+// name, and the last two save only the unfinished strip.
 claim never uses Storage.set except [
   game.set_pace,
   game.set_kind,
   game.sew,
   game.start_cloth,
   game.change_kept,
+  game.drop_if_damaged,
 ]
 
 // Nothing else can bring the weaver's strip into sight.

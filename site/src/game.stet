@@ -12,6 +12,7 @@ import ./rules/plan { Kind }
 import ./rules/unfinished { Unfinished }
 
 const crossing_time = 3s
+const kept_key = "unfinished"
 
 var apprentice = Apprentice()
 pub var is_finishing = false
@@ -26,7 +27,7 @@ live is_carrying = @stage is :studying(_, _) | :crossing(_) | :weaving(_)
 
 // The unfinished strip has a slot of its own, so that damage to it can't hide the cloths, and
 // laying a block doesn't save them all again.
-live kept = storage.slot<Unfinished?>("unfinished", none, on.outside_change: follow_strip())
+live kept = storage.slot<Unfinished?>(kept_key, none, on.outside_change: follow_strip())
 live seconds_studied = if @kept.value?.progress is some(:studying(seconds)) { seconds } else { 0 }
 
 live chest = storage.slot("chest", Chest(), on.outside_change: follow_strip())
@@ -54,12 +55,30 @@ pub fn uncover() {
   @chest.read_again()
   if @cloth != seen or seen.is_finished() { return }
 
+  drop_if_damaged()
   seed = Random.below(1_000_000_000)
   if change_kept(it => unfinished.uncover(edit it, seen, seed)) { take_up() } else { pick_up() }
 }
 
 task open_where_left_off {
-  if @kept.value?.cloth == some(@cloth) { pick_up() }
+  drop_if_damaged()
+  if @kept.value is not none { pick_up() }
+}
+
+fn drop_if_damaged() {
+  @kept.read_again()
+  is_misfit = @kept.value is some(strip) and strip.cloth != @cloth
+  if not (@kept.is_unreadable or is_misfit) { return }
+
+  forget_strip()
+
+  // The slot leaves text that it can't read where it is, and that would be reported at every visit.
+  _ = Storage.set(:local, kept_key, none)
+  toasts.show(
+    "Your unfinished strip was dropped, because it was damaged or didn't fit your cloth.",
+    kind: :warning,
+    duration: 10s,
+  )
 }
 
 fn pick_up() {

@@ -1,0 +1,79 @@
+// What's kept of an unfinished strip may be damaged, or not fit the cloth.
+import json
+import test_tabs { BrowserTab, css, wait }
+import ./player { carry, has_picked_up, on_loom, open_with_saved, open_with_strips }
+import ./rules/letters { strip }
+import ./rules/sample { chest_of, cloth_of, loom_of, sample_attempts, saved_unfinished }
+
+with test_tabs
+
+fn has_dropped(tab: BrowserTab) -> Bool {
+  tab.is_visible(
+    "Your unfinished strip was dropped, because it was damaged or didn't fit your cloth."
+  )
+}
+
+// Strip 4 of a cloth of nine, with fourteen blocks on its loom.
+fn sound() -> Text {
+  loom = loom_of(12, "GYRB BRYG GYRB KW")
+  saved_unfinished(cloth_of(sample_attempts()[..3]), "GYRB BRYG GYRB", :weaving(loom))
+}
+
+fn open_beside_two_cloths(unfinished: Str?) -> BrowserTab {
+  chest = chest_of([sample_attempts(), sample_attempts(), sample_attempts()[..3]])
+  open_with_saved(json.encode(chest), unfinished: unfinished)
+}
+
+fn is_at_strip_4_with_every_cloth(tab: BrowserTab) -> Bool {
+  tab.is_visible("Strip 4 of 9")
+    and tab.is_visible("Ready when you are")
+    and tab.texts(css("#totals")) == ["You've carried 35 of 36 blocks and 11 of 12 ideas."]
+    and tab.count(css(".shelf button")) == 2
+    and tab.count(css("#unreadable")) == 0
+    and not has_picked_up(tab)
+}
+
+test "a kept strip that's damaged or doesn't fit is dropped, once, and the cloths are still read" {
+  set_time_limit(120s)
+  text: Text = each<Text>(
+    saved_unfinished(cloth_of(sample_attempts()[..3]), "WB YRK KRY", :crossing),
+    sound().replace(`"black","white"]`, `"black","white","red"]`),
+    sound().replace(`"group_start":0`, `"group_start":14`),
+    sound().replace("steady", "quick"),
+    sound().first_bytes(100),
+    "\{}",
+  )
+  tab = open_beside_two_cloths(text)
+  expect has_dropped(tab) and is_at_strip_4_with_every_cloth(tab)
+  tab.reload()
+  expect not has_dropped(tab) and is_at_strip_4_with_every_cloth(tab)
+}
+
+test "a save with nothing kept opens with no warning" {
+  tab = open_beside_two_cloths(none)
+  expect not has_dropped(tab) and is_at_strip_4_with_every_cloth(tab)
+  expect tab.stored(:local, "unfinished") is none
+}
+
+test "a full loom isn't taken for damage" {
+  tab = open_beside_two_cloths(sound())
+  expect not has_dropped(tab) and on_loom(tab) == strip("GYRB BRYG GYRB KW")
+}
+
+test "damage that comes while the page is open is reported as a strip is uncovered" {
+  tab = open_with_strips(3)
+  tab.store(:local, "unfinished", "\{", is_heard: each(true, false))
+  tab.click("Uncover the strip")
+  expect has_dropped(tab) and tab.is_visible("Study the strip")
+}
+
+test "a tab that still has the strip saves it again over the damage" {
+  tab = open_with_strips(3)
+  _ = carry(tab)
+  tab.click("Gold")
+  tab.store(:local, "unfinished", "\{")
+  wait(100ms)
+  tab.click("Red")
+  tab.reload()
+  expect not has_dropped(tab) and on_loom(tab) == strip("YR")
+}
