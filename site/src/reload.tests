@@ -31,6 +31,7 @@ test "a guided strip keeps its blocks and its group, and is sewn on as guided" {
 }
 
 test "closing the page with a dialog open keeps the loom, and hands nothing in" {
+  set_time_limit(120s)
   first = open_with_unfinished(sample_attempts()[..3], "GYRB BRYG GYRB", :crossing)
   wait(3s)
   lay(first, strip("GYRB BRYG GYRB"))
