@@ -1,9 +1,10 @@
 // The guide that's drawn under a guided strip.
 import test_tabs { BoundingBox, BrowserTab, css, role, wait }
-import ./player { carry, drawn, open_with_paired_strips }
+import ./player { carry, drawn, open_with_paired_strips, open_with_unfinished }
 import ./rules/dye { Dye, spell }
 import ./rules/guide { guide_to }
 import ./rules/letters { strip }
+import ./rules/sample { exact_pairs }
 
 with test_tabs
 
@@ -91,6 +92,16 @@ test "each mark is under just its own blocks, and no label is covered or cut off
   marks = tab.bounding_boxes(css(".group, .copy, .label"))
   for i, mark in marks { expect not marks[..i].any(other => other.overlaps(mark)) }
   expect not tab.overflows_horizontally(css("html, .panel, .guide"))
+}
+
+test "a recolored and then reversed strip has brackets under its groups, and bars under its copies" {
+  set_time_limit(120s)
+  tab = open_with_unfinished(exact_pairs()[..2], "YGRB YKRB BRKY BRGY", :studying(0))
+  blocks = tab.bounding_boxes(css("#model .warp > *"))
+  expect tab.bounding_boxes(css(".group")).map(box => above(box, blocks))
+    == [[0, 1, 2, 3], [0, 1, 2, 3, 4, 5, 6, 7]]
+  expect tab.bounding_boxes(css(".copy")).map(box => above(box, blocks))
+    == [[4, 5, 6, 7], [8, 9, 10, 11, 12, 13, 14, 15]]
 }
 
 test "a guided strip's blocks are as large as those of its plain partner" {
