@@ -109,6 +109,19 @@ pub fn Apprentice.move_on(edit self) { @stage = :ready }
 
 // Takes the player on to where a kept strip has got to, and never back.
 pub fn catch_up(edit apprentice: Apprentice, progress: Progress) {
+  claim apprentice.model == old apprentice.model
+    and apprentice.is_guided == old apprentice.is_guided
+  claim if progress is :studying(_) {
+    identical(apprentice, old apprentice)
+  } else {
+    apprentice.stage is not :studying(_, _)
+  }
+
+  claim if progress is :weaving(loom)
+      and old apprentice.stage is :studying(_, _) | :crossing(_) | :weaving(_) {
+    apprentice.stage is :weaving(_) and apprentice.loom == loom
+  }
+
   if progress is :studying(_) { return }
 
   apprentice.cross()

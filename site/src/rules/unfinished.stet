@@ -1,9 +1,13 @@
 // What's kept of a strip, from when it's uncovered until it's handed in or set aside.
 import json { Json }
-import ./cloth { Cloth }
+import ./apprentice { Apprentice, catch_up }
+import ./chest { Chest }
+import ./cloth { Attempt, Cloth }
 import ./dye { Strip }
 import ./invent { invent, meets }
 import ./loom { Loom }
+
+part proofs/unfinished
 
 // `seconds` is how long the strip has been studied.
 pub type Progress = studying(seconds: Int) | crossing | weaving(Loom)
