@@ -67,7 +67,8 @@ test "what's undone stays undone, and Undo goes back no further than the reload"
   tab.click("Undo")
   tab.reload()
   expect on_loom(tab) == strip("YG") and tab.is_disabled("Redo")
-  lay(tab, strip("B"))
+  tab.press("4")
+  expect on_loom(tab) == strip("YGB")
   tab.click("Undo")
   expect on_loom(tab) == strip("YG") and tab.is_disabled("Undo")
 }
