@@ -129,6 +129,10 @@ It's written in Stet, whose pages are experimental, and has been tried only in C
   beside the charts say.
 - **A player who sets out to can still get another strip:** the first of a cloth by changing its pace
   or kind in a second tab, and any by editing the browser's storage, where the strip can be read too.
+- **A strip is kept only as well as the browser saves it.** If its storage is full, the game goes on
+  until a reload. A browser that's killed can lose its last minute of saves.
+- **A version of the page from before strips were kept ignores one.** In a tab that's been left open,
+  it uncovers a strip of its own, and a pace that it changes and changes back may not set one aside.
 - **One damaged cloth hides the others.** All are set aside together, and the page has no way to
   bring them back.
 - **A version of the page from before paired cloths can't read one** that has a strip. In a tab
@@ -167,10 +171,26 @@ These hold for every call that returns. They're about values, and none says what
 - The loom stays empty until the player has crossed the courtyard. While they cross and weave, the
   stage that the views are given has only the strip's length, and no guide. The strip itself is a
   private field, though the views can ask whether it was guided.
-- There's no way back to studying but by uncovering a strip, and none from the review to the loom.
-  That uncovering invents a new strip is only tested.
+- There's no way back to studying, or from the review to the loom, but by taking up a kept strip. One
+  that's kept as past its study goes straight on, out of sight. That the page draws nothing in between
+  is only tested.
 - What's handed in is the strip that was studied and the blocks then on the loom. It's marked as
   guided exactly if the stage had its guide while it was studied.
+
+**An unfinished strip**
+
+- Uncovering leaves alone a strip that's kept for the cloth, and otherwise starts one, if the cloth
+  has a place left. Nothing that's then done to it changes the strip or its cloth.
+- A kept strip fits its cloth's next place, and its loom fits it. Saved text is checked for these as
+  it's read, and whatever is written reads back the same.
+- Its time studied never falls, and with a clock, picking it up spends a second. It's never kept as
+  in study once its time is up or the player has crossed. Counting the seconds is only tested.
+- Its loom changes only by a move that was made on that very loom. Picking it up gives the same blocks
+  and group, and handing it in then gives that strip and those blocks, guided as its place asks.
+- Only a cloth that's the same as its own takes it, and not twice. Telling that cloth from one that
+  was changed and changed back is only tested: the page forgets the strip at each change.
+- That the page calls these rules, saves each move, follows other tabs and drops a damaged strip is
+  only tested.
 
 **The cloth**
 
@@ -216,25 +236,26 @@ These hold for every call that returns. They're about values, and none says what
 - Starting a cloth keeps the pace, and the kind unless another is asked for. It shelves the last one
   if it's finished, and keeps the earlier ones in order. Only the oldest is ever dropped, to make room
   for a thirteenth. Sewing and choosing a pace or a kind leave the shelf alone. The compiler checks
-  that only those four functions of game.stet save anything. That each calls its rule, and that the
-  browser keeps the result, is only tested.
+  that only those four functions of game.stet save anything, and two more for the unfinished strip.
+  That each calls its rule, and that the browser keeps the result, is only tested.
 
 ## What's only tested
 
 Everything that the page draws and says, including that it names no pattern, and the clock, the
 keys, Undo, practice, two tabs at once, and the fit on a phone. Page tests check that the buttons
 and single blocks earn the same score, and that the loom's screen is the same whichever strip was
-studied. In Chromium they check that a guide's brackets are under the right blocks, and that those
-blocks are as large as a plain strip's.
+studied. In Chromium they check that a guide's marks are under the right blocks, and that those
+blocks are as large as a plain strip's. How the marks look was only checked by eye.
 
 ## The code
 
 In site/src, rules/ has the rules and their claims, with no vars or views, and rules/proofs/ has
 the longer lemmas. game.stet, bench.stet and keys.stet hold the state, and views/ draws it.
 
-Reading a saved cloth works out its recipes. So a change to the code in step.stet or recipe.stet, or
-to a plan or `is_same_pattern`, may need `stet accept`. One that changes a strip's number of steps
-would make saved cloths unreadable (`stet doc SCHEMAS`).
+The cloths are saved under the key `chest`, and the unfinished strip under `unfinished`. Reading them
+works out their recipes. So a change to the code in step.stet or recipe.stet, or to a plan, `meets`,
+`next_assignment` or `is_same_pattern`, may need `stet accept`. One that changes a strip's number of
+steps would make saved cloths unreadable (`stet doc SCHEMAS`).
 
 The page uses Stet's look, icons, dialog, toasts, shortcuts and extra/undo. It leaves
 extra/diff_view, which compares text and not blocks, and extra/data_table, since the cloth is a
