@@ -140,7 +140,8 @@ It's written in Stet, whose pages are experimental, and has been tried only in C
 
 ## What's proved
 
-These hold for every call that returns. They're about values, and none says what a view draws.
+The proofs are about the rules, and hold whenever a rule gives an answer. That the page uses the
+right rule on the right strip, draws and words its answer, and gets it saved is only tested.
 
 **Scoring**
 
@@ -148,11 +149,10 @@ These hold for every call that returns. They're about values, and none says what
   added or changed block, anywhere, makes it exactly one.
 - Lining two strips up drops and reorders nothing in either, and never marks a matching pair as
   wrong. No other way has fewer errors, and none with as few carries more blocks.
-- An answer that is the start of the strip is lined up with that start. For any other, no way that's
-  as good in errors and blocks has more ideas without an error. Which is used of those that still
-  tie is only tested, against a slow scorer that lists every way.
-- An idea is carried exactly when it has no error but stand-ins that the rule excuses, and it lists
-  just those. Once they're put right, its blocks are in the answer, side by side. Only an exact copy
+- An answer that is the start of the strip is lined up with that start. For any other, a tie in errors
+  and blocks goes to the most ideas without an error. Breaking any further tie is only tested.
+- An idea is carried exactly when its only errors, if any, are excused stand-ins, and it names just
+  those. With their colors put right, its blocks are in the answer, side by side. Only an exact copy
   carries every idea.
 - No more blocks are lost than there are errors, and no more ideas. One omitted block costs exactly
   one of each. Nobody is credited with more blocks than they saw or wove.
@@ -164,88 +164,87 @@ These hold for every call that returns. They're about values, and none says what
 - A strip's recipe makes that strip, and no recipe with fewer steps does. Of those that are as
   short, it has the longest later steps.
 - A new loom has two spare places. A step adds just its own blocks if they fit and its group is
-  there, and otherwise changes nothing. Which step and group a button asks for is only tested.
+  there, and otherwise changes nothing.
 
 **Out of sight**
 
 - The loom stays empty until the player has crossed the courtyard. While they cross and weave, the
-  stage that the views are given has only the strip's length, and no guide. The strip itself is a
-  private field, though the views can ask whether it was guided.
-- There's no way back to studying, or from the review to the loom, but by taking up a kept strip. One
-  that's kept as past its study goes straight on, out of sight. That the page draws nothing in between
-  is only tested.
+  screen is given the strip's length and whether it was guided, but not its blocks or its guide. This
+  doesn't make the strip secret, since the kept copy is in the browser's storage.
+- The only way back to studying, or from the review to the loom, is to pick up a kept strip. If its
+  study is over, the player goes straight on to the walk or the loom. That the strip isn't shown on
+  the way, and is no longer kept once it's handed in, is only tested.
 - What's handed in is the strip that was studied and the blocks then on the loom. It's marked as
-  guided exactly if the stage had its guide while it was studied.
+  guided exactly if it was studied with its guide.
 
 **An unfinished strip**
 
-- Uncovering leaves alone a strip that's kept for the cloth, and otherwise starts one, if the cloth
-  has a place left. Nothing that's then done to it changes the strip or its cloth.
-- A kept strip fits its cloth's next place, and its loom fits it. Saved text is checked for these as
-  it's read, and whatever is written reads back the same.
-- Its time studied never falls, and with a clock, picking it up spends a second. It's never kept as
-  in study once its time is up or the player has crossed. Counting the seconds is only tested.
-- Its loom changes only by a move that was made on that very loom. Picking it up gives the same blocks
-  and group, and handing it in then gives that strip and those blocks, guided as its place asks.
-- Only a cloth that's the same as its own takes it, and not twice. Telling that cloth from one that
-  was changed and changed back is only tested: the page forgets the strip at each change.
-- That the page calls these rules, saves each move, follows other tabs and drops a damaged strip is
-  only tested.
+- Uncovering never replaces a strip that's kept for the cloth. If there's none, it starts one, unless
+  the cloth is finished. No move changes the strip, or which cloth it's for.
+- A kept strip fits the next place in the cloth that it was uncovered for, and its loom is the right
+  size. It reads back just as it was written. Dropping one that's damaged, or is for another cloth,
+  is only tested, and REVIEWS.md has a bug in it.
+- Study time is never given back, and with a clock, picking a strip up spends a second. Study ends
+  for good once the time is up or the player has crossed. Counting the seconds is only tested.
+- A move that was made on an out-of-date loom, as in a second tab, is ignored.
+- Picking a strip up gives the same blocks and group. Handing it in then gives that strip and those
+  blocks, guided or plain as its place asks.
+- A strip can be sewn only to a cloth with the same kind, pace and strips as its own, and not twice
+  in a row. That it stays set aside if the cloth is changed and then changed back is only tested.
 
 **The cloth**
 
 - The plan of nine has each length with each number of steps exactly once. Its steps never fall, and
   it has no guides.
 - An invented strip is what was asked for, and a cloth takes a strip just if it's what the cloth asks
-  for next. Both are checked on every call. That the inventor always finds a strip, and that a cloth
-  asks for no more than its plan and a new pattern, are only tested.
+  for next. Both are checked on every call. That a strip can always be invented, and that a cloth
+  never refuses one that it should take, are only tested.
 - Once a strip is sewn on, neither it nor the cloth's kind or time for study can be changed.
 - The totals are the sums of the strips' scores. A percentage is 100 or 0 only if every block or none
-  was carried. It's the nearest one, except where that makes it 99 or 1.
+  was carried. Otherwise it's the nearest one from 1 to 99.
 
 **A cloth of nine's result**
 
 - Each bar counts just the strips with its length, its steps or its answer about noticing, and each
   chart's strips and blocks add up to the cloth's.
 - The headline says that no block was dropped exactly when none was, and otherwise follows the rule
-  above. It says that too little came across whenever half or more of every strip was lost. Its
-  wording, and each bar's label, are only tested.
+  above. It says that too little came across whenever half or more of every strip was lost.
 
 **A paired cloth**
 
 - A guide has just the repeats, reversals and recolorings among the ideas that the strip is scored
   by, in their places, whatever the answer. Following each gives the very blocks that it marks.
-  Drawing it and putting it in words are only tested.
-- A finished one has four pairs, each of a guided and a plain strip with the same length and steps,
-  and every strip is on its own side once. No pair is one strip twice, however its colors are changed
-  one for one. The two sides' places in the cloth add up to the same.
+- A finished cloth has four pairs, each of a guided and a plain strip with the same length and steps,
+  and every strip is in one pair. No pair is one strip twice, however its colors are changed one for
+  one. On average, the guided strips come no earlier or later than the plain ones.
 - Each bar counts just its own side's strips, and each pair counts once, for the strip that carried
   more blocks or as the same. The chart of noticing counts only plain strips.
 - The headline follows the rule above, and never says that more was carried with a guide, or without
-  one, unless some pair shows it. Its wording, and the suggestion of less time, are only tested.
+  one, unless some pair shows it. The suggestion of less time is only tested.
 - The figures over several cloths count just the finished paired ones at that pace, shelved or not.
-  There are such figures exactly when two or more are kept, and this cloth is one of them.
+  A cloth has them exactly when it's one of two or more such cloths.
 
 **What's saved**
 
 - Every cloth follows its plan in length, steps and guides, no pair repeats a pattern, and the shelf
   has at most 12 cloths, all finished. Saved text is checked for these as it's read. That cloths from
   before there were kinds are still read is only tested.
-- A strip is sewn on, or a new cloth started, only if the saved cloth is the one that the player
-  saw. That the page remembers which one they saw is only tested.
+- A strip is sewn on, or a new cloth started, only if the saved cloth is the one that the player saw.
 - Starting a cloth keeps the pace, and the kind unless another is asked for. It shelves the last one
-  if it's finished, and keeps the earlier ones in order. Only the oldest is ever dropped, to make room
-  for a thirteenth. Sewing and choosing a pace or a kind leave the shelf alone. The compiler checks
-  that only those four functions of game.stet save anything, and two more for the unfinished strip.
-  That each calls its rule, and that the browser keeps the result, is only tested.
+  if it's finished, and keeps the earlier ones in order, dropping only the oldest to make room for a
+  thirteenth. Sewing and choosing a pace or a kind leave the shelf alone.
+- Only six functions, listed in app.stet, save anything. What each one saves is only tested.
+- None of this protects the cloths from damaged storage, which hides them all. The warning about that
+  is only tested, and REVIEWS.md has a case where it's missing.
 
 ## What's only tested
 
 Everything that the page draws and says, including that it names no pattern, and the clock, the
-keys, Undo, practice, two tabs at once, and the fit on a phone. Page tests check that the buttons
-and single blocks earn the same score, and that the loom's screen is the same whichever strip was
-studied. In Chromium they check that a guide's marks are under the right blocks, and that those
-blocks are as large as a plain strip's. How the marks look was only checked by eye.
+keys, Undo, practice, saving each move, two tabs at once, and the fit on a phone. The scores are
+also compared with a slow scorer's, which lists every way of lining up. Page tests check that the
+buttons and single blocks earn the same score, and that the loom's screen is the same whichever
+strip was studied. In Chromium they check that a guide's marks are under the right blocks, and that
+those blocks are as large as a plain strip's. How the marks look was only checked by eye.
 
 ## The code
 
