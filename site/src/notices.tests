@@ -63,3 +63,80 @@ test "on an upright phone, picking a strip up neither covers the loom's buttons 
   wait(10s)
   expect not has_picked_up(tab) and tab.bounding_boxes(css(loom_and_buttons)) == parts
 }
+
+// Everything that the page can have to say as a strip is studied or woven.
+table Cause | words: Str {
+  reload    | "Picked up where you left off."
+  set_aside | "Your cloth changed in another tab, so this strip was set aside."
+  dropped   | "Your unfinished strip was dropped, because it was damaged or didn't fit your cloth."
+  full      | "Your changes couldn't be saved on this device."
+}
+
+// Starts with strip 1 covered, and ends as it's studied, just after the page has said something.
+fn study_after(tab: BrowserTab, cause: Cause) {
+  match cause {
+    :reload => {
+      tab.click("Uncover the strip")
+      tab.reload()
+    }
+    :set_aside => {
+      tab.click("Uncover the strip")
+      tab.store(:local, "unfinished", "null")
+    }
+    :dropped => {
+      tab.store(:local, "unfinished", "\{")
+      tab.reload()
+    }
+    :full => {
+      tab.set_storage_full(true)
+      tab.click("Uncover the strip")
+    }
+  }
+
+  wait(100ms)
+  expect tab.is_visible(cause.words)
+  if tab.is_visible("Uncover the strip") { tab.click("Uncover the strip") }
+  wait(100ms)
+}
+
+fn notices(tab: BrowserTab) -> List<BoundingBox> {
+  Cause.all.filter(it => tab.is_visible(it.words)).flat_map(it => boxes_of(tab, it.words))
+}
+
+// Where these are on the page, however far it's scrolled.
+fn layout(tab: BrowserTab, parts: Str) -> List<BoundingBox> {
+  top = tab.bounding_box(css("main")).y
+  tab.bounding_boxes(css(parts)).map(box => BoundingBox { ..box, y: box.y - top })
+}
+
+fn is_clear(tab: BrowserTab, parts: Str, undisturbed: [BoundingBox]) -> Bool {
+  layout(tab, parts) == undisturbed and not lie_over(notices(tab), tab.bounding_boxes(css(parts)))
+}
+
+fn walk_to_loom(tab: BrowserTab) {
+  wait(1s)
+  tab.click("Cross the courtyard")
+  wait(3s)
+}
+
+test "whatever the page says, the strip and the loom are uncovered, and just where they'd be" {
+  set_time_limit(120s)
+  (width, height) = each((844, 340), (667, 320), (393, 700), (240, 480))
+  cause = Cause.all[each(0..Cause.all.size)]
+  (quiet, tab) = (open_tab("/", browser: "quiet"), open_tab("/"))
+  quiet.resize(width, height)
+  quiet.click("Uncover the strip")
+  in_study = layout(quiet, "#model, .panel button")
+  walk_to_loom(quiet)
+  at_loom = layout(quiet, loom_and_buttons)
+
+  tab.resize(width, height)
+  study_after(tab, cause)
+  expect is_clear(tab, "#model, .panel button", in_study)
+  expect are_in_sight(tab.bounding_boxes(css(strip_and_guide)), height)
+  walk_to_loom(tab)
+  if cause == :reload { tab.reload() }
+  expect is_clear(tab, loom_and_buttons, at_loom)
+  wait(10s)
+  expect is_clear(tab, loom_and_buttons, at_loom)
+}
