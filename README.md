@@ -69,6 +69,15 @@ It's written in Stet, whose pages are experimental, and has been tried only in C
   of a cloth moves that text to the key `chest.unread`.
 - **A solid red bracket always marks a group.** A guide marks each copy with a striped bar.
 
+### What the page says
+
+- **No notice covers or moves the strip, its guide, the loom or its buttons.** "Picked up where you
+  left off." takes the place of a hint beside them for 5 seconds. The others lie over the picture of
+  the courtyard, or below the loom in practice.
+- A notice about a strip or a cloth is scrolled into sight, as far as that leaves a strip that's being
+  studied in sight too. It stays until the player moves on, so one that comes to a hidden tab isn't
+  missed. The one about a failed save stays until saving works again.
+
 ### An unfinished strip
 
 - **Once a strip is uncovered, it's kept until it's handed in or set aside,** and no reload or other
@@ -249,14 +258,15 @@ those blocks are as large as a plain strip's. How the marks look was only checke
 ## The code
 
 In site/src, rules/ has the rules and their claims, with no vars or views, and rules/proofs/ has
-the longer lemmas. game.stet, bench.stet and keys.stet hold the state, and views/ draws it.
+the longer lemmas. game.stet, bench.stet, keys.stet and notice.stet hold the state, and views/ draws it.
 
 The cloths are saved under the key `chest`, and the unfinished strip under `unfinished`. Reading them
 works out their recipes. So a change to the code in step.stet or recipe.stet, or to a plan, `meets`,
 `next_assignment` or `is_same_pattern`, may need `stet accept`. One that changes a strip's number of
 steps would make saved cloths unreadable (`stet doc SCHEMAS`).
 
-The page uses Stet's look, icons, dialog, toasts, shortcuts and extra/undo. It leaves
+The page uses Stet's look, icons, dialog, shortcuts and extra/undo. It leaves toasts and storage's
+own notice, which float over whatever is in the window's corner, even a strip. It leaves
 extra/diff_view, which compares text and not blocks, and extra/data_table, since the cloth is a
 picture and the results are bars. It has no tabs, which would let a player leave in the middle of a
 strip, and no tooltips, since the buttons show what they'd add, a guide has to be read at a glance,

@@ -16,6 +16,11 @@ main > header {
   padding-inline: 0.4rem;
 }
 
+.scene {
+  display: grid;
+  grid-template-columns: minmax(0, 1fr);
+}
+
 h1 {
   font-size: clamp(1.4rem, 4vw, 1.9rem);
 }

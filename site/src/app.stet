@@ -1,10 +1,10 @@
 import widgets/dialog
 import widgets/shortcuts
-import widgets/toasts
 import ./game
 import ./keys
 import ./rules/apprentice { Apprentice }
 import ./views/courtyard { Courtyard, Spot }
+import ./views/notices { Notices }
 import ./views/practice { Practice }
 import ./views/results { ClothSoFar, Finished }
 import ./views/review { Review }
@@ -43,13 +43,9 @@ view Page() {
       <h1>"Carry the Pattern Across"</h1>
       <p>"How much more can you remember once you see how it's made?"</p>
     </header>
-    if game.is_chest_unreadable and game.stage is :ready {
-      <p id="unreadable" class="alert warning" role="alert">
-        "Your saved cloths couldn't be read, so this is a fresh start. The browser keeps a copy of what was saved."
-      </p>
-    }
-    <div class="framed">
+    <div class="framed scene">
       if @spot is some(spot) { <Courtyard spot={spot} cloth={game.cloth}/> }
+      <Notices/>
       <Stage/>
     </div>
     if game.stage is :ready {
@@ -61,7 +57,6 @@ view Page() {
       "Real kente designs have names and meanings. The strips here are invented by the page, and have neither."
     </footer>
     <dialog.ConfirmDialog/>
-    <toasts.ToastList/>
   </main>
 }
 

@@ -1,7 +1,7 @@
 // Where the player is, and the cloth so far.
 import storage
-import widgets/toasts
 import ./bench
+import ./notice
 import ./rules/apprentice { Apprentice, catch_up }
 import ./rules/chest { Chest }
 import ./rules/cloth { Cloth, Pace }
@@ -27,13 +27,16 @@ live is_carrying = @stage is :studying(_, _) | :crossing(_) | :weaving(_)
 
 // The unfinished strip has a slot of its own, so that damage to it can't hide the cloths, and
 // laying a block doesn't save them all again.
-live kept = storage.slot<Unfinished?>(kept_key, none, on.outside_change: follow_strip())
+live kept =
+  storage.slot<Unfinished?>(kept_key, none, shows_notice: false, on.outside_change: follow_strip())
+
 live seconds_studied = if @kept.value?.progress is some(:studying(seconds)) { seconds } else { 0 }
 
-live chest = storage.slot("chest", Chest(), on.outside_change: follow_strip())
+live chest = storage.slot("chest", Chest(), shows_notice: false, on.outside_change: follow_strip())
 pub live cloth = @chest.value.cloth
 pub live earlier_cloths = @chest.value.finished
 pub live is_chest_unreadable = @chest.is_unreadable
+pub live has_save_failed = @chest.has_failed or @kept.has_failed
 pub live seconds_left = @cloth.pace.seconds.map(seconds => seconds - @seconds_studied)
 
 // A double click on Uncover mustn't send the player off before they've seen anything.
@@ -50,6 +53,8 @@ pub fn set_kind(kind: Kind) {
 }
 
 pub fn uncover() {
+  notice.clear()
+
   // A tab that hasn't heard of a newer cloth mustn't replace the strip that's kept for it.
   seen = copy @cloth
   @chest.read_again()
@@ -74,17 +79,13 @@ fn drop_if_damaged() {
 
   // The slot leaves text that it can't read where it is, and that would be reported at every visit.
   _ = Storage.set(:local, kept_key, none)
-  toasts.show(
-    "Your unfinished strip was dropped, because it was damaged or didn't fit your cloth.",
-    kind: :warning,
-    duration: 10s,
-  )
+  notice.give(:dropped)
 }
 
 fn pick_up() {
   change_kept(it => if edit it is some(strip) { strip.pick_up() })
   take_up()
-  toasts.show("Picked up where you left off.")
+  notice.give(:picked_up)
 }
 
 fn take_up() {
@@ -119,18 +120,23 @@ pub fn move_on() { @apprentice.move_on() }
 
 pub fn practice(lesson: Lesson) {
   bench.clear()
+  notice.clear()
   @apprentice.practice(lesson)
 }
 
-pub fn look_back(earlier: Cloth) { @apprentice.look_back(earlier) }
+pub fn look_back(earlier: Cloth) {
+  notice.clear()
+  @apprentice.look_back(earlier)
+}
 
 // `seen` is the cloth that the player chose to shelve or discard.
 pub fn start_cloth(seen: Cloth, kind: Kind? = none) {
   is_started = @chest.change(it => it.start_cloth(seen, kind: kind))
   if is_started {
     forget_strip()
+    notice.clear()
   } else {
-    toasts.show("Your cloth changed in another tab, so it was kept.")
+    notice.give(:cloth_kept)
   }
 }
 
@@ -169,7 +175,7 @@ fn follow_strip() {
 fn set_strip_aside() {
   move_on()
   @is_finishing = false
-  toasts.show("Your cloth changed in another tab, so this strip was set aside.")
+  notice.give(:set_aside)
 }
 
 task time_the_study {

@@ -17,7 +17,7 @@ fn are_in_sight(boxes: [BoundingBox], height: Int) -> Bool {
 }
 
 fn boxes_of(tab: BrowserTab, words: Str) -> List<BoundingBox> {
-  tab.bounding_boxes(css("body *", text: words))
+  tab.bounding_boxes(css("body :not(:has(*))", text: words))
 }
 
 fn lie_over(notices: [BoundingBox], parts: [BoundingBox]) -> Bool {

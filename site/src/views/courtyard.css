@@ -1,10 +1,15 @@
 /* In a low window the picture gives up its sky, to leave room for the loom. */
 svg {
-  display: block;
+  grid-area: 1 / 1;
   width: 100%;
   height: auto;
   min-height: 6.5rem;
   max-height: max(9.5rem, 100vh - 32.5rem);
+}
+
+/* Notices take more lines in a narrow window, and have to fit on the picture. */
+@media (width < 22em) {
+  svg { min-height: 8.25rem; }
 }
 
 .apprentice {

@@ -7,6 +7,7 @@ import ../rules/plan { Assignment, Kind, difficulty }
 import ./block { Swatch }
 import ./frame { CoveredModel, Model }
 import ./guided { GuidedStrip }
+import ./notices { PickedUpOr }
 
 pub view Ready(assignment: Assignment) {
   live sewn = game.cloth.strips.size
@@ -126,9 +127,9 @@ pub view Study(model: Strip, guide: Guide?) {
         <h2>"Study the strip"</h2>
         <p>
           if guide is none {
-            "Does anything repeat, reverse or change color?"
+            <PickedUpOr hint="Does anything repeat, reverse or change color?"/>
           } else {
-            "The marks under it show how it's made."
+            <PickedUpOr hint="The marks under it show how it's made."/>
           }
         </p>
       </hgroup>
@@ -166,7 +167,7 @@ pub view Crossing(length: Int) {
     <header>
       <hgroup>
         <h2 tabindex="-1" autofocus>"Crossing the courtyard…"</h2>
-        <p>"The strip stays behind."</p>
+        <p><PickedUpOr hint="The strip stays behind."/></p>
       </hgroup>
     </header>
     <CoveredModel length={length} words="Hold it in mind"/>

@@ -9,6 +9,7 @@ import ../rules/loom { spare_room }
 import ../rules/step { Step }
 import ./block { Block, Gap, Swatch }
 import ./frame { Frame }
+import ./notices { PickedUpOr }
 import ./recolor { RecolorDialog }
 
 pub view Workbench() {
@@ -65,13 +66,13 @@ view GroupSize() {
     </button>
     <p id="group" class="muted" role="status">
       if size == 0 {
-        "Lay a block to begin."
+        <PickedUpOr hint="Lay a block to begin."/>
       } else {
         <strong>"Group of {size}. "</strong>
         if bench.copyable is none {
-          "There's no room to copy it."
+          <PickedUpOr hint="There's no room to copy it."/>
         } else {
-          "Pick a block to start it there."
+          <PickedUpOr hint="Pick a block to start it there."/>
         }
       }
     </p>
