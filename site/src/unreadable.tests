@@ -1,0 +1,34 @@
+// The player is told when their saved cloths can't be read.
+import json
+import test_tabs { BrowserTab, css, wait }
+import ./player { drawn, hand_in, has_picked_up, on_loom, open_with_saved }
+import ./rules/letters { strip }
+import ./rules/sample { chest_of, cloth_of, loom_of, sample_attempts, saved_unfinished }
+
+with test_tabs
+
+fn is_warning(tab: BrowserTab) -> Bool {
+  tab.is_visible(
+    "Your saved cloths couldn't be read, so this is a fresh start. The browser keeps a copy of what was saved."
+  )
+}
+
+// Two finished cloths and a new one, with the last character cut off.
+fn damaged_chest() -> Text {
+  sound = json.encode(chest_of([sample_attempts(), sample_attempts(), []]))
+  sound.first_bytes(sound.size - 1)
+}
+
+test "a first strip carries on beside the warning that the cloths can't be read" {
+  kept = saved_unfinished(cloth_of([]), "YGGY YGGY", :weaving(loom_of(8, "YG")))
+  tab = open_with_saved(damaged_chest(), unfinished: kept)
+  expect is_warning(tab) and has_picked_up(tab) and on_loom(tab) == strip("YG")
+  tab.reload()
+  wait(1m)
+  expect is_warning(tab) and on_loom(tab) == strip("YG")
+  hand_in(tab)
+  expect not is_warning(tab) and drawn(tab, "#wanted") == strip("YGGY YGGY")
+  expect tab.stored(:local, "chest.unread") == damaged_chest()
+  tab.reload()
+  expect not is_warning(tab) and tab.count(css(".cloth li")) == 1
+}
