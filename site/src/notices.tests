@@ -70,6 +70,7 @@ table Cause | words: Str {
   set_aside | "Your cloth changed in another tab, so this strip was set aside."
   dropped   | "Your unfinished strip was dropped, because it was damaged or didn't fit your cloth."
   full      | "Your changes couldn't be saved on this device."
+  cloths    | "Your saved cloths couldn't be read, so this is a fresh start. The browser keeps a copy of what was saved."
 }
 
 // Starts with strip 1 covered, and ends as it's studied, just after the page has said something.
@@ -85,6 +86,11 @@ fn study_after(tab: BrowserTab, cause: Cause) {
     }
     :dropped => {
       tab.store(:local, "unfinished", "\{")
+      tab.reload()
+    }
+    :cloths => {
+      tab.click("Uncover the strip")
+      tab.store(:local, "chest", "\{")
       tab.reload()
     }
     :full => {

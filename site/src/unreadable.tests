@@ -1,6 +1,6 @@
 // The player is told when their saved cloths can't be read.
 import json
-import test_tabs { BrowserTab, css, wait }
+import test_tabs { BrowserTab, becomes_true, css, wait }
 import ./player { drawn, hand_in, has_picked_up, on_loom, open_with_saved }
 import ./rules/letters { strip }
 import ./rules/sample { chest_of, cloth_of, loom_of, sample_attempts, saved_unfinished }
@@ -31,4 +31,34 @@ test "a first strip carries on beside the warning that the cloths can't be read"
   expect tab.stored(:local, "chest.unread") == damaged_chest()
   tab.reload()
   expect not is_warning(tab) and tab.count(css(".cloth li")) == 1
+}
+
+// Each button, or else the time, takes the player to a screen with this heading.
+const tour: List<(Text?, Text)> = [
+  (some("Practice at the loom"), "Practice 1 of 3"),
+  (some("Leave practice"), "Strip 1 of 9"),
+  (some("Uncover the strip"), "Study the strip"),
+  (none, "Crossing the courtyard…"),
+  (none, "Weave it from memory"),
+  (some("Gold"), "Weave it from memory"),
+]
+
+test "on every screen, there's a warning exactly while what's saved of the cloths is damaged" {
+  set_time_limit(120s)
+  (damaged_at, is_reloaded) = (each(0..tour.size), each(true, false))
+  tab = open_with_saved(json.encode(chest_of([sample_attempts(), []])))
+  for i, (button, heading) in tour {
+    if i == damaged_at {
+      tab.store(:local, "chest", damaged_chest())
+      if is_reloaded and button != some("Leave practice") { tab.reload() } else { wait(10ms) }
+      expect is_warning(tab)
+    }
+
+    if button is some(label) { tab.click(label) }
+    expect becomes_true(11s, () => tab.has_text(css("h2"), heading))
+    expect is_warning(tab) == (tab.stored(:local, "chest") == damaged_chest())
+  }
+
+  hand_in(tab)
+  expect not is_warning(tab)
 }
