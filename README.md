@@ -65,8 +65,9 @@ It's written in Stet, whose pages are experimental, and has been tried only in C
   it since, as while "Start over?" is open, it's kept, and the page says so.
 - The saved cloths are ignored as a whole if any strip differs from its plan in length, steps or
   guide, if a pair's second strip is its first again, or if the shelf has an unfinished cloth or more
-  than 12. The page never saves such a thing. It says that it's starting afresh, and its next save
-  of a cloth moves that text to the key `chest.unread`.
+  than 12. The page never saves such a thing. Every screen says that it's starting afresh, until
+  its next save of a cloth, which moves that text to the key `chest.unread`. A kept strip carries on
+  if it fits the fresh cloth, as the first of a cloth of nine at 10 seconds does.
 - **A solid red bracket always marks a group.** A guide marks each copy with a striped bar.
 
 ### What the page says
@@ -143,7 +144,8 @@ It's written in Stet, whose pages are experimental, and has been tried only in C
 - **A version of the page from before strips were kept ignores one.** In a tab that's been left open,
   it uncovers a strip of its own, and a pace that it changes and changes back may not set one aside.
 - **One damaged cloth hides the others.** All are set aside together, and the page has no way to
-  bring them back.
+  bring them back. A tab that was already open gives the same warning, but still has them, and its
+  next save of a cloth puts them back.
 - **A version of the page from before paired cloths can't read one** that has a strip. In a tab
   that's been left open, or after a rollback, it sets all the saved cloths aside as damaged.
 
@@ -244,7 +246,7 @@ right rule on the right strip, draws and words its answer, and gets it saved is 
   thirteenth. Sewing and choosing a pace or a kind leave the shelf alone.
 - Only six functions, listed in app.stet, save anything. What each one saves is only tested.
 - None of this protects the cloths from damaged storage, which hides them all. The warning about that
-  is only tested, and REVIEWS.md has a case where it's missing.
+  is only tested.
 
 ## What's only tested
 

@@ -4,7 +4,7 @@ import ../notice { Notice }
 
 pub view Notices() {
   <div id="news">
-    if game.is_chest_unreadable and game.stage is :ready {
+    if game.is_chest_unreadable {
       <p id="unreadable" class="loss" role="alert">
         "Your saved cloths couldn't be read, so this is a fresh start. The browser keeps a copy of what was saved."
       </p>
