@@ -1,7 +1,9 @@
 // What's kept of an unfinished strip may be damaged, or not fit the cloth.
 import json
-import test_tabs { BrowserTab, css, wait }
-import ./player { carry, has_picked_up, on_loom, open_with_saved, open_with_strips }
+import test_tabs { BrowserTab, css, open_tab, wait }
+import ./player {
+  carry, drawn, hand_in, has_picked_up, lay, on_loom, open_with_saved, open_with_strips,
+}
 import ./rules/letters { strip }
 import ./rules/sample { chest_of, cloth_of, loom_of, sample_attempts, saved_unfinished }
 
@@ -76,4 +78,40 @@ test "a tab that still has the strip saves it again over the damage" {
   tab.click("Red")
   tab.reload()
   expect not has_dropped(tab) and on_loom(tab) == strip("YR")
+}
+
+fn cut_last_character(tab: BrowserTab) {
+  text = tab.stored(:local, "unfinished") else panic("nothing is kept")
+  tab.store(:local, "unfinished", text.first_bytes(text.size - 1))
+  wait(100ms)
+}
+
+test "a tab keeps its strip, and saves it again, when another opens and finds the damage" {
+  first = open_tab("/")
+  model = carry(first)
+  lay(first, strip("YG"))
+  cut_last_character(first)
+  second = open_tab("/")
+  wait(100ms)
+  expect has_dropped(second) and on_loom(first) == strip("YG")
+  expect not first.screen().contains("another tab")
+  first.reload()
+  expect has_picked_up(first) and on_loom(first) == strip("YG")
+  hand_in(first)
+  expect drawn(first, "#wanted") == model
+}
+
+test "a press of Uncover that finds the damage uncovers nothing, and the next gets the same loom" {
+  (first, second) = (open_tab("/"), open_tab("/"))
+  model = carry(first)
+  lay(first, strip("YG"))
+  cut_last_character(first)
+  second.click("Uncover the strip")
+  wait(100ms)
+  expect has_dropped(second) and second.is_visible("Ready when you are")
+  expect on_loom(first) == strip("YG")
+  always(() => second.count(css("#model")) == 0, () => second.click("Uncover the strip"))
+  expect on_loom(second) == strip("YG") and not has_dropped(second)
+  hand_in(second)
+  expect drawn(second, "#wanted") == model
 }
