@@ -1,0 +1,120 @@
+// What becomes of the strip that a tab has open, whatever happens to its saved copy meanwhile.
+import json
+import test_tabs { BrowserTab, css, open_blank_tab, open_tab, wait }
+import ./player { carry, drawn, hand_in, has_picked_up, lay, on_loom }
+import ./rules/letters { strip }
+
+with test_tabs
+
+fn copy_storage(from: BrowserTab, to: BrowserTab) {
+  for key in from.stored_keys(:local) + to.stored_keys(:local) {
+    to.store(:local, key, from.stored(:local, key), is_heard: false)
+  }
+}
+
+// A frozen tab hears nothing of what's done in another, and just finds the storage changed.
+fn elsewhere(tab: BrowserTab, is_frozen: Bool, steps: fn(BrowserTab)) {
+  other = open_blank_tab(browser: if is_frozen { "elsewhere" } else { "tab" })
+  if is_frozen { copy_storage(tab, other) }
+  steps(other)
+  wait(10ms)
+  if is_frozen { copy_storage(other, tab) }
+  other.close()
+}
+
+type Damage = cut_short | emptied | other_pace | other_length
+
+fn damage(tab: BrowserTab, how: Damage) {
+  text = tab.stored(:local, "unfinished") else return
+  tab.store(:local, "unfinished", match how {
+    :cut_short => text.first_bytes(text.size - 1)
+    :emptied => ""
+    :other_pace => text.replace("steady", "quick")
+    :other_length => text.replace(`"model":[`, `"model":["red",`)
+  })
+
+  wait(10ms)
+}
+
+test "damage never costs a tab its strip, wherever the player has got to and whoever finds it" {
+  set_time_limit(120s)
+  (how, is_frozen) = (Damage.all[each(0..Damage.all.size)], each(true, false))
+  tab = open_tab("/")
+  tab.click("Uncover the strip")
+  model = drawn(tab, "#model .warp")
+
+  // It's damaged in study, on the walk, and then at the loom.
+  for time in [10500ms, 3s, 0s] {
+    elsewhere(tab, is_frozen, other => {
+      damage(other, how)
+      other.visit("/")
+    })
+
+    expect tab.count(css("#news p")) == 0
+    wait(time)
+    if tab.is_visible("Weave it from memory") { tab.click("Gold") }
+  }
+
+  tab.reload()
+  expect has_picked_up(tab) and on_loom(tab) == strip("YY")
+  hand_in(tab)
+  expect drawn(tab, "#wanted") == model
+}
+
+// Each leaves the cloth just as it was when the strip was uncovered.
+type Ending = pace_changed | handed_in_and_discarded | dropped_and_pace_changed | replaced
+
+fn end_strip(tab: BrowserTab, ending: Ending) {
+  if ending is :dropped_and_pace_changed | :replaced { damage(tab, :cut_short) }
+  if ending == :pace_changed {
+    // This tab was open before the strip was uncovered.
+    kept = tab.stored(:local, "unfinished")
+    tab.store(:local, "unfinished", none)
+    tab.visit("/")
+    tab.store(:local, "unfinished", kept)
+  } else {
+    tab.visit("/")
+  }
+
+  match ending {
+    :pace_changed | :dropped_and_pace_changed => for button in ["5 seconds", "10 seconds"] {
+      tab.click(button)
+    }
+    :handed_in_and_discarded => {
+      hand_in(tab)
+      for button in ["Next strip", "Start over", "Discard the cloth"] { tab.click(button) }
+    }
+    :replaced => tab.click("Uncover the strip")
+  }
+}
+
+test "no damage brings back a strip that has ended, even in a tab that hasn't heard of its end" {
+  set_time_limit(120s)
+  (ending, later) = (Ending.all[each(0..Ending.all.size)], each("nothing", "damage", "drop"))
+  tab = open_tab("/")
+  model = json.encode(carry(tab))
+  elsewhere(tab, true, other => {
+    end_strip(other, ending)
+    if later != "nothing" { damage(other, :cut_short) }
+    if later == "drop" { other.reload() }
+  })
+
+  saved = tab.stored(:local, "unfinished")
+  tab.click("Gold")
+  expect tab.is_visible("Strip 1 of 9") and tab.count(css("#news p")) == 1
+
+  // It mustn't spoil what's saved for a newer strip, either.
+  expect tab.stored(:local, "unfinished") == saved and not (saved else "").contains(model)
+}
+
+test "a tab that was frozen in study gets no second look by saving that over the damage" {
+  tab = open_tab("/")
+  tab.click("Uncover the strip")
+  in_study = tab.stored(:local, "unfinished")
+  wait(14s)
+  lay(tab, strip("YG"))
+  tab.store(:local, "unfinished", in_study)
+  wait(10ms)
+  tab.reload()
+  expect tab.count(css("#model")) == 0 and on_loom(tab) == strip("YG")
+}
