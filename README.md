@@ -93,7 +93,10 @@ It's written in Stet, whose pages are experimental, and has been tried only in C
 - **A kept strip is sewn on once at most, and only to the cloth that it was uncovered for.** If
   another tab discards that cloth, or changes its kind or pace, the strip is set aside for good.
 - If what's kept of it is damaged, or doesn't fit the cloth's next place, just that is dropped, and
-  the page says so once. A tab that still has the strip carries on, and saves it again.
+  the page says so once. A press of "Uncover the strip" that finds this uncovers nothing.
+- **A tab that still has the strip carries on, and saves it again,** at its next move or as soon as
+  another tab drops the copy. If a different strip is uncovered first, that one stands. No damage
+  brings back a strip that was handed in or set aside.
 
 ### A paired cloth
 
@@ -141,6 +144,9 @@ It's written in Stet, whose pages are experimental, and has been tried only in C
   or kind in a second tab, and any by editing the browser's storage, where the strip can be read too.
 - **A strip is kept only as well as the browser saves it.** If its storage is full, the game goes on
   until a reload. A browser that's killed can lose its last minute of saves.
+- **A damaged strip is saved again only by a tab that's still open,** and as that tab last saw it. If
+  the only one is reloaded before its next move, the strip is dropped. While an open tab has a strip
+  for a cloth that can no longer be read, a new tab drops it again at each press of "Uncover the strip".
 - **A version of the page from before strips were kept ignores one.** In a tab that's been left open,
   it uncovers a strip of its own, and a pace that it changes and changes back may not set one aside.
 - **One damaged cloth hides the others.** All are set aside together, and the page has no way to
@@ -194,7 +200,11 @@ right rule on the right strip, draws and words its answer, and gets it saved is 
   the cloth is finished. No move changes the strip, or which cloth it's for.
 - A kept strip fits the next place in the cloth that it was uncovered for, and its loom is the right
   size. It reads back just as it was written. Dropping one that's damaged, or is for another cloth,
-  is only tested, and REVIEWS.md has a bug in it.
+  is only tested.
+- A tab goes on with a strip that's marked as under way, however its copy is damaged, unless its cloth
+  has changed, the copy was cleared on purpose, or a different strip is kept. It goes on with the same
+  strip, and no more time. One that isn't so marked is never saved over damage. Keeping that mark
+  right is only tested.
 - Study time is never given back, and with a clock, picking a strip up spends a second. Study ends
   for good once the time is up or the player has crossed. Counting the seconds is only tested.
 - A move that was made on an out-of-date loom, as in a second tab, is ignored.
@@ -244,7 +254,7 @@ right rule on the right strip, draws and words its answer, and gets it saved is 
 - Starting a cloth keeps the pace, and the kind unless another is asked for. It shelves the last one
   if it's finished, and keeps the earlier ones in order, dropping only the oldest to make room for a
   thirteenth. Sewing and choosing a pace or a kind leave the shelf alone.
-- Only six functions, listed in app.stet, save anything. What each one saves is only tested.
+- Only seven functions, listed in app.stet, save anything. What each one saves is only tested.
 - None of this protects the cloths from damaged storage, which hides them all. The warning about that
   is only tested.
 
@@ -262,8 +272,9 @@ those blocks are as large as a plain strip's. How the marks look was only checke
 In site/src, rules/ has the rules and their claims, with no vars or views, and rules/proofs/ has
 the longer lemmas. game.stet, bench.stet, keys.stet and notice.stet hold the state, and views/ draws it.
 
-The cloths are saved under the key `chest`, and the unfinished strip under `unfinished`. Reading them
-works out their recipes. So a change to the code in step.stet or recipe.stet, or to a plan, `meets`,
+The cloths are saved under the key `chest`, the unfinished strip under `unfinished`, and its id under
+`under_way`, which tells a damaged copy from a strip that has ended. Reading a cloth or a strip
+works out its recipes. So a change to the code in step.stet or recipe.stet, or to a plan, `meets`,
 `next_assignment` or `is_same_pattern`, may need `stet accept`. One that changes a strip's number of
 steps would make saved cloths unreadable (`stet doc SCHEMAS`).
 

@@ -13,13 +13,14 @@ import ./views/study { Crossing, Ready, Study }
 import ./views/weave { Weave }
 
 // Nothing else can write over what's saved. The first four each call the Chest method of the same
-// name, and the last two save only the unfinished strip.
+// name, and the last three save only the unfinished strip, or which one it is.
 claim never uses Storage.set except [
   game.set_pace,
   game.set_kind,
   game.sew,
   game.start_cloth,
   game.change_kept,
+  game.set_under_way,
   game.drop_if_damaged,
 ]
 

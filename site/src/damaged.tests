@@ -62,11 +62,13 @@ test "a full loom isn't taken for damage" {
   expect not has_dropped(tab) and on_loom(tab) == strip("GYRB BRYG GYRB KW")
 }
 
-test "damage that comes while the page is open is reported as a strip is uncovered" {
+test "damage that comes while the page is open is reported, and the next press uncovers a strip" {
   tab = open_with_strips(3)
   tab.store(:local, "unfinished", "\{", is_heard: each(true, false))
   tab.click("Uncover the strip")
-  expect has_dropped(tab) and tab.is_visible("Study the strip")
+  expect has_dropped(tab) and tab.is_visible("Ready when you are")
+  tab.click("Uncover the strip")
+  expect not has_dropped(tab) and tab.is_visible("Study the strip")
 }
 
 test "a tab that still has the strip saves it again over the damage" {

@@ -107,6 +107,16 @@ test "no damage brings back a strip that has ended, even in a tab that hasn't he
   expect tab.stored(:local, "unfinished") == saved and not (saved else "").contains(model)
 }
 
+test "a strip goes on when its copy is damaged and can't be saved again" {
+  tab = open_tab("/")
+  tab.click("Uncover the strip")
+  damage(tab, :cut_short)
+  tab.set_storage_full(true)
+  wait(14s)
+  lay(tab, strip("YG"))
+  expect on_loom(tab) == strip("YG")
+}
+
 test "a tab that was frozen in study gets no second look by saving that over the damage" {
   tab = open_tab("/")
   tab.click("Uncover the strip")

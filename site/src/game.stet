@@ -6,6 +6,7 @@ import ./rules/apprentice { Apprentice, catch_up }
 import ./rules/chest { Chest }
 import ./rules/cloth { Cloth, Pace }
 import ./rules/contrast { Pool, pool_with }
+import ./rules/fate { Found, UnderWay, carry_on }
 import ./rules/lesson { Lesson }
 import ./rules/loom { Loom }
 import ./rules/plan { Kind }
@@ -17,8 +18,8 @@ const kept_key = "unfinished"
 var apprentice = Apprentice()
 pub var is_finishing = false
 
-// Which strip this tab last took up.
-var strip_id = 0
+// The strip that this tab last took up, as it last saw it.
+var held: Unfinished? = none
 
 pub live stage = @apprentice.stage
 pub live loom = @apprentice.loom
@@ -30,6 +31,7 @@ live is_carrying = @stage is :studying(_, _) | :crossing(_) | :weaving(_)
 live kept =
   storage.slot<Unfinished?>(kept_key, none, shows_notice: false, on.outside_change: follow_strip())
 
+live under_way = storage.slot("under_way", UnderWay {}, shows_notice: false)
 live seconds_studied = if @kept.value?.progress is some(:studying(seconds)) { seconds } else { 0 }
 
 live chest = storage.slot("chest", Chest(), shows_notice: false, on.outside_change: follow_strip())
@@ -60,26 +62,27 @@ pub fn uncover() {
   @chest.read_again()
   if @cloth != seen or seen.is_finished() { return }
 
-  drop_if_damaged()
+  // Another tab may still have the strip, and needs a moment to save it again.
+  if drop_if_damaged() { return }
+
   seed = Random.below(1_000_000_000)
   if change_kept(it => unfinished.uncover(edit it, seen, seed)) { take_up() } else { pick_up() }
 }
 
 task open_where_left_off {
-  drop_if_damaged()
-  if @kept.value is not none { pick_up() }
+  if not drop_if_damaged() and @kept.value is not none { pick_up() }
 }
 
-fn drop_if_damaged() {
+// Returns whether it did.
+fn drop_if_damaged() -> Bool {
   @kept.read_again()
   is_misfit = @kept.value is some(strip) and strip.cloth != @cloth
-  if not (@kept.is_unreadable or is_misfit) { return }
-
-  forget_strip()
+  if not (@kept.is_unreadable or is_misfit) { return false }
 
   // The slot leaves text that it can't read where it is, and that would be reported at every visit.
   _ = Storage.set(:local, kept_key, none)
   notice.give(:dropped)
+  true
 }
 
 fn pick_up() {
@@ -91,7 +94,8 @@ fn pick_up() {
 fn take_up() {
   strip = @kept.value else return
   bench.clear()
-  @strip_id = strip.id
+  @held = strip
+  set_under_way(strip.id)
   @apprentice.study(strip.model, strip.is_guided())
   follow_strip()
 }
@@ -111,7 +115,8 @@ pub fn keep_weaving() { @is_finishing = false }
 pub fn sew(noticed: Bool) {
   attempt = @apprentice.hand_in(noticed) else return
   @is_finishing = false
-  strip = remove_strip() else return set_strip_aside()
+  strip = check_strip() else return
+  forget_strip()
   is_sewn = @chest.change(it => it.sew(attempt, strip.cloth))
   if not is_sewn { set_strip_aside() }
 }
@@ -142,34 +147,55 @@ pub fn start_cloth(seen: Cloth, kind: Kind? = none) {
 
 fn change_kept<R: Owned>(change: pure fn(edit Unfinished?) -> R) -> R { @kept.change(change) }
 
-// Whichever tab has the strip, it mustn't come back if the cloth is changed back.
-fn forget_strip() { change_kept(it => it = none) }
+fn set_under_way(id: Int?) { @under_way.set(UnderWay { id }) }
 
-// Gives none if this tab's strip is no longer kept.
-fn remove_strip() -> Unfinished? {
-  id = @strip_id
-  change_kept(it => unfinished.remove(edit it, id))
+// Whichever tab has the strip, it mustn't come back if the cloth is changed back.
+fn forget_strip() {
+  change_kept(it => it = none)
+  set_under_way(none)
 }
 
 // A move is made on the kept strip, and then every tab that has that strip follows it.
 fn change_strip(change: pure fn(edit Unfinished)) {
-  id = @strip_id
-  change_kept(it => if edit it is some(strip) and strip.id == id { change(edit strip) })
+  var strip = check_strip() else return
+  change(edit strip)
+  @held = strip
+  change_kept(it => it = copy strip)
   follow_strip()
 }
 
-// Another tab may have gone on with this strip, handed it in, or changed its cloth.
 fn follow_strip() {
   if not @is_carrying { return }
 
-  if @kept.value is some(strip) and strip.id == @strip_id and strip.cloth == @cloth {
-    seen = copy @loom
-    catch_up(edit @apprentice, strip.progress)
-    if @loom != seen { bench.clear() }
+  strip = check_strip() else return
+  seen = copy @loom
+  catch_up(edit @apprentice, strip.progress)
+  if @loom != seen { bench.clear() }
+}
+
+// Another tab may have gone on with this strip, dropped a damaged copy of it, handed it in, or
+// changed its cloth. If the strip is over, this tells the player and gives none.
+fn check_strip() -> Unfinished? {
+  mine = try copy @held
+  @chest.read_again()
+  @kept.read_again()
+  @under_way.read_again()
+  found: Found = match @kept.found {
+    some(some(strip)) if not @kept.is_unreadable => :kept(strip)
+    some(none) if not @kept.is_unreadable => :ended
+    else => :lost
+  }
+
+  @held = carry_on(mine, found, @under_way.value, @cloth)
+  if @held is some(strip) {
+    if found != :kept(strip) { change_kept(it => it = copy strip) }
   } else {
-    _ = remove_strip()
+    if found is :kept(strip) and strip.id == mine.id { change_kept(it => it = none) }
+    if @under_way.value.id == mine.id { set_under_way(none) }
     set_strip_aside()
   }
+
+  @held
 }
 
 fn set_strip_aside() {

@@ -103,14 +103,3 @@ pub fn uncover(edit kept: Unfinished?, cloth: Cloth, seed: Int) -> Bool {
   kept = Unfinished { id: seed, cloth, model: invent(next, seed), progress: :studying(0) }
   true
 }
-
-// Takes the kept strip, if it's this one.
-pub fn remove(edit kept: Unfinished?, id: Int) -> Unfinished? {
-  claim if old kept is some(strip) and strip.id == id {
-    result == strip and kept is none
-  } else {
-    result is none and identical(kept, old kept)
-  }
-
-  if kept is some(strip) and strip.id == id { kept.take() } else { none }
-}
