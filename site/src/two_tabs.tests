@@ -17,9 +17,25 @@ test "when two tabs weave the same strip, only the first to finish sews it on" {
   second.click(each("Finish the strip", "Recolor"))
   hand_in(first)
   expect becomes_true(1s, () => second.is_visible("Strip 2 of 9"))
-  expect second.is_visible("Your cloth changed in another tab, so this strip was set aside.")
+  expect second.is_visible("This strip was handed in from another tab.")
   _ = carry(second)
   expect second.count(role(:dialog)) == 0
+}
+
+test "a tab says that its strip was handed in from another, and shows it on the cloth" {
+  (number, heading) = each((3, "Strip 4 of 9"), (9, "Your cloth is finished"))
+  (first, second) = (open_with_strips(number - 1), open_tab("/"))
+  _ = carry(first)
+  second.click("Uncover the strip")
+
+  // The player isn't looking at it, and comes back much later.
+  second.hide()
+  hand_in(first)
+  wait(1m)
+  second.show()
+  expect second.texts(role(:alert)) == ["This strip was handed in from another tab."]
+  expect second.is_visible(heading) and second.count(css(".cloth li")) == number
+  expect second.is_visible("Ready when you are") == (number == 3)
 }
 
 test "a strip is set aside if another tab changes the pace, wherever the player has got to" {
