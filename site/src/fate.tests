@@ -1,8 +1,9 @@
 // What becomes of the strip that a tab has open, whatever happens to its saved copy meanwhile.
 import json
 import test_tabs { BrowserTab, css, open_blank_tab, open_tab, wait }
-import ./player { carry, drawn, hand_in, has_picked_up, lay, on_loom }
+import ./player { carry, drawn, hand_in, has_picked_up, lay, on_loom, open_with_saved }
 import ./rules/letters { strip }
+import ./rules/sample { chest_of, loom_of, sample_attempts, saved_unfinished }
 
 with test_tabs
 
@@ -20,6 +21,14 @@ fn elsewhere(tab: BrowserTab, is_frozen: Bool, steps: fn(BrowserTab)) {
   wait(10ms)
   if is_frozen { copy_storage(other, tab) }
   other.close()
+}
+
+// Opens the page as a tab that was already open when the strip was uncovered.
+fn visit_before_uncovering(tab: BrowserTab) {
+  kept = tab.stored(:local, "unfinished")
+  tab.store(:local, "unfinished", none, is_heard: false)
+  tab.visit("/")
+  tab.store(:local, "unfinished", kept, is_heard: false)
 }
 
 type Damage = cut_short | emptied | other_pace | other_length
@@ -66,16 +75,7 @@ type Ending = pace_changed | handed_in_and_discarded | dropped_and_pace_changed 
 
 fn end_strip(tab: BrowserTab, ending: Ending) {
   if ending is :dropped_and_pace_changed | :replaced { damage(tab, :cut_short) }
-  if ending == :pace_changed {
-    // This tab was open before the strip was uncovered.
-    kept = tab.stored(:local, "unfinished")
-    tab.store(:local, "unfinished", none)
-    tab.visit("/")
-    tab.store(:local, "unfinished", kept)
-  } else {
-    tab.visit("/")
-  }
-
+  if ending == :pace_changed { visit_before_uncovering(tab) } else { tab.visit("/") }
   match ending {
     :pace_changed | :dropped_and_pace_changed => for button in ["5 seconds", "10 seconds"] {
       tab.click(button)
@@ -127,4 +127,38 @@ test "a tab that was frozen in study gets no second look by saving that over the
   wait(10ms)
   tab.reload()
   expect tab.count(css("#model")) == 0 and on_loom(tab) == strip("YG")
+}
+
+// What another tab does, with this many strips sewn before the one that's under way.
+table Errand   | sewn: Int | model: Str       | is_handed_in: Bool | buttons: List<Text> {
+  hand_in      | 0         | "YGGY YGGY"      | true               | []
+  uncover_next | 3         | "GYRB BRYG GYRB" | true               | ["Next strip", "Uncover the strip"]
+  shelve       | 8         | "YGRBKWGY"       | true               | ["See your cloth", "Weave another cloth"]
+  change_kind  | 0         | "YGGY YGGY"      | false              | ["Paired cloth", "Cloth of nine"]
+  discard      | 3         | "GYRB BRYG GYRB" | false              | ["Start over", "Discard the cloth"]
+}
+
+test "a tab says that its strip was handed in exactly if it was, and otherwise that it's set aside" {
+  set_time_limit(120s)
+  (errand, is_frozen) = (Errand.all[each(0..Errand.all.size)], each(true, false))
+
+  // The cloth on the shelf has the very same strips, which mustn't be taken for this one.
+  chest = chest_of([sample_attempts(), sample_attempts()[..errand.sewn]])
+  model = errand.model
+  kept = saved_unfinished(chest.cloth, model, :weaving(loom_of(strip(model).size, "")))
+  tab = open_with_saved(json.encode(chest), unfinished: kept)
+  elsewhere(tab, is_frozen, other => {
+    if errand.is_handed_in { other.visit("/") } else { visit_before_uncovering(other) }
+    if errand.is_handed_in { hand_in(other) }
+    for button in errand.buttons { other.click(button) }
+  })
+
+  if is_frozen { tab.click("Gold") }
+  expect tab.texts(css("#news p")) == [
+    if errand.is_handed_in {
+      "This strip was handed in from another tab."
+    } else {
+      "Your cloth changed in another tab, so this strip was set aside."
+    },
+  ]
 }
