@@ -91,7 +91,8 @@ It's written in Stet, whose pages are experimental, and has been tried only in C
 - **All tabs share the one strip.** In another tab, "Uncover the strip" picks it up as a reload would.
   From then on, each follows the other, and a change to the loom empties the other's Undo.
 - **A kept strip is sewn on once at most, and only to the cloth that it was uncovered for.** If
-  another tab discards that cloth, or changes its kind or pace, the strip is set aside for good.
+  another tab discards that cloth, or changes its kind or pace, the strip is set aside for good. A tab
+  that has it open says whether it was set aside, or handed in from another tab.
 - If what's kept of it is damaged, or doesn't fit the cloth's next place, just that is dropped, and
   the page says so once. A press of "Uncover the strip" that finds this uncovers nothing.
 - **A tab that still has the strip carries on, and saves it again,** at its next move or as soon as
@@ -144,6 +145,9 @@ It's written in Stet, whose pages are experimental, and has been tried only in C
   or kind in a second tab, and any by editing the browser's storage, where the strip can be read too.
 - **A strip is kept only as well as the browser saves it.** If its storage is full, the game goes on
   until a reload. A browser that's killed can lose its last minute of saves.
+- **A tab that can't tell what became of its strip says that its cloth changed and it was set aside.**
+  That happens to one that was frozen while the strip was handed in and its cloth then discarded, or
+  while a damaged copy was dropped and a different strip uncovered.
 - **A damaged strip is saved again only by a tab that's still open,** and as that tab last saw it. If
   the only one is reloaded before its next move, the strip is dropped. While an open tab has a strip
   for a cloth that can no longer be read, a new tab drops it again at each press of "Uncover the strip".
@@ -210,6 +214,8 @@ right rule on the right strip, draws and words its answer, and gets it saved is 
 - A move that was made on an out-of-date loom, as in a second tab, is ignored.
 - Picking a strip up gives the same blocks and group. Handing it in then gives that strip and those
   blocks, guided or plain as its place asks.
+- After one change to its cloth, a strip counts as handed in exactly if that change sewed it on. That
+  it still does after further changes is only tested.
 - A strip can be sewn only to a cloth with the same kind, pace and strips as its own, and not twice
   in a row. That it stays set aside if the cloth is changed and then changed back is only tested.
 

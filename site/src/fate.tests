@@ -13,22 +13,20 @@ fn copy_storage(from: BrowserTab, to: BrowserTab) {
   }
 }
 
-// A frozen tab hears nothing of what's done in another, and just finds the storage changed.
-fn elsewhere(tab: BrowserTab, is_frozen: Bool, steps: fn(BrowserTab)) {
+// A frozen tab hears nothing of what's done in another, and just finds the storage changed. So its
+// other tab is in a browser of its own, with a copy of the storage.
+fn open_beside(tab: BrowserTab, is_frozen: Bool) -> BrowserTab {
   other = open_blank_tab(browser: if is_frozen { "elsewhere" } else { "tab" })
-  if is_frozen { copy_storage(tab, other) }
-  steps(other)
-  wait(10ms)
-  if is_frozen { copy_storage(other, tab) }
-  other.close()
+  copy_storage(tab, other)
+  other.visit("/")
+  other
 }
 
-// Opens the page as a tab that was already open when the strip was uncovered.
-fn visit_before_uncovering(tab: BrowserTab) {
-  kept = tab.stored(:local, "unfinished")
-  tab.store(:local, "unfinished", none, is_heard: false)
-  tab.visit("/")
-  tab.store(:local, "unfinished", kept, is_heard: false)
+fn take_turn(other: BrowserTab, beside: BrowserTab, steps: fn()) {
+  copy_storage(beside, other)
+  steps()
+  wait(10ms)
+  copy_storage(other, beside)
 }
 
 type Damage = cut_short | emptied | other_pace | other_length
@@ -49,14 +47,15 @@ test "damage never costs a tab its strip, wherever the player has got to and who
   set_time_limit(120s)
   (how, is_frozen) = (Damage.all[each(0..Damage.all.size)], each(true, false))
   tab = open_tab("/")
+  other = open_beside(tab, is_frozen)
   tab.click("Uncover the strip")
   model = drawn(tab, "#model .warp")
 
   // It's damaged in study, on the walk, and then at the loom.
   for time in [10500ms, 3s, 0s] {
-    elsewhere(tab, is_frozen, other => {
+    take_turn(other, tab, () => {
       damage(other, how)
-      other.visit("/")
+      other.reload()
     })
 
     expect tab.count(css("#news p")) == 0
@@ -75,7 +74,7 @@ type Ending = pace_changed | handed_in_and_discarded | dropped_and_pace_changed 
 
 fn end_strip(tab: BrowserTab, ending: Ending) {
   if ending is :dropped_and_pace_changed | :replaced { damage(tab, :cut_short) }
-  if ending == :pace_changed { visit_before_uncovering(tab) } else { tab.visit("/") }
+  if ending != :pace_changed { tab.reload() }
   match ending {
     :pace_changed | :dropped_and_pace_changed => for button in ["5 seconds", "10 seconds"] {
       tab.click(button)
@@ -92,8 +91,9 @@ test "no damage brings back a strip that has ended, even in a tab that hasn't he
   set_time_limit(120s)
   (ending, later) = (Ending.all[each(0..Ending.all.size)], each("nothing", "damage", "drop"))
   tab = open_tab("/")
+  other = open_beside(tab, true)
   model = json.encode(carry(tab))
-  elsewhere(tab, true, other => {
+  take_turn(other, tab, () => {
     end_strip(other, ending)
     if later != "nothing" { damage(other, :cut_short) }
     if later == "drop" { other.reload() }
@@ -146,10 +146,16 @@ test "a tab says that its strip was handed in exactly if it was, and otherwise t
   chest = chest_of([sample_attempts(), sample_attempts()[..errand.sewn]])
   model = errand.model
   kept = saved_unfinished(chest.cloth, model, :weaving(loom_of(strip(model).size, "")))
-  tab = open_with_saved(json.encode(chest), unfinished: kept)
-  elsewhere(tab, is_frozen, other => {
-    if errand.is_handed_in { other.visit("/") } else { visit_before_uncovering(other) }
-    if errand.is_handed_in { hand_in(other) }
+  tab = open_with_saved(json.encode(chest))
+  other = open_beside(tab, is_frozen)
+  tab.store(:local, "unfinished", kept)
+  tab.reload()
+  take_turn(other, tab, () => {
+    if errand.is_handed_in {
+      other.click("Uncover the strip")
+      hand_in(other)
+    }
+
     for button in errand.buttons { other.click(button) }
   })
 

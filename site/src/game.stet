@@ -1,12 +1,12 @@
 // Where the player is, and the cloth so far.
 import storage
 import ./bench
-import ./notice
+import ./notice { Notice }
 import ./rules/apprentice { Apprentice, catch_up }
 import ./rules/chest { Chest }
 import ./rules/cloth { Cloth, Pace }
 import ./rules/contrast { Pool, pool_with }
-import ./rules/fate { Found, UnderWay, carry_on }
+import ./rules/fate { Found, UnderWay, carry_on, was_handed_in }
 import ./rules/lesson { Lesson }
 import ./rules/loom { Loom }
 import ./rules/plan { Kind }
@@ -18,8 +18,9 @@ const kept_key = "unfinished"
 var apprentice = Apprentice()
 pub var is_finishing = false
 
-// The strip that this tab last took up, as it last saw it.
+// The strip that this tab last took up, as it last saw it, and the shelf as it was back then.
 var held: Unfinished? = none
+var shelf_before: List<Cloth> = []
 
 pub live stage = @apprentice.stage
 pub live loom = @apprentice.loom
@@ -95,6 +96,7 @@ fn take_up() {
   strip = @kept.value else return
   bench.clear()
   @held = strip
+  @shelf_before = @earlier_cloths
   set_under_way(strip.id)
   @apprentice.study(strip.model, strip.is_guided())
   follow_strip()
@@ -116,9 +118,14 @@ pub fn sew(noticed: Bool) {
   attempt = @apprentice.hand_in(noticed) else return
   @is_finishing = false
   strip = check_strip() else return
-  forget_strip()
+
+  // The cloth is saved first, so that a tab which finds the strip gone can see where it went.
   is_sewn = @chest.change(it => it.sew(attempt, strip.cloth))
-  if not is_sewn { set_strip_aside() }
+  forget_strip()
+  if not is_sewn { return leave_strip(:set_aside) }
+
+  // In storage that's full, forgetting the strip may have made room for it.
+  if @chest.has_failed { @chest.set(copy @chest.value) }
 }
 
 pub fn move_on() { @apprentice.move_on() }
@@ -192,16 +199,17 @@ fn check_strip() -> Unfinished? {
   } else {
     if found is :kept(strip) and strip.id == mine.id { change_kept(it => it = none) }
     if @under_way.value.id == mine.id { set_under_way(none) }
-    set_strip_aside()
+    is_handed_in = was_handed_in(mine, @shelf_before, @chest.value)
+    leave_strip(if is_handed_in { :handed_in } else { :set_aside })
   }
 
   @held
 }
 
-fn set_strip_aside() {
+fn leave_strip(why: Notice) {
   move_on()
   @is_finishing = false
-  notice.give(:set_aside)
+  notice.give(why)
 }
 
 task time_the_study {

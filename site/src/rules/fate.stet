@@ -1,6 +1,8 @@
 // What has become of the strip that a tab has open, going by what the browser has saved.
 import json { Json }
-import ./cloth { Cloth }
+import ./chest { Chest }
+import ./cloth { Attempt, Cloth, Pace }
+import ./plan { Kind }
 import ./unfinished { Progress, Unfinished }
 
 // Which strip has been taken up, and not yet handed in or set aside. It's saved apart from the
@@ -56,4 +58,42 @@ pub fn carry_on(held: Unfinished, found: Found, under_way: UnderWay, cloth: Clot
   }
 
   if under_way.id == held.id { held } else { none }
+}
+
+fn is_sewn_on(strip: Unfinished, cloth: Cloth) -> Bool {
+  earlier = strip.cloth.strips
+  (cloth.pace, cloth.kind) == (strip.cloth.pace, strip.cloth.kind)
+    and cloth.strips.starts_with(earlier)
+    and cloth.strips.get(earlier.size) is some(attempt)
+    and attempt.model == strip.model
+}
+
+// `shelf` is as it was when the strip was taken up. A cloth that was already on it may happen to
+// have the same strip.
+pub fn was_handed_in(strip: Unfinished, shelf: [Cloth], chest: Chest) -> Bool {
+  is_sewn_on(strip, chest.cloth)
+    or chest.finished.any(cloth => is_sewn_on(strip, cloth) and not shelf.has(cloth))
+}
+
+pub type Choice = sew(Attempt) | pace(Pace) | kind(Kind) | start_over
+
+spec fn after(before: Chest, choice: Choice) -> Chest {
+  var chest = before
+  match choice {
+    :sew(attempt) => _ = chest.sew(attempt, before.cloth)
+    :pace(pace) => chest.set_pace(pace)
+    :kind(kind) => chest.set_kind(kind)
+    :start_over => _ = chest.start_cloth(before.cloth)
+  }
+
+  chest
+}
+
+// Whatever another tab does next to the cloth, the strip counts as handed in just if it was sewn on.
+pub proof fn only_a_sewn_strip_was_handed_in(strip: Unfinished, chest: Chest, choice: Choice) {
+  require chest.cloth == strip.cloth
+  claim was_handed_in(strip, chest.finished, after(chest, choice))
+    == (choice is :sew(attempt)
+      and attempt.model == strip.model
+      and attempt.is_guided == strip.is_guided())
 }
