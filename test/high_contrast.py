@@ -1,10 +1,12 @@
 #!/usr/bin/env python3
 """With forced colors on, the page's marks are still drawn."""
+import json
 import sys
 
 sys.dont_write_bytecode = True
 from lib.chromium import Tab, open_browser
 from lib.saves import NINE, cloth, saved, weaving
+from lib.screens import every_screen
 
 
 def pixel(tab, x, y):
@@ -57,7 +59,57 @@ def check_loom_and_review(tab):
     assert lines == [True] * 3 + [False] * 9, f"the blocks that have a line: {lines}"
 
 
+# Finds one of each kind of mark, which is an element with nothing in it, and one of each state
+# that an element can be in. Each comes with a way to switch it off, and on again.
+FIND_MARKS = """{
+  const states = ['.beads .carried', '.source', '.earlier', '.spent', '.error', '.grouped'];
+  window.marks = {};
+  const top = document.querySelector('dialog[open]') ?? document.querySelector('main');
+  for (const it of top.querySelectorAll(':not(svg, svg *)')) {
+    if (!it.checkVisibility({visibilityProperty: true})) continue;
+    const name = `${it.parentElement.classList[0] ?? ''} > ${it.classList[0] ?? it.localName}`;
+    const add = (state, toggle) => marks[name + state] ??= {it, toggle};
+    if (it.matches(':empty')) add('', () => it.style.opacity = it.style.opacity ? '' : 0);
+    if (it.ariaPressed == 'true') add(', pressed', () => it.ariaPressed = it.ariaPressed != 'true');
+    for (const state of states.filter(state => it.matches(state))) {
+      add(`, ${state}`, () => it.classList.toggle(state.split('.').pop()));
+    }
+  }
+  document.activeElement.blur();
+  Object.keys(marks)
+}"""
+
+
+def makes_a_difference(tab, name):
+    mark = f"marks[{json.dumps(name)}]"
+    box = tab.run(
+        f"{{ const {{x, y, width, height}} = {mark}.it.getBoundingClientRect();"
+        " ({x: x + scrollX, y: y + scrollY, width: width + 1, height: height + 16}) }"
+    )
+    pictures = []
+    for _ in range(2):
+        pictures.append(tab.picture(**box))
+        tab.run(f"{mark}.toggle()")
+    return pictures[0] != pictures[1]
+
+
+def marks_that_show(tab):
+    shown = set()
+    for _ in every_screen(tab):
+        names = set(tab.run(FIND_MARKS)) - shown
+        shown |= {name for name in sorted(names) if makes_a_difference(tab, name)}
+    tab.close()
+    return shown
+
+
 with open_browser() as browser:
+    # Whatever mark or state can be seen in ordinary colors can be seen in forced ones.
+    expected = marks_that_show(Tab(browser, height=2400))
+    assert len(expected) >= 12, expected
+    for theme in ("light", "dark"):
+        missing = expected - marks_that_show(Tab(browser, height=2400, theme=theme, forced=True))
+        assert not missing, f"in a {theme} theme, these can't be seen: {sorted(missing)}"
+
     for theme in ("light", "dark"):
         ordinary = Tab(browser, theme=theme)
         tab = Tab(browser, theme=theme, forced=True)

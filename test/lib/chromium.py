@@ -112,6 +112,15 @@ class Tab:
         self.call("Page.navigate", url=self.browser.address + path)
         self.wait_until("!window.isOld && document.readyState == 'complete'")
 
+    def stop_clock(self):
+        """No wait of over half a second ends, in the pages that are opened from now on."""
+        self.call("Page.enable")
+        self.call(
+            "Page.addScriptToEvaluateOnNewDocument",
+            source="{ const start = setTimeout;"
+            " setTimeout = (run, ms, ...rest) => ms > 500 ? 0 : start(run, ms, ...rest) }",
+        )
+
     def open_with(self, **saved):
         """Opens the page with just these texts in its storage."""
         self.call("Page.bringToFront")  # A tab that's behind another draws nothing.
