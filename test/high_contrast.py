@@ -104,15 +104,15 @@ def marks_that_show(tab):
 
 with open_browser() as browser:
     # Whatever mark or state can be seen in ordinary colors can be seen in forced ones.
-    expected = marks_that_show(Tab(browser, height=2400))
+    expected = marks_that_show(Tab(browser, height=1500))
     assert len(expected) >= 12, expected
     for theme in ("light", "dark"):
-        missing = expected - marks_that_show(Tab(browser, height=2400, theme=theme, forced=True))
+        missing = expected - marks_that_show(Tab(browser, height=1500, theme=theme, forced=True))
         assert not missing, f"in a {theme} theme, these can't be seen: {sorted(missing)}"
 
     for theme in ("light", "dark"):
-        ordinary = Tab(browser, theme=theme)
-        tab = Tab(browser, theme=theme, forced=True)
+        ordinary = Tab(browser, height=1500, theme=theme)
+        tab = Tab(browser, height=1500, theme=theme, forced=True)
         check_cloth(tab, ordinary)
         ordinary.close()
         check_loom_and_review(tab)

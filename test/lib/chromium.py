@@ -150,9 +150,9 @@ class Tab:
         )
 
     def picture(self, **clip):
-        """A PNG of the window, or of the part of the page at x, y, width and height."""
-        part = {"clip": {**clip, "scale": 1}, "captureBeyondViewport": True} if clip else {}
-        return base64.b64decode(self.call("Page.captureScreenshot", **part)["data"])
+        """A PNG of the part of the page at x, y, width and height, which has to be in sight."""
+        reply = self.call("Page.captureScreenshot", clip={**clip, "scale": 1})
+        return base64.b64decode(reply["data"])
 
     def close(self):
         self.browser.call("Target.closeTarget", targetId=self.target)

@@ -21,3 +21,7 @@
 .swatch .block {
   height: 2rem;
 }
+
+@media (forced-colors: active) {
+  .gap { --thread: GrayText; forced-color-adjust: none; }
+}

@@ -63,3 +63,8 @@ dd strong {
 #by-steps { --bar: #d0281c; }
 #by-notice { --bar: #138a43; }
 .by-guide { --bar: #3566d8; }
+
+@media (forced-colors: active) {
+  .track { outline: 1px solid GrayText; }
+  .fill { background: CanvasText; }
+}

@@ -49,3 +49,7 @@
   .frame { --place-columns: repeat(var(--places), minmax(0, 1fr)); }
   .warp { --block-shape: calc(7 / var(--places)); }
 }
+
+@media (forced-colors: active) {
+  .cover { outline: 1px solid; }
+}

@@ -72,3 +72,7 @@
   --block-shape: 15 / 21;
   width: 1em;
 }
+
+@media (forced-colors: active) {
+  .copy { --foreground: CanvasText; }
+}

@@ -82,3 +82,9 @@
   .ideas li { grid-template-columns: 1.25rem minmax(0, 1fr); }
   .so-far { grid-column: 2; }
 }
+
+@media (forced-colors: active) {
+  .source, #marks .error { forced-color-adjust: none; }
+  .source { box-shadow: 0 3px CanvasText; }
+  #marks .error { background: CanvasText; color: Canvas; }
+}

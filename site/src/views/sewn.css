@@ -72,3 +72,7 @@ figcaption {
   font-size: 0.875rem;
   text-align: center;
 }
+
+@media (forced-colors: active) {
+  .beads .carried { background: CanvasText; }
+}

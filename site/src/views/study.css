@@ -61,3 +61,8 @@
 @media (width < 400px) {
   .segmented button { padding-inline: 0.5rem; }
 }
+
+@media (forced-colors: active) {
+  .ticks span { border: 1px solid CanvasText; background: CanvasText; }
+  .ticks .spent { background: Canvas; }
+}

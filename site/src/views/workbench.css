@@ -104,3 +104,7 @@
 @media (width < 400px) {
   .toolbar .ghost { padding-inline: 0.3rem; }
 }
+
+@media (forced-colors: active) {
+  .place { outline: 1px solid CanvasText; outline-offset: -1px; }
+}
