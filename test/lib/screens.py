@@ -11,6 +11,9 @@ def every_screen(tab):
     yield "sample guide"
     tab.click("Practice at the loom", then="Practice 1 of 3")
     yield "practice"
+    if tab.run("document.querySelector('.wide-only').checkVisibility()"):
+        tab.click("Keys", then="Keys at the loom")
+        yield "keys"
 
     tab.open_with(chest="{", unfinished="{")
     yield "warnings"
