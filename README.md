@@ -68,6 +68,8 @@ It's written in Stet, whose pages are experimental, and has been tried only in C
   than 12. The page never saves such a thing. Every screen says that it's starting afresh, until
   its next save of a cloth, which moves that text to the key `chest.unread`. A kept strip carries on
   if it fits the fresh cloth, as the first of a cloth of nine at 10 seconds does.
+- **Words follow the browser's font size,** and none is cut off or overlaps in a window as narrow as
+  15 times that size. That's a phone 360 px wide, zoomed to 150% or with a font size of 24.
 - With forced colors on, as in a high-contrast theme, every mark is drawn in the theme's colors, and
   the blocks keep their own.
 - **A solid red bracket always marks a group.** A guide marks each copy with a striped bar.

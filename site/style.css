@@ -3,7 +3,7 @@
 @palette { color: #a8381c; gray: warm }
 
 :root {
-  --font-size: 16px;
+  --font-size: 1rem;
   --font-heading: "Iowan Old Style", Charter, Georgia, "DejaVu Serif", serif;
   --radius: 10px;
 
@@ -77,7 +77,10 @@ h2:focus {
 
 dialog .stack > button {
   width: 100%;
+  height: auto;
   min-height: 2.5rem;
+  padding-block: 0.4rem;
+  white-space: normal;
 }
 
 @media (prefers-reduced-motion: reduce) {
@@ -87,7 +90,8 @@ dialog .stack > button {
   }
 }
 
-@media (width < 700px) {
+/* Widths are in em, so that a large font gets the layout of a narrower window. */
+@media (width < 43.75em) {
   .panel { gap: 0.8rem; }
   .panel > header { flex-wrap: nowrap; gap: 0.6rem; min-height: 4.4rem; }
   .panel hgroup p { font-size: 0.9rem; }
@@ -99,4 +103,9 @@ dialog .stack > button {
     line-height: 1.2;
     white-space: normal;
   }
+}
+
+@media (width < 20em) {
+  .panel > header { flex-direction: column; align-items: stretch; }
+  .panel > header > button, .panel > header > button.primary { flex: none; }
 }

@@ -38,6 +38,6 @@ main > footer {
   text-wrap: balance;
 }
 
-@media (width < 700px) {
+@media (width < 43.75em) {
   main > header p { display: none; }
 }

@@ -8,7 +8,7 @@ svg {
 }
 
 /* Notices take more lines in a narrow window, and have to fit on the picture. */
-@media (width < 22em) {
+@media (width < 20em) {
   svg { min-height: 8.25rem; }
 }
 

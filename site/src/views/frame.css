@@ -45,7 +45,7 @@
   font: italic 1.15rem var(--font-heading);
 }
 
-@media (width < 700px) {
+@media (width < 43.75em) {
   .frame { --place-columns: repeat(var(--places), minmax(0, 1fr)); }
   .warp { --block-shape: calc(7 / var(--places)); }
 }

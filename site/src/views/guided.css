@@ -58,14 +58,22 @@
 .label {
   display: flex;
   flex: none;
+  flex-wrap: wrap;
   align-items: center;
-  gap: 0.3em;
+  gap: 0 0.3em;
+  max-width: 100%;
   padding: 0.1rem 0.2rem;
   background: var(--sand);
   font-size: clamp(0.85rem, 2.2vw, 1.05rem);
   font-weight: 600;
   line-height: 1.3;
   white-space: nowrap;
+}
+
+.named {
+  display: flex;
+  align-items: center;
+  gap: 0.3em;
 }
 
 .dye {

@@ -65,6 +65,5 @@ view Label(hint: Hint, blocks: [Dye]) {
 }
 
 view NamedDye(dye: Dye) {
-  <span class="dye"><Block dye={dye}/></span>
-  " {dye.name}"
+  <span class="named"><span class="dye"><Block dye={dye}/></span>" {dye.name}"</span>
 }

@@ -18,7 +18,7 @@
 
 #news p {
   margin: 0;
-  padding: 0.15rem 0.5rem;
+  padding: 0.1rem 0.5rem;
   border: 1px solid var(--thread);
   border-radius: 6px;
   background: var(--paper);

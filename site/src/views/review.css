@@ -23,6 +23,7 @@
   width: min(1.4rem, 90%);
   border-radius: 1rem;
   color: var(--right);
+  font-size: min(1rem, (100vw - 3rem) / var(--columns));
   font-weight: 700;
   line-height: 1.4rem;
   text-align: center;
@@ -78,7 +79,7 @@
   opacity: 0.5;
 }
 
-@media (width < 860px) {
+@media (width < 53.75em) {
   .ideas li { grid-template-columns: 1.25rem minmax(0, 1fr); }
   .so-far { grid-column: 2; }
 }

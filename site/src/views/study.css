@@ -1,6 +1,6 @@
 .how {
   display: grid;
-  grid-template-columns: repeat(auto-fit, minmax(13rem, 1fr));
+  grid-template-columns: repeat(auto-fit, minmax(min(13rem, 100%), 1fr));
   gap: 1rem 2.5rem;
   margin: 0;
   padding: 0;
@@ -42,12 +42,13 @@
 }
 
 .ticks {
-  display: flex;
+  display: grid;
+  grid-auto-flow: column;
+  grid-auto-columns: minmax(0, 1.5rem);
   gap: 4px;
 }
 
 .ticks span {
-  width: 1.5rem;
   height: 6px;
   border-radius: 3px;
   background: var(--primary-text);
@@ -58,8 +59,14 @@
   background: var(--sand);
 }
 
-@media (width < 400px) {
+@media (width < 25em) {
   .segmented button { padding-inline: 0.5rem; }
+}
+
+@media (width < 20em) {
+  .row, .segmented { width: 100%; }
+  .segmented { display: flex; flex-wrap: wrap; height: auto; }
+  .segmented button { flex: auto; }
 }
 
 @media (forced-colors: active) {

@@ -93,7 +93,7 @@
 }
 
 /* The buttons below mustn't move under a finger as these words change. */
-@media (width < 860px) {
+@media (width < 53.75em) {
   .toolbar .row:first-child {
     width: 100%;
     min-height: 3rem;
@@ -101,8 +101,15 @@
 }
 
 /* This keeps the three buttons on one line. */
-@media (width < 400px) {
+@media (width < 25em) {
   .toolbar .ghost { padding-inline: 0.3rem; }
+}
+
+/* There's no room for six names in a row, or for three with their icons. */
+@media (width < 20em) {
+  .tiles { grid-auto-flow: row; }
+  .dyes { grid-template-columns: repeat(3, minmax(0, 1fr)); }
+  .copies .tile { grid-template: 2.4rem / minmax(0, 1fr) auto; padding: 0.3rem 0.5rem; }
 }
 
 @media (forced-colors: active) {

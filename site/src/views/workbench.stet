@@ -95,7 +95,7 @@ view Mending() {
 }
 
 view Dyes() {
-  <div class="tiles" role="group" aria-label="Lay a block">
+  <div class="tiles dyes" role="group" aria-label="Lay a block">
     for dye in Dye.all {
       <button
         class="tile"
@@ -113,7 +113,7 @@ view Dyes() {
 view Copies() {
   woven = bench.loom.blocks
 
-  <div class="tiles" role="group" aria-label="Copy the group">
+  <div class="tiles copies" role="group" aria-label="Copy the group">
     <button
       class="tile"
       id="repeat"
