@@ -14,7 +14,7 @@ It's written in Stet, whose pages are experimental, and has been tried only in C
 
     stet run --watch                  # serves the page, with Node 22.15 or later
     stet prove --thorough             # proves the claims
-    stet test --thorough --scripts    # runs the tests, a few of them in Chromium
+    stet test --thorough --scripts    # runs the tests, some of them in Chromium
     stet release                      # writes the site to site/dist
 
 ## The rules
@@ -137,6 +137,8 @@ It's written in Stet, whose pages are experimental, and has been tried only in C
 - **A wrong color that the answer also uses for something else isn't excused.** One block of it
   that's right, extra or in place of a second color is enough. Each of its errors then spoils its
   own idea, so that one block can make a difference of several ideas.
+- **An omitted block can be lined up so that it ends a stand-in.** A tie is broken from the left, so
+  the wrong color may be paired with the omitted block, and then counts as used for something else.
 - **A cloth of nine's charts don't allow for what else varies.** Steps rise through it, so their
   chart also shows practice and tiredness. The chart of noticing mixes easy strips with hard ones,
   and one strip has no structure to notice.
@@ -145,6 +147,8 @@ It's written in Stet, whose pages are experimental, and has been tried only in C
   steps, but not in which steps they use.
 - **The bars don't allow for luck.** Random guesses carry about 40% of the blocks, as the words
   beside the charts say.
+- **Guessing on a full loom can get past "Too little came across".** Its spare blocks give more
+  chances to match, so a cloth that was woven without looking may get a headline about memory.
 - **A player who sets out to can still get another strip:** the first of a cloth by changing its pace
   or kind in a second tab, and any by editing the browser's storage, where the strip can be read too.
 - **A strip is kept only as well as the browser saves it.** If its storage is full, the game goes on
@@ -271,11 +275,15 @@ right rule on the right strip, draws and words its answer, and gets it saved is 
 ## What's only tested
 
 Everything that the page draws and says, including that it names no pattern, and the clock, the
-keys, Undo, practice, saving each move, two tabs at once, and the fit on a phone. The scores are
+keys, Undo, practice, saving each move, two tabs at once, the notices, and the fit on a phone. The scores are
 also compared with a slow scorer's, which lists every way of lining up. Page tests check that the
 buttons and single blocks earn the same score, and that the loom's screen is the same whichever
 strip was studied. In Chromium they check that a guide's marks are under the right blocks, and that
 those blocks are as large as a plain strip's. How the marks look was only checked by eye.
+
+The scripts in test/ drive the built page in Chromium, from Python, since page tests can't force
+colors or set a font size. On every screen, they check that each mark shows in a light and a dark
+contrast theme, and that no enlarged word is cut off or overlaps. Phones and themes are emulated.
 
 ## The code
 
