@@ -79,9 +79,10 @@ It's written in Stet, whose pages are experimental, and has been tried only in C
 - **No notice covers or moves the strip, its guide, the loom or its buttons.** "Picked up where you
   left off." takes the place of a hint beside them for 5 seconds. The others lie over the picture of
   the courtyard, or below the loom in practice.
-- A notice about a strip or a cloth is scrolled into sight, as far as that leaves a strip that's being
-  studied in sight too. It stays until the player moves on, so one that comes to a hidden tab isn't
-  missed. The one about a failed save stays until saving works again.
+- News of what became of a strip or a cloth is scrolled into sight. It stays until the player moves
+  on, so it isn't missed if it comes to a hidden tab.
+- The warnings of unreadable cloths and of a failed save stay for as long as they're true. The page
+  scrolls to them only as it opens, and never so far as to hide a strip that's being studied.
 
 ### An unfinished strip
 
@@ -95,8 +96,8 @@ It's written in Stet, whose pages are experimental, and has been tried only in C
 - **All tabs share the one strip.** In another tab, "Uncover the strip" picks it up as a reload would.
   From then on, each follows the other, and a change to the loom empties the other's Undo.
 - **A kept strip is sewn on once at most, and only to the cloth that it was uncovered for.** If
-  another tab discards that cloth, or changes its kind or pace, the strip is set aside for good. A tab
-  that has it open says whether it was set aside, or handed in from another tab.
+  another tab discards that cloth, or changes its kind or pace, the strip is set aside for good. A
+  tab that has it open says whether it was set aside, or handed in from another tab.
 - If what's kept of it is damaged, or doesn't fit the cloth's next place, just that is dropped, and
   the page says so once. A press of "Uncover the strip" that finds this uncovers nothing.
 - **A tab that still has the strip carries on, and saves it again,** at its next move or as soon as
@@ -153,12 +154,13 @@ It's written in Stet, whose pages are experimental, and has been tried only in C
   or kind in a second tab, and any by editing the browser's storage, where the strip can be read too.
 - **A strip is kept only as well as the browser saves it.** If its storage is full, the game goes on
   until a reload. A browser that's killed can lose its last minute of saves.
-- **A tab that can't tell what became of its strip says that its cloth changed and it was set aside.**
-  That happens to one that was frozen while the strip was handed in and its cloth then discarded, or
-  while a damaged copy was dropped and a different strip uncovered.
-- **A damaged strip is saved again only by a tab that's still open,** and as that tab last saw it. If
-  the only one is reloaded before its next move, the strip is dropped. While an open tab has a strip
-  for a cloth that can no longer be read, a new tab drops it again at each press of "Uncover the strip".
+- **A tab that can't tell what became of its strip says that its cloth changed and it was set
+  aside.** That happens to one that was frozen while the strip was handed in and its cloth then
+  discarded, or while a damaged copy was dropped and a different strip uncovered.
+- **A damaged strip is saved again only by a tab that's still open,** and as that tab last saw it.
+  If the only one is reloaded before its next move, the strip is dropped. While an open tab has a
+  strip for a cloth that can no longer be read, a new tab drops it again at each press of "Uncover
+  the strip".
 - **A version of the page from before strips were kept ignores one.** In a tab that's been left open,
   it uncovers a strip of its own, and a pace that it changes and changes back may not set one aside.
 - **One damaged cloth hides the others.** All are set aside together, and the page has no way to
@@ -213,10 +215,10 @@ right rule on the right strip, draws and words its answer, and gets it saved is 
 - A kept strip fits the next place in the cloth that it was uncovered for, and its loom is the right
   size. It reads back just as it was written. Dropping one that's damaged, or is for another cloth,
   is only tested.
-- A tab goes on with a strip that's marked as under way, however its copy is damaged, unless its cloth
-  has changed, the copy was cleared on purpose, or a different strip is kept. It goes on with the same
-  strip, and no more time. One that isn't so marked is never saved over damage. Keeping that mark
-  right is only tested.
+- A tab goes on with a strip that's marked as under way, however its copy is damaged, unless its
+  cloth has changed, the copy was cleared on purpose, or a different strip is kept. It goes on with
+  the same strip, and no more time. One that isn't so marked is never saved over damage. Keeping
+  that mark right is only tested.
 - Study time is never given back, and with a clock, picking a strip up spends a second. Study ends
   for good once the time is up or the player has crossed. Counting the seconds is only tested.
 - A move that was made on an out-of-date loom, as in a second tab, is ignored.
@@ -275,20 +277,21 @@ right rule on the right strip, draws and words its answer, and gets it saved is 
 ## What's only tested
 
 Everything that the page draws and says, including that it names no pattern, and the clock, the
-keys, Undo, practice, saving each move, two tabs at once, the notices, and the fit on a phone. The scores are
-also compared with a slow scorer's, which lists every way of lining up. Page tests check that the
-buttons and single blocks earn the same score, and that the loom's screen is the same whichever
-strip was studied. In Chromium they check that a guide's marks are under the right blocks, and that
-those blocks are as large as a plain strip's. How the marks look was only checked by eye.
+keys, Undo, practice, saving each move, two tabs at once, the notices, and the fit on a phone. The
+scores are also compared with a slow scorer's, which lists every way of lining up. Page tests check
+that the buttons and single blocks earn the same score, and that the loom's screen is the same
+whichever strip was studied. In Chromium they check that a guide's marks are under the right blocks,
+and that those blocks are as large as a plain strip's. How the marks look was only checked by eye.
 
 The scripts in test/ drive the built page in Chromium, from Python, since page tests can't force
 colors or set a font size. On every screen, they check that each mark shows in a light and a dark
 contrast theme, and that no enlarged word is cut off or overlaps. Phones and themes are emulated.
+Another hands a strip in between two real tabs, and in storage that's full.
 
 ## The code
 
-In site/src, rules/ has the rules and their claims, with no vars or views, and rules/proofs/ has
-the longer lemmas. game.stet, bench.stet, keys.stet and notice.stet hold the state, and views/ draws it.
+In site/src, rules/ has the rules and their claims, with no vars or views, and rules/proofs/ has the
+longer lemmas. game.stet, bench.stet, keys.stet and notice.stet hold the state, and views/ draws it.
 
 The cloths are saved under the key `chest`, the unfinished strip under `unfinished`, and its id under
 `under_way`, which tells a damaged copy from a strip that has ended. Reading a cloth or a strip
