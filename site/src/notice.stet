@@ -3,7 +3,7 @@
 pub table Notice | words: Str {
   picked_up      | "Picked up where you left off."
   dropped        | "Your unfinished strip was dropped, because it was damaged or didn't fit your cloth."
-  handed_in | "This strip was handed in from another tab."
+  handed_in      | "This strip was handed in from another tab."
   set_aside      | "Your cloth changed in another tab, so this strip was set aside."
   cloth_kept     | "Your cloth changed in another tab, so it was kept."
 }

@@ -34,6 +34,7 @@ pub fn carry_on(held: Unfinished, found: Found, under_way: UnderWay, cloth: Clot
   } else {
     if under_way.id == held.id { result is not none }
   }
+
   claim if result is some(strip) {
     found == :kept(strip) or (strip == held and under_way.id == held.id)
   }
@@ -89,7 +90,8 @@ spec fn after(before: Chest, choice: Choice) -> Chest {
   chest
 }
 
-// Whatever another tab does next to the cloth, the strip counts as handed in just if it was sewn on.
+// Whatever another tab does next to the cloth, the strip counts as handed in just if it was sewn
+// on.
 pub proof fn only_a_sewn_strip_was_handed_in(strip: Unfinished, chest: Chest, choice: Choice) {
   require chest.cloth == strip.cloth
   claim was_handed_in(strip, chest.finished, after(chest, choice))
