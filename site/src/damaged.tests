@@ -1,19 +1,12 @@
 // What's kept of an unfinished strip may be damaged, or not fit the cloth.
 import json
 import test_tabs { BrowserTab, css, open_tab, wait }
-import ./player {
-  carry, drawn, hand_in, has_picked_up, lay, on_loom, open_with_saved, open_with_strips,
-}
+import ./player { carry, drawn, hand_in, lay, on_loom, open_with_saved, open_with_strips }
 import ./rules/letters { strip }
 import ./rules/sample { chest_of, cloth_of, loom_of, sample_attempts, saved_unfinished }
+import ./said { notices, says }
 
 with test_tabs
-
-fn has_dropped(tab: BrowserTab) -> Bool {
-  tab.is_visible(
-    "Your unfinished strip was dropped, because it was damaged or didn't fit your cloth."
-  )
-}
 
 // Strip 4 of a cloth of nine, with fourteen blocks on its loom.
 fn sound() -> Text {
@@ -32,7 +25,7 @@ fn is_at_strip_4_with_every_cloth(tab: BrowserTab) -> Bool {
     and tab.texts(css("#totals")) == ["You've carried 35 of 36 blocks and 11 of 12 ideas."]
     and tab.count(css(".shelf button")) == 2
     and tab.count(css("#unreadable")) == 0
-    and not has_picked_up(tab)
+    and not says(tab, :picked_up)
 }
 
 test "a kept strip that's damaged or doesn't fit is dropped, once, and the cloths are still read" {
@@ -46,29 +39,29 @@ test "a kept strip that's damaged or doesn't fit is dropped, once, and the cloth
     "\{}",
   )
   tab = open_beside_two_cloths(text)
-  expect has_dropped(tab) and is_at_strip_4_with_every_cloth(tab)
+  expect says(tab, :dropped) and is_at_strip_4_with_every_cloth(tab)
   tab.reload()
-  expect not has_dropped(tab) and is_at_strip_4_with_every_cloth(tab)
+  expect not says(tab, :dropped) and is_at_strip_4_with_every_cloth(tab)
 }
 
 test "a save with nothing kept opens with no warning" {
   tab = open_beside_two_cloths(none)
-  expect not has_dropped(tab) and is_at_strip_4_with_every_cloth(tab)
+  expect not says(tab, :dropped) and is_at_strip_4_with_every_cloth(tab)
   expect tab.stored(:local, "unfinished") is none
 }
 
 test "a full loom isn't taken for damage" {
   tab = open_beside_two_cloths(sound())
-  expect not has_dropped(tab) and on_loom(tab) == strip("GYRB BRYG GYRB KW")
+  expect not says(tab, :dropped) and on_loom(tab) == strip("GYRB BRYG GYRB KW")
 }
 
 test "damage that comes while the page is open is reported, and the next press uncovers a strip" {
   tab = open_with_strips(3)
   tab.store(:local, "unfinished", "\{", is_heard: each(true, false))
   tab.click("Uncover the strip")
-  expect has_dropped(tab) and tab.is_visible("Ready when you are")
+  expect says(tab, :dropped) and tab.is_visible("Ready when you are")
   tab.click("Uncover the strip")
-  expect not has_dropped(tab) and tab.is_visible("Study the strip")
+  expect not says(tab, :dropped) and tab.is_visible("Study the strip")
 }
 
 test "a tab that still has the strip saves it again over the damage" {
@@ -79,7 +72,7 @@ test "a tab that still has the strip saves it again over the damage" {
   wait(100ms)
   tab.click("Red")
   tab.reload()
-  expect not has_dropped(tab) and on_loom(tab) == strip("YR")
+  expect not says(tab, :dropped) and on_loom(tab) == strip("YR")
 }
 
 fn cut_last_character(tab: BrowserTab) {
@@ -95,10 +88,10 @@ test "a tab keeps its strip, and saves it again, when another opens and finds th
   cut_last_character(first)
   second = open_tab("/")
   wait(100ms)
-  expect has_dropped(second) and on_loom(first) == strip("YG")
-  expect not first.screen().contains("another tab")
+  expect says(second, :dropped) and on_loom(first) == strip("YG")
+  expect notices(first).is_empty()
   first.reload()
-  expect has_picked_up(first) and on_loom(first) == strip("YG")
+  expect says(first, :picked_up) and on_loom(first) == strip("YG")
   hand_in(first)
   expect drawn(first, "#wanted") == model
 }
@@ -110,10 +103,10 @@ test "a press of Uncover that finds the damage uncovers nothing, and the next ge
   cut_last_character(first)
   second.click("Uncover the strip")
   wait(100ms)
-  expect has_dropped(second) and second.is_visible("Ready when you are")
+  expect says(second, :dropped) and second.is_visible("Ready when you are")
   expect on_loom(first) == strip("YG")
   always(() => second.count(css("#model")) == 0, () => second.click("Uncover the strip"))
-  expect on_loom(second) == strip("YG") and not has_dropped(second)
+  expect on_loom(second) == strip("YG") and not says(second, :dropped)
   hand_in(second)
   expect drawn(second, "#wanted") == model
 }

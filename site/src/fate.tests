@@ -1,9 +1,10 @@
 // What becomes of the strip that a tab has open, whatever happens to its saved copy meanwhile.
 import json
 import test_tabs { BrowserTab, css, open_blank_tab, open_tab, wait }
-import ./player { carry, drawn, hand_in, has_picked_up, lay, on_loom, open_with_saved }
+import ./player { carry, drawn, hand_in, lay, on_loom, open_with_saved }
 import ./rules/letters { strip }
 import ./rules/sample { chest_of, loom_of, sample_attempts, saved_unfinished }
+import ./said { Said, says }
 
 with test_tabs
 
@@ -64,7 +65,7 @@ test "damage never costs a tab its strip, wherever the player has got to and who
   }
 
   tab.reload()
-  expect has_picked_up(tab) and on_loom(tab) == strip("YY")
+  expect says(tab, :picked_up) and on_loom(tab) == strip("YY")
   hand_in(tab)
   expect drawn(tab, "#wanted") == model
 }
@@ -160,11 +161,6 @@ test "a tab says that its strip was handed in exactly if it was, and otherwise t
   })
 
   if is_frozen { tab.click("Gold") }
-  expect tab.texts(css("#news p")) == [
-    if errand.is_handed_in {
-      "This strip was handed in from another tab."
-    } else {
-      "Your cloth changed in another tab, so this strip was set aside."
-    },
-  ]
+  expect tab.texts(css("#news p"))
+    == [(if errand.is_handed_in { Said.handed_in } else { Said.set_aside }).words]
 }

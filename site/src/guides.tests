@@ -1,7 +1,7 @@
 // The guide that's drawn under a guided strip.
 import test_tabs { BoundingBox, BrowserTab, css, role, wait }
 import ./player { carry, drawn, open_with_paired_strips, open_with_unfinished }
-import ./rules/dye { Dye, spell }
+import ./rules/dye { spell }
 import ./rules/guide { guide_to }
 import ./rules/letters { strip }
 import ./rules/sample { exact_pairs }

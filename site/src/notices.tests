@@ -1,14 +1,14 @@
 // What the page says never gets in the way of the strip or the loom.
 import json
 import test_tabs { BoundingBox, BrowserTab, css, open_tab, role, wait }
-import ./player { carry, has_picked_up, lay }
+import ./player { carry, lay }
 import ./rules/cloth { Cloth }
 import ./rules/letters { strip }
 import ./rules/sample { cloth_of, exact_pairs, sample_attempts, saved_unfinished }
+import ./said { Said, notices, says }
 
 with test_tabs
 
-const picked_up = "Picked up where you left off."
 const strip_and_guide = "#model .warp > *, #model .group, #model .copy, #model .label"
 const loom_and_buttons = "#loom, .panel button"
 
@@ -16,12 +16,12 @@ fn are_in_sight(boxes: [BoundingBox], height: Int) -> Bool {
   boxes.all(box => box.y >= 0.0 and box.y + box.height <= F64(height))
 }
 
-fn boxes_of(tab: BrowserTab, words: Str) -> List<BoundingBox> {
-  tab.bounding_boxes(css("body :not(:has(*))", text: words))
+fn boxes_of(tab: BrowserTab, said: Said) -> List<BoundingBox> {
+  tab.bounding_boxes(css("body :not(:has(*))", text: said.words))
 }
 
-fn lie_over(notices: [BoundingBox], parts: [BoundingBox]) -> Bool {
-  notices.any(notice => parts.any(part => notice.overlaps(part)))
+fn lie_over(boxes: [BoundingBox], parts: [BoundingBox]) -> Bool {
+  boxes.any(box => parts.any(part => box.overlaps(part)))
 }
 
 test "on a phone held sideways, picking a strip up hides none of it or its guide" {
@@ -41,7 +41,7 @@ test "on a phone held sideways, picking a strip up hides none of it or its guide
   tab.store(:local, "unfinished", saved_unfinished(cloth, model, :studying(0)), is_heard: false)
   tab.reload()
   wait(500ms)
-  (notice, studied) = (boxes_of(tab, picked_up), tab.bounding_boxes(css(strip_and_guide)))
+  (notice, studied) = (boxes_of(tab, :picked_up), tab.bounding_boxes(css(strip_and_guide)))
   expect studied.size == parts and not lie_over(notice, studied)
   expect are_in_sight(notice + studied, height)
   expect tab.texts(role(:timer)) == ["4 seconds left"]
@@ -58,25 +58,16 @@ test "on an upright phone, picking a strip up neither covers the loom's buttons 
   _ = carry(tab)
   lay(tab, strip("GYR"))
   tab.reload()
-  (notice, parts) = (boxes_of(tab, picked_up), tab.bounding_boxes(css(loom_and_buttons)))
+  (notice, parts) = (boxes_of(tab, :picked_up), tab.bounding_boxes(css(loom_and_buttons)))
   expect are_in_sight(notice + parts, 700) and not lie_over(notice, parts)
   wait(10s)
-  expect not has_picked_up(tab) and tab.bounding_boxes(css(loom_and_buttons)) == parts
-}
-
-// Everything that the page can have to say as a strip is studied or woven.
-table Cause | words: Str {
-  reload    | "Picked up where you left off."
-  set_aside | "Your cloth changed in another tab, so this strip was set aside."
-  dropped   | "Your unfinished strip was dropped, because it was damaged or didn't fit your cloth."
-  full      | "Your changes couldn't be saved on this device."
-  cloths    | "Your saved cloths couldn't be read, so this is a fresh start. The browser keeps a copy of what was saved."
+  expect not says(tab, :picked_up) and tab.bounding_boxes(css(loom_and_buttons)) == parts
 }
 
 // Starts with strip 1 covered, and ends as it's studied, just after the page has said something.
-fn study_after(tab: BrowserTab, cause: Cause) {
-  match cause {
-    :reload => {
+fn study_after(tab: BrowserTab, said: Said) {
+  match said {
+    :picked_up => {
       tab.click("Uncover the strip")
       tab.reload()
     }
@@ -88,25 +79,22 @@ fn study_after(tab: BrowserTab, cause: Cause) {
       tab.store(:local, "unfinished", "\{")
       tab.reload()
     }
-    :cloths => {
+    :unreadable => {
       tab.click("Uncover the strip")
       tab.store(:local, "chest", "\{")
       tab.reload()
     }
-    :full => {
+    :unsaved => {
       tab.set_storage_full(true)
       tab.click("Uncover the strip")
     }
+    :handed_in | :cloth_kept => panic("that takes a second tab")
   }
 
   wait(100ms)
-  expect tab.is_visible(cause.words)
+  expect says(tab, said)
   if tab.is_visible("Uncover the strip") { tab.click("Uncover the strip") }
   wait(100ms)
-}
-
-fn notices(tab: BrowserTab) -> List<BoundingBox> {
-  Cause.all.filter(it => tab.is_visible(it.words)).flat_map(it => boxes_of(tab, it.words))
 }
 
 // Where these are on the page, however far it's scrolled.
@@ -116,7 +104,8 @@ fn layout(tab: BrowserTab, parts: Str) -> List<BoundingBox> {
 }
 
 fn is_clear(tab: BrowserTab, parts: Str, undisturbed: [BoundingBox]) -> Bool {
-  layout(tab, parts) == undisturbed and not lie_over(notices(tab), tab.bounding_boxes(css(parts)))
+  covered = notices(tab).flat_map(said => boxes_of(tab, said))
+  layout(tab, parts) == undisturbed and not lie_over(covered, tab.bounding_boxes(css(parts)))
 }
 
 fn walk_to_loom(tab: BrowserTab) {
@@ -128,7 +117,7 @@ fn walk_to_loom(tab: BrowserTab) {
 test "whatever the page says, the strip and the loom are uncovered, and just where they'd be" {
   set_time_limit(120s)
   (width, height) = each((844, 340), (667, 320), (393, 700), (240, 480))
-  cause = Cause.all[each(0..Cause.all.size)]
+  said = each<Said>(:picked_up, :set_aside, :dropped, :unsaved, :unreadable)
   (quiet, tab) = (open_tab("/", browser: "quiet"), open_tab("/"))
   quiet.resize(width, height)
   quiet.click("Uncover the strip")
@@ -137,11 +126,11 @@ test "whatever the page says, the strip and the loom are uncovered, and just whe
   at_loom = layout(quiet, loom_and_buttons)
 
   tab.resize(width, height)
-  study_after(tab, cause)
+  study_after(tab, said)
   expect is_clear(tab, "#model, .panel button", in_study)
   expect are_in_sight(tab.bounding_boxes(css(strip_and_guide)), height)
   walk_to_loom(tab)
-  if cause == :reload { tab.reload() }
+  if said == :picked_up { tab.reload() }
   expect is_clear(tab, loom_and_buttons, at_loom)
   wait(10s)
   expect is_clear(tab, loom_and_buttons, at_loom)

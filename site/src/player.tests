@@ -64,8 +64,6 @@ pub fn follow(tab: BrowserTab, recipe: [Step]) {
   }
 }
 
-pub fn has_picked_up(tab: BrowserTab) -> Bool { tab.is_visible("Picked up where you left off.") }
-
 pub fn open_with_saved(text: Str, unfinished: Str? = none) -> BrowserTab {
   tab = open_tab("/")
   tab.store(:local, "chest", text)

@@ -1,11 +1,12 @@
 // An unfinished strip is kept through a reload.
 import test_tabs { css, open_tab, role, wait }
 import ./player {
-  carry, drawn, hand_in, has_picked_up, lay, on_loom, open_with_paired_strips, open_with_strips,
+  carry, drawn, hand_in, lay, on_loom, open_with_paired_strips, open_with_strips,
   open_with_unfinished,
 }
 import ./rules/letters { strip }
 import ./rules/sample { exact_pairs, sample_attempts }
+import ./said { says }
 
 with test_tabs
 
@@ -15,7 +16,7 @@ test "a guided strip keeps its blocks and its group, and is sewn on as guided" {
   lay(tab, strip("YGRB YKRB"))
   tab.click("Block 5, gold. Start the group here")
   tab.reload()
-  expect has_picked_up(tab) and on_loom(tab) == strip("YGRB YKRB")
+  expect says(tab, :picked_up) and on_loom(tab) == strip("YGRB YKRB")
   expect tab.texts(css("#progress, #group strong")) == ["8 of 16 blocks woven", "Group of 4."]
   expect tab.is_disabled("Undo") and tab.is_disabled("Redo")
   expect tab.count(css("#model, .guide")) == 0
@@ -79,12 +80,12 @@ test "a reload moves on from the review, and practice isn't kept" {
   hand_in(tab)
   tab.reload()
   expect tab.is_visible("Strip 5 of 9") and tab.is_visible("Ready when you are")
-  expect tab.count(css(".cloth li")) == 4 and not has_picked_up(tab)
+  expect tab.count(css(".cloth li")) == 4 and not says(tab, :picked_up)
 
   tab.click("Practice at the loom")
   lay(tab, strip("YGR"))
   tab.reload()
-  expect tab.is_visible("Strip 5 of 9") and not has_picked_up(tab)
+  expect tab.is_visible("Strip 5 of 9") and not says(tab, :picked_up)
   tab.click("Practice at the loom")
   expect on_loom(tab).is_empty()
 }
@@ -95,7 +96,7 @@ test "study goes on with the same strip and guide, and the time that was left" {
   (model, guide) = (drawn(tab, "#model .warp"), tab.texts(css(".guide-words li")))
   wait(3500ms)
   tab.reload()
-  expect has_picked_up(tab) and tab.texts(role(:timer)) == ["6 seconds left"]
+  expect says(tab, :picked_up) and tab.texts(role(:timer)) == ["6 seconds left"]
   expect drawn(tab, "#model .warp") == model and tab.texts(css(".guide-words li")) == guide
   wait(6s)
   expect tab.is_visible("Crossing the courtyard…")
@@ -125,7 +126,7 @@ test "with no clock, study goes on until the player crosses, and then there's no
   tab.click("Cross the courtyard")
   wait(2s)
   tab.reload()
-  expect has_picked_up(tab) and tab.count(css("[data-dye]")) == 0
+  expect says(tab, :picked_up) and tab.count(css("[data-dye]")) == 0
   wait(2s)
   expect tab.is_visible("Crossing the courtyard…")
   wait(1s)

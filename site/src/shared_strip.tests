@@ -2,22 +2,18 @@
 import json
 import random
 import test_tabs { BrowserTab, css, open_tab, role, wait }
-import ./player { carry, drawn, hand_in, has_picked_up, lay, on_loom, open_with_strips }
+import ./player { carry, drawn, hand_in, lay, on_loom, open_with_strips }
 import ./rules/dye { Dye }
 import ./rules/letters { strip }
 import ./rules/sample { chest_of, cloth_of, loom_of, sample_attempts, saved_unfinished }
+import ./said { notices, says }
 
 with test_tabs
-
-fn has_set_aside(tab: BrowserTab) -> Bool {
-  tab.is_visible("Your cloth changed in another tab, so this strip was set aside.")
-}
 
 fn has_nothing_to_pick_up(tab: BrowserTab) -> Bool {
   tab.is_visible("Strip 1 of 9")
     and tab.is_visible("Ready when you are")
-    and not has_picked_up(tab)
-    and not tab.screen().contains("unfinished strip")
+    and notices(tab).is_empty()
 }
 
 test "a strip that's set aside doesn't come back with its pace or its kind" {
@@ -30,7 +26,7 @@ test "a strip that's set aside doesn't come back with its pace or its kind" {
   if not is_open { first.close() }
   second.click(change)
   wait(100ms)
-  if is_open { expect has_set_aside(first) }
+  if is_open { expect says(first, :set_aside) }
   second.click(change_back)
   second.reload()
   if is_open { first.reload() }
@@ -47,7 +43,7 @@ test "a strip goes with the cloth that another tab discards" {
   second.click("Start over")
   second.click("Discard the cloth")
   wait(100ms)
-  if is_open { expect has_set_aside(first) }
+  if is_open { expect says(first, :set_aside) }
   expect has_nothing_to_pick_up(open_tab("/"))
 }
 
@@ -56,7 +52,7 @@ test "another tab gets the same loom and no second look, and then each follows t
   model = carry(first)
   lay(first, strip("YG"))
   second.click("Uncover the strip")
-  expect has_picked_up(second) and second.count(css("#model")) == 0
+  expect says(second, :picked_up) and second.count(css("#model")) == 0
   lay(second, strip("R"))
   wait(100ms)
   expect on_loom(first) == strip("YGR") and first.is_disabled("Undo")
@@ -116,7 +112,7 @@ test "a tab that hasn't heard that its strip was set aside can't keep it or sew 
   kept: Text = each<Text>("null", newer)
   tab.store(:local, "unfinished", kept, is_heard: false)
   tab.click(button)
-  expect has_set_aside(tab) and tab.is_visible("Strip 1 of 9")
+  expect says(tab, :set_aside) and tab.is_visible("Strip 1 of 9")
   expect tab.stored(:local, "unfinished") == kept and tab.stored(:local, "chest") is none
 }
 

@@ -6,6 +6,7 @@ import ./rules/chest { Chest }
 import ./rules/cloth { Pace }
 import ./rules/letters { strip }
 import ./rules/sample { chest_of, exact_pairs, sample_attempts }
+import ./said { notices, says }
 
 with test_tabs
 
@@ -17,7 +18,7 @@ test "when two tabs weave the same strip, only the first to finish sews it on" {
   second.click(each("Finish the strip", "Recolor"))
   hand_in(first)
   expect becomes_true(1s, () => second.is_visible("Strip 2 of 9"))
-  expect second.is_visible("This strip was handed in from another tab.")
+  expect says(second, :handed_in)
   _ = carry(second)
   expect second.count(role(:dialog)) == 0
 }
@@ -33,7 +34,7 @@ test "a tab says that its strip was handed in from another, and shows it on the 
   hand_in(first)
   wait(1m)
   second.show()
-  expect second.texts(role(:alert)) == ["This strip was handed in from another tab."]
+  expect notices(second) == [:handed_in]
   expect second.is_visible(heading) and second.count(css(".cloth li")) == number
   expect second.is_visible("Ready when you are") == (number == 3)
 }
@@ -63,7 +64,7 @@ test "a question about starting over can't discard a cloth that was begun after 
   asking.click("Discard the cloth")
   other.reload()
   expect other.texts(css("#totals")) == ["You've carried 0 of 8 blocks and 0 of 4 ideas."]
-  expect asking.is_visible("Your cloth changed in another tab, so it was kept.")
+  expect says(asking, :cloth_kept)
 }
 
 // Each button that sews a strip on or replaces the cloth, and a cloth that it could be pressed for.
@@ -110,7 +111,7 @@ test "a choice is saved just if the cloth is as the player saw it, and otherwise
 
   is_as_seen = pace == :steady and strips == choice.strips
   expect (tab.stored(:local, "chest") != saved) == is_as_seen
-  expect tab.screen().contains("Your cloth changed in another tab") == not is_as_seen
+  expect (says(tab, :set_aside) or says(tab, :cloth_kept)) == not is_as_seen
 }
 
 test "a strip isn't set aside when another tab chooses the pace that the cloth already has" {
@@ -143,7 +144,7 @@ test "a strip is set aside if another tab changes the kind, wherever the player 
   wait(each(1s, 11s, 14s))
   second.click("Paired cloth")
   expect becomes_true(1s, () => first.is_visible("Strip 1 of 8"))
-  expect first.is_visible("Your cloth changed in another tab, so this strip was set aside.")
+  expect says(first, :set_aside)
 }
 
 test "a tab that hasn't heard of the first strip can't change the kind" {
@@ -168,5 +169,5 @@ test "a guided strip can't take the place of the next one, when another tab has 
   tab.store(:local, "chest", saved, is_heard: false)
   tab.click("Hand it in")
   expect tab.stored(:local, "chest") == saved and tab.is_visible("Strip 4 of 8")
-  expect tab.is_visible("Your cloth changed in another tab, so this strip was set aside.")
+  expect says(tab, :set_aside)
 }

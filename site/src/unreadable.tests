@@ -1,17 +1,12 @@
 // The player is told when their saved cloths can't be read.
 import json
-import test_tabs { BrowserTab, becomes_true, css, wait }
-import ./player { drawn, hand_in, has_picked_up, on_loom, open_with_saved }
+import test_tabs { becomes_true, css, wait }
+import ./player { drawn, hand_in, on_loom, open_with_saved }
 import ./rules/letters { strip }
 import ./rules/sample { chest_of, cloth_of, loom_of, sample_attempts, saved_unfinished }
+import ./said { says }
 
 with test_tabs
-
-fn is_warning(tab: BrowserTab) -> Bool {
-  tab.is_visible(
-    "Your saved cloths couldn't be read, so this is a fresh start. The browser keeps a copy of what was saved."
-  )
-}
 
 // Two finished cloths and a new one, with the last character cut off.
 fn damaged_chest() -> Text {
@@ -22,15 +17,15 @@ fn damaged_chest() -> Text {
 test "a first strip carries on beside the warning that the cloths can't be read" {
   kept = saved_unfinished(cloth_of([]), "YGGY YGGY", :weaving(loom_of(8, "YG")))
   tab = open_with_saved(damaged_chest(), unfinished: kept)
-  expect is_warning(tab) and has_picked_up(tab) and on_loom(tab) == strip("YG")
+  expect says(tab, :unreadable) and says(tab, :picked_up) and on_loom(tab) == strip("YG")
   tab.reload()
   wait(1m)
-  expect is_warning(tab) and on_loom(tab) == strip("YG")
+  expect says(tab, :unreadable) and on_loom(tab) == strip("YG")
   hand_in(tab)
-  expect not is_warning(tab) and drawn(tab, "#wanted") == strip("YGGY YGGY")
+  expect not says(tab, :unreadable) and drawn(tab, "#wanted") == strip("YGGY YGGY")
   expect tab.stored(:local, "chest.unread") == damaged_chest()
   tab.reload()
-  expect not is_warning(tab) and tab.count(css(".cloth li")) == 1
+  expect not says(tab, :unreadable) and tab.count(css(".cloth li")) == 1
 }
 
 // Each button, or else the time, takes the player to a screen with this heading.
@@ -51,14 +46,14 @@ test "on every screen, there's a warning exactly while what's saved of the cloth
     if i == damaged_at {
       tab.store(:local, "chest", damaged_chest())
       if is_reloaded and button != some("Leave practice") { tab.reload() } else { wait(10ms) }
-      expect is_warning(tab)
+      expect says(tab, :unreadable)
     }
 
     if button is some(label) { tab.click(label) }
     expect becomes_true(11s, () => tab.has_text(css("h2"), heading))
-    expect is_warning(tab) == (tab.stored(:local, "chest") == damaged_chest())
+    expect says(tab, :unreadable) == (tab.stored(:local, "chest") == damaged_chest())
   }
 
   hand_in(tab)
-  expect not is_warning(tab)
+  expect not says(tab, :unreadable)
 }
