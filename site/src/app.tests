@@ -1,12 +1,13 @@
 import json
 import test_tabs { BrowserTab, css, open_tab, role, wait }
-import ./player { carry, drawn, follow, hand_in, lay, on_loom, open_with_saved, open_with_strips }
-import ./rules/cloth { Attempt }
+import ./player { carry, drawn, follow, hand_in, lay, on_loom }
+import ./rules/cloth { Attempt, Cloth }
 import ./rules/dye { Dye, spell }
 import ./rules/letters { strip }
 import ./rules/plan { plan_of_nine }
 import ./rules/recipe { shortest_recipe }
-import ./rules/sample { chest_of, sample_attempts }
+import ./rules/sample { cloth_of, sample_attempts, sample_cloth, saved_chest }
+import ./saved { open_with, open_with_text }
 
 with test_tabs
 
@@ -196,10 +197,8 @@ test "the game goes on when nothing can be saved" {
 }
 
 test "a saved cloth that doesn't follow the plan is ignored" {
-  tab = open_tab("/")
   attempt = `{"model":["red"],"answer":[],"noticed":true}`
-  tab.store(:local, "chest", "\{\"cloth\":\{\"pace\":\"quick\",\"strips\":[{attempt}]}}")
-  tab.reload()
+  tab = open_with_text(`{"cloth":{"pace":"quick","strips":[` + attempt + "]}}")
   expect tab.is_visible("Strip 1 of 9")
 }
 
@@ -211,13 +210,13 @@ test "a saved cloth with the plan's lengths, but not its steps, is ignored" {
   })
 
   cloth = `{"pace":"quick","strips":` + json.encode(strips) + "}"
-  tab = open_with_saved(each(`{"cloth":` + cloth + "}", `{"finished":[` + cloth + "]}"))
+  tab = open_with_text(each(`{"cloth":` + cloth + "}", `{"finished":[` + cloth + "]}"))
   expect tab.is_visible("Strip 1 of 9") and tab.count(css(".shelf")) == 0
 }
 
 test "a saved shelf with an unfinished cloth is ignored, and its text is set aside" {
   saved = `{"finished":[{"pace":"quick","strips":[]}]}`
-  tab = open_with_saved(saved)
+  tab = open_with_text(saved)
   expect tab.is_visible("Strip 1 of 9") and tab.count(css(".shelf")) == 0
   tab.click("No clock")
   expect tab.stored(:local, "chest.unread") == saved
@@ -226,12 +225,12 @@ test "a saved shelf with an unfinished cloth is ignored, and its text is set asi
 test "a cloth that the page's first version saved is still read" {
   model = `["gold","green","green","gold","gold","green","green","gold"]`
   attempt = `{"model":` + model + `,"answer":["gold","green"],"noticed":true}`
-  tab = open_with_saved(`{"cloth":{"pace":"quick","strips":[` + attempt + `]},"finished":[]}`)
+  tab = open_with_text(`{"cloth":{"pace":"quick","strips":[` + attempt + `]},"finished":[]}`)
   expect tab.texts(css("#totals")) == ["You've carried 2 of 8 blocks and 2 of 4 ideas."]
 }
 
 test "the cloth shows the blocks and the ideas that were carried" {
-  tab = open_with_strips(9)
+  tab = open_with(sample_cloth(:nine, 9))
   expect tab.texts(css("#totals")) == ["You carried 89 of 108 blocks and 44 of 54 ideas."]
   expect tab.texts(css(".cloth .blocks")).join(",").replace(" blocks", "")
     == "8/8,16/16,11/12,8/12,8/8,16/16,12/16,6/12,4/8"
@@ -247,7 +246,7 @@ test "the cloth shows the blocks and the ideas that were carried" {
 }
 
 test "starting over asks first" {
-  tab = open_with_strips(3)
+  tab = open_with(sample_cloth(:nine, 3))
   tab.click("Start over")
   tab.press("escape")
   expect tab.texts(css("#totals")) == ["You've carried 35 of 36 blocks and 11 of 12 ideas."]
@@ -278,7 +277,7 @@ test "a whole cloth meets every length with every number of steps, and the butto
 }
 
 test "the charts split the same strips by length, by steps and by what was noticed" {
-  tab = open_with_strips(9)
+  tab = open_with(sample_cloth(:nine, 9))
   expect tab.texts(css("#by-length dl > *"))
     == ["8 blocks", "83%", "12 blocks", "69%", "16 blocks", "92%"]
   expect tab.texts(css("#by-steps dl > *"))
@@ -289,7 +288,7 @@ test "the charts split the same strips by length, by steps and by what was notic
 }
 
 test "the words beside the charts say what random guesses carry" {
-  tab = open_with_strips(9)
+  tab = open_with(sample_cloth(:nine, 9))
   expect tab.has_text(css("#finding + p"), "Random guesses carry about 40% of the blocks.")
 }
 
@@ -300,7 +299,7 @@ fn open_with_quarters(quarters: [Int]) -> BrowserTab {
     attempt.answer = attempt.model[..attempt.model.size * quarters[i] / 4]
   }
 
-  open_with_saved(json.encode(chest_of([attempts])))
+  open_with(cloth_of(:nine, attempts))
 }
 
 fn bars(tab: BrowserTab) -> Text { tab.texts(css("#by-length dd, #by-steps dd")).join(" ") }
@@ -331,7 +330,7 @@ test "carrying only the easy strips blames steps, however low the other bars are
 }
 
 test "what the player says they noticed reaches the chart" {
-  tab = open_with_strips(8)
+  tab = open_with(sample_cloth(:nine, 8))
   _ = carry(tab)
   noticed = each(true, false)
   hand_in(tab, noticed: noticed)
@@ -342,7 +341,7 @@ test "what the player says they noticed reaches the chart" {
 }
 
 test "the courtyard shows where the player is, and hangs up only the strips that are sewn" {
-  tab = open_with_strips(2)
+  tab = open_with(sample_cloth(:nine, 2))
   expect tab.name_of(css("#courtyard")).ends_with("You stand by the weaver's loom.")
   tab.click("Uncover the strip")
   wait(11s)
@@ -400,7 +399,7 @@ test "the keys weave at the loom, and do nothing before the player gets there" {
 }
 
 test "a finished cloth is kept, and can be opened again" {
-  tab = open_with_strips(9)
+  tab = open_with(sample_cloth(:nine, 9))
   tab.click("Weave another cloth")
   tab.reload()
   expect tab.texts(css(".shelf span")) == ["89 of 108 blocks and 44 of 54 ideas"]
@@ -412,7 +411,7 @@ test "a finished cloth is kept, and can be opened again" {
 }
 
 test "starting a cloth keeps the earlier ones, whether or not the last was finished" {
-  tab = open_with_strips(9, finished_cloths: 2)
+  tab = open_with(sample_cloth(:nine, 9), shelf: List.filled(2, sample_cloth(:nine, 9)))
   tab.click("Weave another cloth")
   expect tab.count(css(".shelf button")) == 3
   _ = carry(tab)
@@ -426,7 +425,7 @@ test "starting a cloth keeps the earlier ones, whether or not the last was finis
 
 test "the longest strip fits a phone at every stage" {
   set_time_limit(120s)
-  tab = open_with_strips(6)
+  tab = open_with(sample_cloth(:nine, 6))
   tab.resize(360, 740)
   expect not tab.overflows_horizontally(css(".framed .panel"))
   lay(tab, carry(tab) + strip("RR"))
@@ -448,7 +447,7 @@ test "in a low window, the strip is in sight when its clock starts" {
 
 test "random clicking breaks nothing" {
   set_time_limit(120s)
-  tab = open_with_strips(each(0, 8))
+  tab = open_with(sample_cloth(:nine, each(0, 8)))
   _ = carry(tab)
   tab.run_random_steps(80)
 }
@@ -477,7 +476,7 @@ test "the review tells a wrong block from an extra one, and underlines each copi
 }
 
 test "the review says which ideas were carried with a stand-in, and which it lost" {
-  tab = open_with_strips(1)
+  tab = open_with(sample_cloth(:nine, 1))
 
   // A test's random numbers are the same on every run.
   expect carry(tab) == strip("RGRGRGRG GRGRGRGR")
@@ -505,7 +504,7 @@ test "a saved cloth is shown by today's rules for ideas" {
     noticed: true,
   }
 
-  tab = open_with_saved(json.encode(chest_of([attempts])))
+  tab = open_with(cloth_of(:nine, attempts))
   expect tab.texts(css(".cloth .ideas")).join(",").replace(" ideas", "")
     == "4/4,4/4,3/4,5/6,3/6,5/6"
   expect drawn(tab, ".cloth li:nth-child(5) .band") == strip("RWGG")
@@ -516,15 +515,9 @@ test "a saved cloth is shown by today's rules for ideas" {
 }
 
 test "each cloth on the shelf has its own pace, and opens its own results" {
-  var chest = chest_of([sample_attempts(), []])
-  chest.set_pace(:quick)
-  for attempt in sample_attempts() {
-    expect chest.sew(Attempt { ..attempt, answer: [] }, copy chest.cloth)
-  }
-
-  expect chest.start_cloth(copy chest.cloth)
-
-  tab = open_with_saved(json.encode(chest))
+  forgotten = sample_attempts().map(attempt => Attempt { ..attempt, answer: [] })
+  shelf: List<Cloth> = [cloth_of(:nine, forgotten, pace: :quick), sample_cloth(:nine, 9)]
+  tab = open_with(Cloth(:quick), shelf: shelf)
   expect tab.texts(css(".shelf small")) == ["5 seconds", "10 seconds"]
   tab.click(css(".shelf button:last-child"))
   expect tab.texts(css("#totals")) == ["You carried 89 of 108 blocks and 44 of 54 ideas."]
@@ -564,15 +557,15 @@ test "a screen reader hears both strips in the review, and which ideas were lost
 }
 
 test "the player is told when their saved cloths can't be read" {
-  saved = json.encode(chest_of([sample_attempts(), sample_attempts()[..3]]))
-  tab = open_with_saved(saved.first_bytes(saved.size - 1))
+  saved = saved_chest(sample_cloth(:nine, 3), shelf: [sample_cloth(:nine, 9)])
+  tab = open_with_text(saved.first_bytes(saved.size - 1))
   expect tab.texts(css("#unreadable")).size == 1
   tab.click("No clock")
   expect tab.count(css("#unreadable")) == 0
 }
 
 test "whatever is saved, the page shows its cloths or says that it can't" {
-  saved = json.encode(chest_of([sample_attempts(), sample_attempts()[..3]]))
+  saved = saved_chest(sample_cloth(:nine, 3), shelf: [sample_cloth(:nine, 9)])
   text: Text = each<Text>(
     saved,
     saved.replace("steady", "quick"),
@@ -595,7 +588,7 @@ test "whatever is saved, the page shows its cloths or says that it can't" {
 
 test "two extra blocks side by side get two marks on the cloth" {
   attempt = Attempt { ..sample_attempts()[0], answer: strip("YGGY YGGY GY") }
-  tab = open_with_saved(json.encode(chest_of([[attempt]])))
+  tab = open_with(cloth_of(:nine, [attempt]))
   knots = tab.bounding_boxes(css(".cloth .knot"))
   expect knots.size == 2 and not knots[0].overlaps(knots[1])
 }
@@ -613,7 +606,7 @@ fn is_cut_off(tab: BrowserTab) -> Bool { tab.overflows_horizontally(css("html, .
 
 test "no screen is cut off at the narrowest width of each layout" {
   set_time_limit(120s)
-  tab = open_with_strips(8, finished_cloths: 1)
+  tab = open_with(sample_cloth(:nine, 8), shelf: [sample_cloth(:nine, 9)])
   tab.resize(each(320, 700, 860), 740)
   expect not is_cut_off(tab)
   tab.click("Practice at the loom")

@@ -1,22 +1,22 @@
 // What's kept of an unfinished strip may be damaged, or not fit the cloth.
-import json
 import test_tabs { BrowserTab, css, open_tab, wait }
-import ./player { carry, drawn, hand_in, lay, on_loom, open_with_saved, open_with_strips }
+import ./player { carry, drawn, hand_in, lay, on_loom }
 import ./rules/letters { strip }
-import ./rules/sample { chest_of, cloth_of, loom_of, sample_attempts, saved_unfinished }
+import ./rules/sample { loom_of, sample_cloth, saved_chest, saved_unfinished }
 import ./said { notices, says }
+import ./saved { open_with, open_with_text }
 
 with test_tabs
 
 // Strip 4 of a cloth of nine, with fourteen blocks on its loom.
 fn sound() -> Text {
   loom = loom_of(12, "GYRB BRYG GYRB KW")
-  saved_unfinished(cloth_of(sample_attempts()[..3]), "GYRB BRYG GYRB", :weaving(loom))
+  saved_unfinished(sample_cloth(:nine, 3), "GYRB BRYG GYRB", :weaving(loom))
 }
 
 fn open_beside_two_cloths(unfinished: Str?) -> BrowserTab {
-  chest = chest_of([sample_attempts(), sample_attempts(), sample_attempts()[..3]])
-  open_with_saved(json.encode(chest), unfinished: unfinished)
+  chest = saved_chest(sample_cloth(:nine, 3), shelf: List.filled(2, sample_cloth(:nine, 9)))
+  open_with_text(chest, unfinished: unfinished)
 }
 
 fn is_at_strip_4_with_every_cloth(tab: BrowserTab) -> Bool {
@@ -31,7 +31,7 @@ fn is_at_strip_4_with_every_cloth(tab: BrowserTab) -> Bool {
 test "a kept strip that's damaged or doesn't fit is dropped, once, and the cloths are still read" {
   set_time_limit(120s)
   text: Text = each<Text>(
-    saved_unfinished(cloth_of(sample_attempts()[..3]), "WB YRK KRY", :crossing),
+    saved_unfinished(sample_cloth(:nine, 3), "WB YRK KRY", :crossing),
     sound().replace(`"black","white"]`, `"black","white","red"]`),
     sound().replace(`"group_start":0`, `"group_start":14`),
     sound().replace("steady", "quick"),
@@ -56,7 +56,7 @@ test "a full loom isn't taken for damage" {
 }
 
 test "damage that comes while the page is open is reported, and the next press uncovers a strip" {
-  tab = open_with_strips(3)
+  tab = open_with(sample_cloth(:nine, 3))
   tab.store(:local, "unfinished", "\{", is_heard: each(true, false))
   tab.click("Uncover the strip")
   expect says(tab, :dropped) and tab.is_visible("Ready when you are")
@@ -65,7 +65,7 @@ test "damage that comes while the page is open is reported, and the next press u
 }
 
 test "a tab that still has the strip saves it again over the damage" {
-  tab = open_with_strips(3)
+  tab = open_with(sample_cloth(:nine, 3))
   _ = carry(tab)
   tab.click("Gold")
   tab.store(:local, "unfinished", "\{")

@@ -1,10 +1,11 @@
 // What becomes of the strip that a tab has open, whatever happens to its saved copy meanwhile.
 import json
 import test_tabs { BrowserTab, css, open_blank_tab, open_tab, wait }
-import ./player { carry, drawn, hand_in, lay, on_loom, open_with_saved }
+import ./player { carry, drawn, hand_in, lay, on_loom }
 import ./rules/letters { strip }
-import ./rules/sample { chest_of, loom_of, sample_attempts, saved_unfinished }
+import ./rules/sample { loom_of, sample_cloth, saved_unfinished }
 import ./said { Said, says }
+import ./saved { open_with }
 
 with test_tabs
 
@@ -144,10 +145,10 @@ test "a tab says that its strip was handed in exactly if it was, and otherwise t
   (errand, is_frozen) = (Errand.all[each(0..Errand.all.size)], each(true, false))
 
   // The cloth on the shelf has the very same strips, which mustn't be taken for this one.
-  chest = chest_of([sample_attempts(), sample_attempts()[..errand.sewn]])
+  cloth = sample_cloth(:nine, errand.sewn)
   model = errand.model
-  kept = saved_unfinished(chest.cloth, model, :weaving(loom_of(strip(model).size, "")))
-  tab = open_with_saved(json.encode(chest))
+  kept = saved_unfinished(cloth, model, :weaving(loom_of(strip(model).size, "")))
+  tab = open_with(cloth, shelf: [sample_cloth(:nine, 9)])
   other = open_beside(tab, is_frozen)
   tab.store(:local, "unfinished", kept)
   tab.reload()

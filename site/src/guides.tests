@@ -1,15 +1,16 @@
 // The guide that's drawn under a guided strip.
 import test_tabs { BoundingBox, BrowserTab, css, role, wait }
-import ./player { carry, drawn, open_with_paired_strips, open_with_unfinished }
+import ./player { carry, drawn }
 import ./rules/dye { spell }
 import ./rules/guide { guide_to }
 import ./rules/letters { strip }
-import ./rules/sample { exact_pairs }
+import ./rules/sample { sample_cloth }
+import ./saved { open_with }
 
 with test_tabs
 
 fn uncover_strip(number: Int) -> BrowserTab {
-  tab = open_with_paired_strips(number - 1)
+  tab = open_with(sample_cloth(:paired, number - 1))
   tab.click("Uncover the strip")
   tab
 }
@@ -46,7 +47,7 @@ test "a guide names each copy and its colors, and a screen reader gets it in wor
 }
 
 test "the sample guide's words describe its marks" {
-  tab = open_with_paired_strips(0)
+  tab = open_with(sample_cloth(:paired, 0))
   expect tab.screen().contains(
     "A solid red bracket marks a group, as it does at your loom, and a striped bar marks each copy of it."
   )
@@ -54,7 +55,7 @@ test "the sample guide's words describe its marks" {
 }
 
 test "after a guide, the loom is the same whichever strip was studied" {
-  tab = open_with_paired_strips(2)
+  tab = open_with(sample_cloth(:paired, 2))
   first = carry(tab)
   (screen, blocks) = (tab.screen(), tab.count(css("[data-dye]")))
   tab.store(:local, "unfinished", none, is_heard: false)
@@ -96,7 +97,7 @@ test "each mark is under just its own blocks, and no label is covered or cut off
 
 test "a recolored and then reversed strip has brackets under its groups, and bars under its copies" {
   set_time_limit(120s)
-  tab = open_with_unfinished(exact_pairs()[..2], "YGRB YKRB BRKY BRGY", :studying(0))
+  tab = open_with(sample_cloth(:paired, 2), unfinished: ("YGRB YKRB BRKY BRGY", :studying(0)))
   blocks = tab.bounding_boxes(css("#model .warp > *"))
   expect tab.bounding_boxes(css(".group")).map(box => above(box, blocks))
     == [[0, 1, 2, 3], [0, 1, 2, 3, 4, 5, 6, 7]]
@@ -120,7 +121,7 @@ test "a guided strip's blocks are as large as those of its plain partner" {
 
 test "in a low window, the whole guide is in sight when its clock starts" {
   set_time_limit(120s)
-  tab = open_with_paired_strips(7)
+  tab = open_with(sample_cloth(:paired, 7))
   tab.resize(800, 340)
   tab.press("enter")
   wait(500ms)

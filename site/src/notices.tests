@@ -1,10 +1,9 @@
 // What the page says never gets in the way of the strip or the loom.
-import json
 import test_tabs { BoundingBox, BrowserTab, css, open_tab, role, wait }
 import ./player { carry, lay }
 import ./rules/cloth { Cloth }
 import ./rules/letters { strip }
-import ./rules/sample { cloth_of, exact_pairs, sample_attempts, saved_unfinished }
+import ./rules/sample { sample_cloth, saved_chest, saved_unfinished }
 import ./said { Said, notices, says }
 
 with test_tabs
@@ -27,13 +26,13 @@ fn lie_over(boxes: [BoundingBox], parts: [BoundingBox]) -> Bool {
 test "on a phone held sideways, picking a strip up hides none of it or its guide" {
   set_time_limit(120s)
   (width, height, cloth, model, parts) = each<(Int, Int, Cloth, Str, Int)>(
-    (844, 340, cloth_of(exact_pairs()[..2], pace: :quick), "YGRB YKRB BRKY BRGY", 22),
-    (667, 320, cloth_of(exact_pairs()[..2], pace: :quick), "YGRB YKRB BRKY BRGY", 22),
-    (667, 320, cloth_of(sample_attempts()[..3], pace: :quick), "GYRB BRYG GYRB", 12),
+    (844, 340, sample_cloth(:paired, 2, pace: :quick), "YGRB YKRB BRKY BRGY", 22),
+    (667, 320, sample_cloth(:paired, 2, pace: :quick), "YGRB YKRB BRKY BRGY", 22),
+    (667, 320, sample_cloth(:nine, 3, pace: :quick), "GYRB BRYG GYRB", 12),
   )
   tab = open_tab("/")
   tab.resize(width, height)
-  tab.store(:local, "chest", json.fill(`{"cloth":?}`, cloth))
+  tab.store(:local, "chest", saved_chest(cloth))
   tab.reload()
 
   // A reload puts the page back where it was scrolled to, which may or may not be the strip.

@@ -1,13 +1,13 @@
 // Choosing a paired cloth, and weaving it.
 import json
 import test_tabs { css, open_tab }
-import ./player {
-  carry, drawn, hand_in, lay, on_loom, open_with_paired_strips, open_with_saved, saved_before_kinds,
-}
+import ./player { carry, drawn, hand_in, lay, on_loom }
+import ./rules/cloth { Attempt }
 import ./rules/dye { is_same_pattern }
 import ./rules/letters { strip }
 import ./rules/recipe { shortest_recipe }
-import ./rules/sample { chest_of, exact_pairs, sample_attempts }
+import ./rules/sample { exact_pairs, sample_attempts, sample_cloth, saved_chest }
+import ./saved { open_with, open_with_text }
 
 with test_tabs
 
@@ -15,7 +15,7 @@ test "cloths that were saved before there were kinds are cloths of nine, and lea
   set_time_limit(120s)
   begun = saved_before_kinds("quick", sample_attempts()[..3])
   whole = saved_before_kinds("steady", sample_attempts())
-  tab = open_with_saved("\{\"cloth\":{begun},\"finished\":[{whole},{whole}]}")
+  tab = open_with_text("\{\"cloth\":{begun},\"finished\":[{whole},{whole}]}")
   expect tab.is_visible("Strip 4 of 9") and tab.count(css("#unreadable")) == 0
   expect tab.texts(css("#totals")) == ["You've carried 35 of 36 blocks and 11 of 12 ideas."]
   expect tab.texts(css(".shelf span")) == List.filled(2, "89 of 108 blocks and 44 of 54 ideas")
@@ -33,7 +33,7 @@ test "cloths that were saved before there were kinds are cloths of nine, and lea
 
 test "every strip is confirmed, with a warning if it's short, but only a plain one asks about noticing" {
   (sewn, is_guided) = each((0, false), (1, true))
-  tab = open_with_paired_strips(sewn)
+  tab = open_with(sample_cloth(:paired, sewn))
   model = carry(tab)
   lay(tab, model[..11])
   tab.click("Finish the strip")
@@ -53,7 +53,7 @@ test "every strip is confirmed, with a warning if it's short, but only a plain o
 
 test "a pair's second strip is guided and unlike its first, however often it's replaced" {
   set_time_limit(120s)
-  tab = open_with_paired_strips(1)
+  tab = open_with(sample_cloth(:paired, 1))
   for _ in 0..8 {
     tab.click("Uncover the strip")
     model = drawn(tab, "#model .warp")
@@ -66,7 +66,7 @@ test "a pair's second strip is guided and unlike its first, however often it's r
 }
 
 test "a saved paired cloth is damaged if it repeats a strip, or its guides or kind are wrong" {
-  saved = json.encode(chest_of([exact_pairs()[..2]]))
+  saved = saved_chest(sample_cloth(:paired, 2))
   second = json.encode(exact_pairs()[1].model)
   text: Text = each<Text>(
     saved,
@@ -77,7 +77,7 @@ test "a saved paired cloth is damaged if it repeats a strip, or its guides or ki
     saved.replace("paired", "nine"),
     saved.replace("paired", "tripled"),
   )
-  tab = open_with_saved(text)
+  tab = open_with_text(text)
   expect tab.is_visible(if text == saved { "Strip 3 of 8" } else { "Strip 1 of 9" })
   expect tab.is_visible(css("#unreadable")) == (text != saved)
 }
@@ -130,7 +130,7 @@ test "a whole paired cloth is as it's announced, and its kind is fixed and then 
 
 test "both kinds share the shelf of twelve, which says which each is" {
   set_time_limit(120s)
-  tab = open_with_saved(json.encode(chest_of(List.filled(12, sample_attempts()) + [exact_pairs()])))
+  tab = open_with(sample_cloth(:paired, 8), shelf: List.filled(12, sample_cloth(:nine, 9)))
   expect not tab.is_visible("Weave a paired cloth")
   tab.click("Weave another cloth")
   expect tab.texts(css(".shelf strong"))
@@ -142,7 +142,15 @@ test "both kinds share the shelf of twelve, which says which each is" {
 
 test "random clicking breaks nothing in a paired cloth" {
   set_time_limit(120s)
-  tab = open_with_paired_strips(each(1, 7))
+  tab = open_with(sample_cloth(:paired, each(1, 7)))
   _ = carry(tab)
   tab.run_random_steps(80)
+}
+
+// A cloth as the page saved it before there were kinds or guides.
+fn saved_before_kinds(pace: Str, attempts: [Attempt]) -> Text {
+  strips = attempts.map(
+    it => json.fill(`{"model":?,"answer":?,"noticed":?}`, it.model, it.answer, it.noticed)
+  )
+  "\{\"pace\":\"{pace}\",\"strips\":[{strips.join(",")}]}"
 }

@@ -1,8 +1,8 @@
 // What a paired cloth shows once its strips are sewn on.
 import test_tabs { BrowserTab, css, open_tab, wait }
-import ./player { open_with_cloths }
 import ./rules/cloth { Cloth, Pace }
-import ./rules/sample { cloth_of, exact_pairs, pairs_carrying, pairs_favoring, sample_attempts }
+import ./rules/sample { cloth_of, exact_pairs, pairs_carrying, pairs_favoring, sample_cloth }
+import ./saved { open_with }
 
 with test_tabs
 
@@ -18,20 +18,20 @@ fn percents(tab: BrowserTab) -> List<Text> { tab.texts(css("#this-cloth .by-guid
 
 test "the sewn cloth marks its guided strips, finished or not" {
   count = each(3, 8)
-  tab = open_with_cloths(cloth_of(exact_pairs()[..count]))
+  tab = open_with(sample_cloth(:paired, count))
   marked = tab.texts(css(".cloth li")).map(line => line.contains("Guided"))
   expect marked == [false, true, true, false, true, false, false, true][..count]
 }
 
 test "three quarters of each plain strip is fourteen more blocks with a guide" {
-  tab = open_with_cloths(cloth_of(pairs_favoring(true)))
+  tab = open_with(cloth_of(:paired, pairs_favoring(true)))
   expect tab.texts(css("#finding")) == ["You carried 14 more blocks with a guide"]
   expect percents(tab) == ["100%", "75%"]
   expect pairs(tab) == "Guided, 4 pairs, Plain, 0 pairs, The same, 0 pairs"
 }
 
 test "three quarters of each guided strip is fourteen more blocks without a guide" {
-  tab = open_with_cloths(cloth_of(pairs_favoring(false)))
+  tab = open_with(cloth_of(:paired, pairs_favoring(false)))
   expect tab.texts(css("#finding")) == ["You carried 14 more blocks without a guide"]
   expect percents(tab) == ["75%", "100%"]
   expect pairs(tab) == "Guided, 0 pairs, Plain, 4 pairs, The same, 0 pairs"
@@ -40,7 +40,7 @@ test "three quarters of each guided strip is fourteen more blocks without a guid
 test "a block left off each plain strip is no clear difference" {
   var attempts = exact_pairs()
   for place in [0, 3, 5, 6] { _ = attempts[place].answer.pop() }
-  tab = open_with_cloths(cloth_of(attempts))
+  tab = open_with(cloth_of(:paired, attempts))
   expect bars(tab)
     == "Guided, 100%, 56 of 56 blocks and 28 of 28 ideas, "
       + "Plain, 93%, 52 of 56 blocks and 24 of 28 ideas"
@@ -53,7 +53,7 @@ test "strips that were too easy suggest less time, if there's a quicker pace" {
     (:steady, ["Try a paired cloth with less time: 5 seconds for each strip."]),
     (:quick, []),
   )
-  tab = open_with_cloths(cloth_of(pairs_carrying(56, 53), pace: pace))
+  tab = open_with(cloth_of(:paired, pairs_carrying(56, 53), pace: pace))
   expect percents(tab) == ["100%", "95%"]
   expect pairs(tab) == "Guided, 1 pair, Plain, 0 pairs, The same, 3 pairs"
   expect tab.texts(css("#finding")) == ["These strips were too easy to tell"]
@@ -65,7 +65,7 @@ test "two low bars are too little to tell by, unless they differ by nine blocks"
     (22, "39%", "Too little came across to tell"),
     (21, "38%", "You carried 9 more blocks with a guide"),
   )
-  tab = open_with_cloths(cloth_of(pairs_carrying(30, plain)))
+  tab = open_with(cloth_of(:paired, pairs_carrying(30, plain)))
   expect percents(tab) == ["54%", percent]
   expect tab.texts(css("#finding, #advice")) == [headline]
 }
@@ -75,7 +75,7 @@ test "a paired cloth charts noticing for its plain strips, and neither length no
   attempts[0].noticed = true
   attempts[0].answer.truncate(6)
   attempts[1].answer.clear()
-  tab = open_with_cloths(cloth_of(attempts))
+  tab = open_with(cloth_of(:paired, attempts))
   expect tab.texts(css("#by-notice dl > *")) == ["Yes, 1 strip", "50%", "No, 3 strips", "100%"]
   expect tab.count(css("#by-length, #by-steps")) == 0
 }
@@ -90,13 +90,13 @@ test "each paired cloth also shows all those at its pace, before and after the n
   set_time_limit(120s)
   var short = pairs_favoring(true)
   _ = short[4].answer.pop()
-  usual = cloth_of(pairs_favoring(true))
-  quick = cloth_of(pairs_favoring(false), pace: :quick)
-  tab = open_with_cloths(usual, shelf: [
+  usual = cloth_of(:paired, pairs_favoring(true))
+  quick = cloth_of(:paired, pairs_favoring(false), pace: :quick)
+  tab = open_with(usual, shelf: [
     usual,
     quick,
-    cloth_of(short),
-    cloth_of(sample_attempts()),
+    cloth_of(:paired, short),
+    sample_cloth(:nine, 9),
     usual,
   ])
   over_four = pooled(tab)
@@ -118,7 +118,7 @@ test "each paired cloth also shows all those at its pace, before and after the n
 
 test "two finished paired cloths are pooled, but not one and an unfinished one" {
   count = each(7, 8)
-  tab = open_with_cloths(cloth_of(exact_pairs()[..count]), shelf: [cloth_of(pairs_favoring(false))])
+  tab = open_with(sample_cloth(:paired, count), shelf: [cloth_of(:paired, pairs_favoring(false))])
   look_back(tab, 1)
   expect percents(tab) == ["75%", "100%"]
   if count == 7 {
@@ -131,10 +131,10 @@ test "two finished paired cloths are pooled, but not one and an unfinished one" 
 
 test "a full shelf and the newest are thirteen cloths, until another tab pushes the oldest off" {
   set_time_limit(120s)
-  nothing = cloth_of(pairs_carrying(0, 0))
-  tab = open_with_cloths(
+  nothing = cloth_of(:paired, pairs_carrying(0, 0))
+  tab = open_with(
     nothing,
-    shelf: List<Cloth>.filled(11, nothing) + [cloth_of(pairs_carrying(1, 0))],
+    shelf: List<Cloth>.filled(11, nothing) + [cloth_of(:paired, pairs_carrying(1, 0))],
   )
   look_back(tab, 12)
   expect tab.texts(css("#pool-size, #pooled strong")) == ["Over 13 paired cloths", "1%", "0%"]
@@ -145,10 +145,7 @@ test "a full shelf and the newest are thirteen cloths, until another tab pushes 
 
 test "no screen of a paired cloth is cut off at the narrowest width of each layout" {
   set_time_limit(120s)
-  tab = open_with_cloths(
-    cloth_of(sample_attempts()),
-    shelf: List.filled(2, cloth_of(exact_pairs())),
-  )
+  tab = open_with(sample_cloth(:nine, 9), shelf: List.filled(2, sample_cloth(:paired, 8)))
   tab.resize(each(320, 700), 740)
   panels = css("html, .panel, figure")
   expect not tab.overflows_horizontally(panels)

@@ -1,11 +1,7 @@
 // What a player does and sees, for the page's tests.
-import json
-import test_tabs { BrowserTab, css, open_tab, wait }
-import ./rules/cloth { Attempt, Cloth }
+import test_tabs { BrowserTab, css, wait }
 import ./rules/dye { Dye }
-import ./rules/sample { chest_of, exact_pairs, sample_attempts, saved_unfinished }
 import ./rules/step { Step }
-import ./rules/unfinished { Progress }
 import ./views/words { describe_dyes }
 
 // Reads the blocks that are drawn in an element, each of which is a child of it or inside one.
@@ -62,42 +58,4 @@ pub fn follow(tab: BrowserTab, recipe: [Step]) {
       }
     }
   }
-}
-
-pub fn open_with_saved(text: Str, unfinished: Str? = none) -> BrowserTab {
-  tab = open_tab("/")
-  tab.store(:local, "chest", text)
-  tab.store(:local, "unfinished", unfinished)
-  tab.reload()
-  tab
-}
-
-// Opens the page with the first few strips of the sample cloth already sewn.
-pub fn open_with_strips(count: Int, finished_cloths: Int = 0) -> BrowserTab {
-  attempts = List.filled(finished_cloths, sample_attempts()) + [sample_attempts()[..count]]
-  open_with_saved(json.encode(chest_of(attempts)))
-}
-
-pub fn open_with_paired_strips(count: Int) -> BrowserTab {
-  var chest = chest_of([exact_pairs()[..count]])
-  chest.set_kind(:paired)
-  open_with_saved(json.encode(chest))
-}
-
-// Opens the page with these strips sewn, and the next one under way.
-pub fn open_with_unfinished(sewn: List<Attempt>, model: Str, progress: Progress) -> BrowserTab {
-  chest = chest_of([sewn])
-  open_with_saved(json.encode(chest), unfinished: saved_unfinished(chest.cloth, model, progress))
-}
-
-pub fn open_with_cloths(cloth: Cloth, shelf: List<Cloth> = []) -> BrowserTab {
-  open_with_saved(json.fill(`{"cloth":?,"finished":?}`, cloth, shelf))
-}
-
-// A cloth as the page saved it before there were kinds or guides.
-pub fn saved_before_kinds(pace: Str, attempts: [Attempt]) -> Text {
-  strips = attempts.map(
-    it => json.fill(`{"model":?,"answer":?,"noticed":?}`, it.model, it.answer, it.noticed)
-  )
-  "\{\"pace\":\"{pace}\",\"strips\":[{strips.join(",")}]}"
 }

@@ -1,17 +1,15 @@
 // An unfinished strip is kept through a reload.
 import test_tabs { css, open_tab, role, wait }
-import ./player {
-  carry, drawn, hand_in, lay, on_loom, open_with_paired_strips, open_with_strips,
-  open_with_unfinished,
-}
+import ./player { carry, drawn, hand_in, lay, on_loom }
 import ./rules/letters { strip }
-import ./rules/sample { exact_pairs, sample_attempts }
+import ./rules/sample { sample_cloth }
 import ./said { says }
+import ./saved { open_with }
 
 with test_tabs
 
 test "a guided strip keeps its blocks and its group, and is sewn on as guided" {
-  tab = open_with_unfinished(exact_pairs()[..2], "YGRB YKRB BRKY BRGY", :crossing)
+  tab = open_with(sample_cloth(:paired, 2), unfinished: ("YGRB YKRB BRKY BRGY", :crossing))
   wait(3s)
   lay(tab, strip("YGRB YKRB"))
   tab.click("Block 5, gold. Start the group here")
@@ -33,7 +31,7 @@ test "a guided strip keeps its blocks and its group, and is sewn on as guided" {
 
 test "closing the page with a dialog open keeps the loom, and hands nothing in" {
   set_time_limit(120s)
-  first = open_with_unfinished(sample_attempts()[..3], "GYRB BRYG GYRB", :crossing)
+  first = open_with(sample_cloth(:nine, 3), unfinished: ("GYRB BRYG GYRB", :crossing))
   wait(3s)
   lay(first, strip("GYRB BRYG GYRB"))
   first.click("Unpick one")
@@ -75,7 +73,7 @@ test "what's undone stays undone, and Undo goes back no further than the reload"
 }
 
 test "a reload moves on from the review, and practice isn't kept" {
-  tab = open_with_strips(3)
+  tab = open_with(sample_cloth(:nine, 3))
   _ = carry(tab)
   hand_in(tab)
   tab.reload()
@@ -91,7 +89,7 @@ test "a reload moves on from the review, and practice isn't kept" {
 }
 
 test "study goes on with the same strip and guide, and the time that was left" {
-  tab = open_with_paired_strips(1)
+  tab = open_with(sample_cloth(:paired, 1))
   tab.click("Uncover the strip")
   (model, guide) = (drawn(tab, "#model .warp"), tab.texts(css(".guide-words li")))
   wait(3500ms)

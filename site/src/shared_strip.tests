@@ -1,12 +1,13 @@
 // All of a browser's tabs share one unfinished strip.
-import json
 import random
 import test_tabs { BrowserTab, css, open_tab, role, wait }
-import ./player { carry, drawn, hand_in, lay, on_loom, open_with_strips }
+import ./player { carry, drawn, hand_in, lay, on_loom }
+import ./rules/cloth { Cloth }
 import ./rules/dye { Dye }
 import ./rules/letters { strip }
-import ./rules/sample { chest_of, cloth_of, loom_of, sample_attempts, saved_unfinished }
+import ./rules/sample { loom_of, sample_cloth, saved_chest, saved_unfinished }
 import ./said { notices, says }
+import ./saved { open_with }
 
 with test_tabs
 
@@ -36,7 +37,7 @@ test "a strip that's set aside doesn't come back with its pace or its kind" {
 
 test "a strip goes with the cloth that another tab discards" {
   set_time_limit(120s)
-  (first, second) = (open_with_strips(3), open_tab("/"))
+  (first, second) = (open_with(sample_cloth(:nine, 3)), open_tab("/"))
   _ = carry(first)
   is_open = each(true, false)
   if not is_open { first.close() }
@@ -89,15 +90,15 @@ test "a strip can't stay in sight in one tab while it's woven in another" {
 
 test "a tab that hasn't heard of the kept strip doesn't replace it" {
   tab = open_tab("/")
-  attempts = sample_attempts()[..each(0, 1)]
-  model = if attempts.is_empty() { "YGGY YGGY" } else { "RBKB RBKB RBKB RBKB" }
-  kept = saved_unfinished(cloth_of(attempts), model, :crossing)
-  tab.store(:local, "chest", json.encode(chest_of([attempts])), is_heard: false)
+  cloth = sample_cloth(:nine, each(0, 1))
+  model = if cloth.strips.is_empty() { "YGGY YGGY" } else { "RBKB RBKB RBKB RBKB" }
+  kept = saved_unfinished(cloth, model, :crossing)
+  tab.store(:local, "chest", saved_chest(cloth), is_heard: false)
   tab.store(:local, "unfinished", kept, is_heard: false)
   tab.click("Uncover the strip")
   expect tab.stored(:local, "unfinished") == kept
   expect tab.is_visible(
-    if attempts.is_empty() { "Crossing the courtyard…" } else { "Strip 2 of 9" }
+    if cloth.strips.is_empty() { "Crossing the courtyard…" } else { "Strip 2 of 9" }
   )
 }
 
@@ -108,7 +109,7 @@ test "a tab that hasn't heard that its strip was set aside can't keep it or sew 
   if button != "Gold" { tab.click("Finish the strip") }
 
   // The pace was changed and changed back, and then perhaps a new strip was uncovered.
-  newer = saved_unfinished(cloth_of([]), "YGGY YGGY", :weaving(loom_of(8, "")))
+  newer = saved_unfinished(Cloth(:steady), "YGGY YGGY", :weaving(loom_of(8, "")))
   kept: Text = each<Text>("null", newer)
   tab.store(:local, "unfinished", kept, is_heard: false)
   tab.click(button)

@@ -1,12 +1,12 @@
 // What happens when another tab saves something while this one is in use.
-import json
 import test_tabs { BrowserTab, becomes_true, css, open_tab, role, wait }
-import ./player { carry, hand_in, lay, open_with_paired_strips, open_with_saved, open_with_strips }
-import ./rules/chest { Chest }
-import ./rules/cloth { Pace }
+import ./player { carry, hand_in, lay }
+import ./rules/cloth { Cloth, Pace }
 import ./rules/letters { strip }
-import ./rules/sample { chest_of, exact_pairs, sample_attempts }
+import ./rules/plan { Kind }
+import ./rules/sample { sample_cloth, saved_chest }
 import ./said { notices, says }
+import ./saved { open_with, open_with_text }
 
 with test_tabs
 
@@ -25,7 +25,7 @@ test "when two tabs weave the same strip, only the first to finish sews it on" {
 
 test "a tab says that its strip was handed in from another, and shows it on the cloth" {
   (number, heading) = each((3, "Strip 4 of 9"), (9, "Your cloth is finished"))
-  (first, second) = (open_with_strips(number - 1), open_tab("/"))
+  (first, second) = (open_with(sample_cloth(:nine, number - 1)), open_tab("/"))
   _ = carry(first)
   second.click("Uncover the strip")
 
@@ -53,7 +53,7 @@ test "a strip is set aside if another tab changes the pace, wherever the player 
 }
 
 test "a question about starting over can't discard a cloth that was begun after it was asked" {
-  (asking, other) = (open_with_strips(8), open_tab("/"))
+  (asking, other) = (open_with(sample_cloth(:nine, 8)), open_tab("/"))
   asking.click("Start over")
   _ = carry(other)
   hand_in(other)
@@ -76,7 +76,7 @@ table Choice | strips: Int | button: Str {
 }
 
 fn open_just_before(choice: Choice) -> BrowserTab {
-  tab = open_with_strips(choice.strips)
+  tab = open_with(sample_cloth(:nine, choice.strips))
   match choice {
     :sew => {
       _ = carry(tab)
@@ -89,13 +89,6 @@ fn open_just_before(choice: Choice) -> BrowserTab {
   tab
 }
 
-fn saved_chest(pace: Pace, strips: Int) -> Text {
-  var chest = Chest()
-  chest.set_pace(pace)
-  for attempt in sample_attempts()[..strips] { expect chest.sew(attempt, copy chest.cloth) }
-  json.encode(chest)
-}
-
 test "a choice is saved just if the cloth is as the player saw it, and otherwise they're told" {
   set_time_limit(120s)
   choice = Choice.all[each(0..4)]
@@ -104,7 +97,7 @@ test "a choice is saved just if the cloth is as the player saw it, and otherwise
   // Shelving takes one press, so only a tab that hasn't yet heard can be showing an old cloth.
   is_heard = choice is not :shelve | :pair and each(true, false)
   tab = open_just_before(choice)
-  saved = saved_chest(pace, strips)
+  saved = saved_chest(sample_cloth(:nine, strips, pace: pace))
   tab.store(:local, "chest", saved, is_heard: is_heard)
   wait(100ms)
   if tab.is_visible(choice.button) { tab.click(choice.button) }
@@ -124,13 +117,13 @@ test "a strip isn't set aside when another tab chooses the pace that the cloth a
 
 test "however the saved text changes, a strip is set aside just if its cloth does" {
   (saved, is_same_cloth) = each<(Text?, Bool)>(
-    (some(json.encode(Chest())), true),
-    (some(json.encode(chest_of([sample_attempts(), []]))), true),
-    (some(saved_chest(:quick, 0)), false),
-    (some(saved_chest(:steady, 1)), false),
+    (some(saved_chest(Cloth(:steady))), true),
+    (some(saved_chest(Cloth(:steady), shelf: [sample_cloth(:nine, 9)])), true),
+    (some(saved_chest(Cloth(:quick))), false),
+    (some(saved_chest(sample_cloth(:nine, 1))), false),
     (none, true),
   )
-  tab = open_with_saved("\{}")
+  tab = open_with_text("\{}")
   tab.click("Uncover the strip")
   wait(each(1s, 11s, 14s))
   tab.store(:local, "chest", saved)
@@ -148,24 +141,24 @@ test "a strip is set aside if another tab changes the kind, wherever the player 
 }
 
 test "a tab that hasn't heard of the first strip can't change the kind" {
-  (attempts, button, heading) = each(
-    (sample_attempts(), "Paired cloth", "Strip 2 of 9"),
-    (exact_pairs(), "Cloth of nine", "Strip 2 of 8"),
+  (kind, button, heading) = each(
+    (Kind.nine, "Paired cloth", "Strip 2 of 9"),
+    (Kind.paired, "Cloth of nine", "Strip 2 of 8"),
   )
   tab = open_tab("/")
-  saved = json.encode(chest_of([attempts[..1]]))
+  saved = saved_chest(sample_cloth(kind, 1))
   tab.store(:local, "chest", saved, is_heard: false)
   tab.click(button)
   expect tab.stored(:local, "chest") == saved and tab.is_visible(heading)
 }
 
 test "a guided strip can't take the place of the next one, when another tab has sewn its own" {
-  tab = open_with_paired_strips(2)
+  tab = open_with(sample_cloth(:paired, 2))
   _ = carry(tab)
   tab.click("Finish the strip")
 
   // Strip 4 has the same length and steps as this one.
-  saved = json.encode(chest_of([exact_pairs()[..3]]))
+  saved = saved_chest(sample_cloth(:paired, 3))
   tab.store(:local, "chest", saved, is_heard: false)
   tab.click("Hand it in")
   expect tab.stored(:local, "chest") == saved and tab.is_visible("Strip 4 of 8")

@@ -1,22 +1,23 @@
 // The player is told when their saved cloths can't be read.
-import json
 import test_tabs { becomes_true, css, wait }
-import ./player { drawn, hand_in, on_loom, open_with_saved }
+import ./player { drawn, hand_in, on_loom }
+import ./rules/cloth { Cloth }
 import ./rules/letters { strip }
-import ./rules/sample { chest_of, cloth_of, loom_of, sample_attempts, saved_unfinished }
+import ./rules/sample { loom_of, sample_cloth, saved_chest, saved_unfinished }
 import ./said { says }
+import ./saved { open_with, open_with_text }
 
 with test_tabs
 
 // Two finished cloths and a new one, with the last character cut off.
 fn damaged_chest() -> Text {
-  sound = json.encode(chest_of([sample_attempts(), sample_attempts(), []]))
+  sound = saved_chest(Cloth(:steady), shelf: List.filled(2, sample_cloth(:nine, 9)))
   sound.first_bytes(sound.size - 1)
 }
 
 test "a first strip carries on beside the warning that the cloths can't be read" {
-  kept = saved_unfinished(cloth_of([]), "YGGY YGGY", :weaving(loom_of(8, "YG")))
-  tab = open_with_saved(damaged_chest(), unfinished: kept)
+  kept = saved_unfinished(Cloth(:steady), "YGGY YGGY", :weaving(loom_of(8, "YG")))
+  tab = open_with_text(damaged_chest(), unfinished: kept)
   expect says(tab, :unreadable) and says(tab, :picked_up) and on_loom(tab) == strip("YG")
   tab.reload()
   wait(1m)
@@ -41,7 +42,7 @@ const tour: List<(Text?, Text)> = [
 test "on every screen, there's a warning exactly while what's saved of the cloths is damaged" {
   set_time_limit(120s)
   (damaged_at, is_reloaded) = (each(0..tour.size), each(true, false))
-  tab = open_with_saved(json.encode(chest_of([sample_attempts(), []])))
+  tab = open_with(Cloth(:steady), shelf: [sample_cloth(:nine, 9)])
   for i, (button, heading) in tour {
     if i == damaged_at {
       tab.store(:local, "chest", damaged_chest())

@@ -1,7 +1,7 @@
 import ./sample { cloth_of, exact_pairs, pairs_carrying }
 
 fn worth_of(guided: Int, plain: Int) -> Worth {
-  found = Contrast(pairs_of(cloth_of(pairs_carrying(guided, plain))))
+  found = Contrast(pairs_of(cloth_of(:paired, pairs_carrying(guided, plain))))
   expect (found.guided.blocks_carried, found.plain.blocks_carried) == (guided, plain)
   found.worth()
 }
@@ -28,7 +28,7 @@ test "a pair goes to the strip that carried more blocks, whichever came first" {
   // The guide wins the first two pairs and loses the third. An extra block costs only an idea.
   for place in [0, 3, 4] { _ = attempts[place].answer.pop() }
   attempts[7].answer.push(:red)
-  found = Contrast(pairs_of(cloth_of(attempts)))
+  found = Contrast(pairs_of(cloth_of(:paired, attempts)))
   expect (found.guided_ahead, found.plain_ahead, found.level) == (2, 1, 1)
   expect (found.guided.blocks_carried, found.guided.ideas_carried) == (55, 26)
   expect (found.plain.blocks_carried, found.plain.ideas_carried) == (54, 26)
@@ -37,6 +37,6 @@ test "a pair goes to the strip that carried more blocks, whichever came first" {
 test "guided strips count toward neither answer about noticing" {
   var attempts = exact_pairs()
   for place in [0, 1] { attempts[place].noticed = true }
-  expect tally_by_notice(cloth_of(attempts), true).blocks == 12
-  expect tally_by_notice(cloth_of(attempts), false).blocks == 44
+  expect tally_by_notice(cloth_of(:paired, attempts), true).blocks == 12
+  expect tally_by_notice(cloth_of(:paired, attempts), false).blocks == 44
 }

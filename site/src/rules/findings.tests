@@ -6,7 +6,7 @@ fn burden_forgetting(places: [Int]) -> Burden {
   var attempts = sample_attempts()
   for edit attempt in attempts { attempt.answer = attempt.model }
   for place in places { attempts[place].answer = [] }
-  Findings(cloth_of(attempts)).burden()
+  Findings(cloth_of(:nine, attempts)).burden()
 }
 
 test "the burden is whichever of length and steps lost more blocks" {
@@ -59,5 +59,5 @@ test "one lost block, in any strip, is a block dropped but no burden" {
   for edit attempt in attempts { attempt.answer = attempt.model }
   place = each(0..9)
   _ = attempts[place].answer.pop()
-  expect Findings(cloth_of(attempts)).burden() == :neither
+  expect Findings(cloth_of(:nine, attempts)).burden() == :neither
 }

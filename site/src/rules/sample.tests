@@ -1,6 +1,5 @@
 // Whole cloths, scored by hand.
 import json
-import ./chest { Chest }
 import ./cloth { Attempt, Cloth, Pace }
 import ./letters { strip }
 import ./loom { Loom }
@@ -66,13 +65,8 @@ pub fn pairs_favoring(is_guided: Bool) -> List<Attempt> {
   attempts
 }
 
-// A cloth is paired if it begins with twelve blocks.
-fn kind_for(attempts: [Attempt]) -> Kind {
-  if attempts.first()?.model.size == some(12) { :paired } else { :nine }
-}
-
-pub fn cloth_of(attempts: [Attempt], pace: Pace = :steady) -> Cloth {
-  var cloth = Cloth(pace, kind: kind_for(attempts))
+pub fn cloth_of(kind: Kind, attempts: [Attempt], pace: Pace = :steady) -> Cloth {
+  var cloth = Cloth(pace, kind: kind)
   for next in attempts {
     if not cloth.sew(next) { panic("the sample doesn't follow the plan") }
   }
@@ -80,18 +74,19 @@ pub fn cloth_of(attempts: [Attempt], pace: Pace = :steady) -> Cloth {
   cloth
 }
 
-// Starts each cloth in turn, and sews its strips on.
-pub fn chest_of(cloths: [List<Attempt>]) -> Chest {
-  var chest = Chest()
-  for attempts in cloths {
-    _ = chest.start_cloth(copy chest.cloth)
-    chest.set_kind(kind_for(attempts))
-    for next in attempts {
-      if not chest.sew(next, copy chest.cloth) { panic("the sample doesn't follow the plan") }
-    }
+// The first so many strips of `sample_attempts`, or of `exact_pairs`.
+pub fn sample_cloth(kind: Kind, strips: Int, pace: Pace = :steady) -> Cloth {
+  attempts = match kind {
+    :nine => sample_attempts()
+    :paired => exact_pairs()
   }
 
-  chest
+  cloth_of(kind, attempts[..strips], pace: pace)
+}
+
+// A chest as the page saves it, whether or not it's sound. The shelf has the newest first.
+pub fn saved_chest(cloth: Cloth, shelf: List<Cloth> = []) -> Text {
+  json.fill(`{"cloth":?,"finished":?}`, cloth, shelf)
 }
 
 // A loom for a strip of this length.

@@ -1,6 +1,6 @@
 import ./cloth { Pace }
 import ./letters { strip }
-import ./sample { cloth_of, loom_of, sample_attempts, saved_unfinished }
+import ./sample { loom_of, sample_cloth, saved_unfinished }
 
 fn uncovered(pace: Pace) -> Unfinished {
   var kept: Unfinished? = none
@@ -11,7 +11,7 @@ fn uncovered(pace: Pace) -> Unfinished {
 test "a place gets one strip, and the next place another" {
   var kept: Unfinished? = uncovered(:steady)
   expect not uncover(edit kept, Cloth(:steady), 2) and kept == uncovered(:steady)
-  expect uncover(edit kept, cloth_of(sample_attempts()[..1]), 2) and kept?.model.size == some(16)
+  expect uncover(edit kept, sample_cloth(:nine, 1), 2) and kept?.model.size == some(16)
 }
 
 test "picking a strip up again and again runs its clock out, if it has one" {
@@ -51,7 +51,7 @@ test "a saved strip is read only if it fits its cloth's next place, and its loom
     (3, "YKR YKR YKR YKR", :crossing, false),
     (9, "YGGY YGGY", :crossing, false),
   )
-  text = saved_unfinished(cloth_of(sample_attempts()[..sewn]), model, progress)
+  text = saved_unfinished(sample_cloth(:nine, sewn), model, progress)
   expect json.try_decode<Unfinished>(text)?.model
     == (if is_read { some(strip(model)) } else { none })
 }
