@@ -7,7 +7,7 @@ import ./rules/letters { strip }
 import ./rules/plan { plan_of_nine }
 import ./rules/recipe { shortest_recipe }
 import ./rules/sample { cloth_of, sample_attempts, sample_cloth, saved_chest }
-import ./saved { open_with, open_with_text }
+import ./saved { damaged, open_with, open_with_text, overwrite, unread_chest }
 
 with test_tabs
 
@@ -219,7 +219,7 @@ test "a saved shelf with an unfinished cloth is ignored, and its text is set asi
   tab = open_with_text(saved)
   expect tab.is_visible("Strip 1 of 9") and tab.count(css(".shelf")) == 0
   tab.click("No clock")
-  expect tab.stored(:local, "chest.unread") == saved
+  expect unread_chest(tab) == saved
 }
 
 test "a cloth that the page's first version saved is still read" {
@@ -558,7 +558,7 @@ test "a screen reader hears both strips in the review, and which ideas were lost
 
 test "the player is told when their saved cloths can't be read" {
   saved = saved_chest(sample_cloth(:nine, 3), shelf: [sample_cloth(:nine, 9)])
-  tab = open_with_text(saved.first_bytes(saved.size - 1))
+  tab = open_with_text(damaged(saved))
   expect tab.texts(css("#unreadable")).size == 1
   tab.click("No clock")
   expect tab.count(css("#unreadable")) == 0
@@ -580,7 +580,7 @@ test "whatever is saved, the page shows its cloths or says that it can't" {
   // The text is there as the page opens, or else another tab saves it.
   tab = open_tab("/")
   expect tab.count(css("#unreadable")) == 0
-  tab.store(:local, "chest", text)
+  overwrite(tab, :chest, text)
   if each(true, false) { tab.reload() } else { wait(100ms) }
   shows_cloths = tab.is_visible("Strip 4 of 9") and tab.count(css(".shelf button")) == 1
   expect tab.is_visible(css("#unreadable")) == not shows_cloths

@@ -4,7 +4,7 @@ import ./player { carry, drawn, hand_in, lay, on_loom }
 import ./rules/letters { strip }
 import ./rules/sample { loom_of, sample_cloth, saved_chest, saved_unfinished }
 import ./said { notices, says }
-import ./saved { open_with, open_with_text }
+import ./saved { damage_strip, open_with, open_with_text, overwrite, saved_text }
 
 with test_tabs
 
@@ -47,7 +47,7 @@ test "a kept strip that's damaged or doesn't fit is dropped, once, and the cloth
 test "a save with nothing kept opens with no warning" {
   tab = open_beside_two_cloths(none)
   expect not says(tab, :dropped) and is_at_strip_4_with_every_cloth(tab)
-  expect tab.stored(:local, "unfinished") is none
+  expect saved_text(tab, :unfinished) is none
 }
 
 test "a full loom isn't taken for damage" {
@@ -57,7 +57,7 @@ test "a full loom isn't taken for damage" {
 
 test "damage that comes while the page is open is reported, and the next press uncovers a strip" {
   tab = open_with(sample_cloth(:nine, 3))
-  tab.store(:local, "unfinished", "\{", is_heard: each(true, false))
+  overwrite(tab, :unfinished, "\{", is_heard: each(true, false))
   tab.click("Uncover the strip")
   expect says(tab, :dropped) and tab.is_visible("Ready when you are")
   tab.click("Uncover the strip")
@@ -68,24 +68,18 @@ test "a tab that still has the strip saves it again over the damage" {
   tab = open_with(sample_cloth(:nine, 3))
   _ = carry(tab)
   tab.click("Gold")
-  tab.store(:local, "unfinished", "\{")
+  overwrite(tab, :unfinished, "\{")
   wait(100ms)
   tab.click("Red")
   tab.reload()
   expect not says(tab, :dropped) and on_loom(tab) == strip("YR")
 }
 
-fn cut_last_character(tab: BrowserTab) {
-  text = tab.stored(:local, "unfinished") else panic("nothing is kept")
-  tab.store(:local, "unfinished", text.first_bytes(text.size - 1))
-  wait(100ms)
-}
-
 test "a tab keeps its strip, and saves it again, when another opens and finds the damage" {
   first = open_tab("/")
   model = carry(first)
   lay(first, strip("YG"))
-  cut_last_character(first)
+  damage_strip(first)
   second = open_tab("/")
   wait(100ms)
   expect says(second, :dropped) and on_loom(first) == strip("YG")
@@ -100,7 +94,7 @@ test "a press of Uncover that finds the damage uncovers nothing, and the next ge
   (first, second) = (open_tab("/"), open_tab("/"))
   model = carry(first)
   lay(first, strip("YG"))
-  cut_last_character(first)
+  damage_strip(first)
   second.click("Uncover the strip")
   wait(100ms)
   expect says(second, :dropped) and second.is_visible("Ready when you are")

@@ -1,49 +1,13 @@
 // What becomes of the strip that a tab has open, whatever happens to its saved copy meanwhile.
 import json
-import test_tabs { BrowserTab, css, open_blank_tab, open_tab, wait }
+import test_tabs { BrowserTab, css, open_tab, wait }
 import ./player { carry, drawn, hand_in, lay, on_loom }
 import ./rules/letters { strip }
 import ./rules/sample { loom_of, sample_cloth, saved_unfinished }
 import ./said { Said, says }
-import ./saved { open_with }
+import ./saved { Damage, damage_strip, open_beside, open_with, overwrite, saved_text, take_turn }
 
 with test_tabs
-
-fn copy_storage(from: BrowserTab, to: BrowserTab) {
-  for key in from.stored_keys(:local) + to.stored_keys(:local) {
-    to.store(:local, key, from.stored(:local, key), is_heard: false)
-  }
-}
-
-// A frozen tab hears nothing of what's done in another, and just finds the storage changed. So its
-// other tab is in a browser of its own, with a copy of the storage.
-fn open_beside(tab: BrowserTab, is_frozen: Bool) -> BrowserTab {
-  other = open_blank_tab(browser: if is_frozen { "elsewhere" } else { "tab" })
-  copy_storage(tab, other)
-  other.visit("/")
-  other
-}
-
-fn take_turn(other: BrowserTab, beside: BrowserTab, steps: fn()) {
-  copy_storage(beside, other)
-  steps()
-  wait(10ms)
-  copy_storage(other, beside)
-}
-
-type Damage = cut_short | emptied | other_pace | other_length
-
-fn damage(tab: BrowserTab, how: Damage) {
-  text = tab.stored(:local, "unfinished") else return
-  tab.store(:local, "unfinished", match how {
-    :cut_short => text.first_bytes(text.size - 1)
-    :emptied => ""
-    :other_pace => text.replace("steady", "quick")
-    :other_length => text.replace(`"model":[`, `"model":["red",`)
-  })
-
-  wait(10ms)
-}
 
 test "damage never costs a tab its strip, wherever the player has got to and whoever finds it" {
   set_time_limit(120s)
@@ -56,7 +20,7 @@ test "damage never costs a tab its strip, wherever the player has got to and who
   // It's damaged in study, on the walk, and then at the loom.
   for time in [10500ms, 3s, 0s] {
     take_turn(other, tab, () => {
-      damage(other, how)
+      damage_strip(other, how: how)
       other.reload()
     })
 
@@ -75,7 +39,7 @@ test "damage never costs a tab its strip, wherever the player has got to and who
 type Ending = pace_changed | handed_in_and_discarded | dropped_and_pace_changed | replaced
 
 fn end_strip(tab: BrowserTab, ending: Ending) {
-  if ending is :dropped_and_pace_changed | :replaced { damage(tab, :cut_short) }
+  if ending is :dropped_and_pace_changed | :replaced { damage_strip(tab) }
   if ending != :pace_changed { tab.reload() }
   match ending {
     :pace_changed | :dropped_and_pace_changed => for button in ["5 seconds", "10 seconds"] {
@@ -97,22 +61,22 @@ test "no damage brings back a strip that has ended, even in a tab that hasn't he
   model = json.encode(carry(tab))
   take_turn(other, tab, () => {
     end_strip(other, ending)
-    if later != "nothing" { damage(other, :cut_short) }
+    if later != "nothing" { damage_strip(other) }
     if later == "drop" { other.reload() }
   })
 
-  saved = tab.stored(:local, "unfinished")
+  saved = saved_text(tab, :unfinished)
   tab.click("Gold")
   expect tab.is_visible("Strip 1 of 9") and tab.count(css("#news p")) == 1
 
   // It mustn't spoil what's saved for a newer strip, either.
-  expect tab.stored(:local, "unfinished") == saved and not (saved else "").contains(model)
+  expect saved_text(tab, :unfinished) == saved and not (saved else "").contains(model)
 }
 
 test "a strip goes on when its copy is damaged and can't be saved again" {
   tab = open_tab("/")
   tab.click("Uncover the strip")
-  damage(tab, :cut_short)
+  damage_strip(tab)
   tab.set_storage_full(true)
   wait(14s)
   lay(tab, strip("YG"))
@@ -122,10 +86,10 @@ test "a strip goes on when its copy is damaged and can't be saved again" {
 test "a tab that was frozen in study gets no second look by saving that over the damage" {
   tab = open_tab("/")
   tab.click("Uncover the strip")
-  in_study = tab.stored(:local, "unfinished")
+  in_study = saved_text(tab, :unfinished)
   wait(14s)
   lay(tab, strip("YG"))
-  tab.store(:local, "unfinished", in_study)
+  overwrite(tab, :unfinished, in_study)
   wait(10ms)
   tab.reload()
   expect tab.count(css("#model")) == 0 and on_loom(tab) == strip("YG")
@@ -150,7 +114,7 @@ test "a tab says that its strip was handed in exactly if it was, and otherwise t
   kept = saved_unfinished(cloth, model, :weaving(loom_of(strip(model).size, "")))
   tab = open_with(cloth, shelf: [sample_cloth(:nine, 9)])
   other = open_beside(tab, is_frozen)
-  tab.store(:local, "unfinished", kept)
+  overwrite(tab, :unfinished, kept)
   tab.reload()
   take_turn(other, tab, () => {
     if errand.is_handed_in {

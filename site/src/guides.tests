@@ -5,7 +5,7 @@ import ./rules/dye { spell }
 import ./rules/guide { guide_to }
 import ./rules/letters { strip }
 import ./rules/sample { sample_cloth }
-import ./saved { open_with }
+import ./saved { open_with, reload_without_strip }
 
 with test_tabs
 
@@ -58,8 +58,7 @@ test "after a guide, the loom is the same whichever strip was studied" {
   tab = open_with(sample_cloth(:paired, 2))
   first = carry(tab)
   (screen, blocks) = (tab.screen(), tab.count(css("[data-dye]")))
-  tab.store(:local, "unfinished", none, is_heard: false)
-  tab.reload()
+  reload_without_strip(tab)
   expect carry(tab) != first
   expect tab.screen() == screen and tab.count(css("[data-dye]")) == blocks
 }

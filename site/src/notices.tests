@@ -1,10 +1,11 @@
 // What the page says never gets in the way of the strip or the loom.
 import test_tabs { BoundingBox, BrowserTab, css, open_tab, role, wait }
-import ./player { carry, lay }
+import ./player { carry, lay, walk_to_loom }
 import ./rules/cloth { Cloth }
 import ./rules/letters { strip }
-import ./rules/sample { sample_cloth, saved_chest, saved_unfinished }
+import ./rules/sample { sample_cloth, saved_unfinished }
 import ./said { Said, notices, says }
+import ./saved { open_with, overwrite }
 
 with test_tabs
 
@@ -30,14 +31,13 @@ test "on a phone held sideways, picking a strip up hides none of it or its guide
     (667, 320, sample_cloth(:paired, 2, pace: :quick), "YGRB YKRB BRKY BRGY", 22),
     (667, 320, sample_cloth(:nine, 3, pace: :quick), "GYRB BRYG GYRB", 12),
   )
-  tab = open_tab("/")
+  tab = open_with(cloth)
   tab.resize(width, height)
-  tab.store(:local, "chest", saved_chest(cloth))
   tab.reload()
 
   // A reload puts the page back where it was scrolled to, which may or may not be the strip.
   if each(true, false) { tab.click("Uncover the strip") }
-  tab.store(:local, "unfinished", saved_unfinished(cloth, model, :studying(0)), is_heard: false)
+  overwrite(tab, :unfinished, saved_unfinished(cloth, model, :studying(0)), is_heard: false)
   tab.reload()
   wait(500ms)
   (notice, studied) = (boxes_of(tab, :picked_up), tab.bounding_boxes(css(strip_and_guide)))
@@ -72,15 +72,15 @@ fn study_after(tab: BrowserTab, said: Said) {
     }
     :set_aside => {
       tab.click("Uncover the strip")
-      tab.store(:local, "unfinished", "null")
+      overwrite(tab, :unfinished, "null")
     }
     :dropped => {
-      tab.store(:local, "unfinished", "\{")
+      overwrite(tab, :unfinished, "\{")
       tab.reload()
     }
     :unreadable => {
       tab.click("Uncover the strip")
-      tab.store(:local, "chest", "\{")
+      overwrite(tab, :chest, "\{")
       tab.reload()
     }
     :unsaved => {
@@ -105,12 +105,6 @@ fn layout(tab: BrowserTab, parts: Str) -> List<BoundingBox> {
 fn is_clear(tab: BrowserTab, parts: Str, undisturbed: [BoundingBox]) -> Bool {
   covered = notices(tab).flat_map(said => boxes_of(tab, said))
   layout(tab, parts) == undisturbed and not lie_over(covered, tab.bounding_boxes(css(parts)))
-}
-
-fn walk_to_loom(tab: BrowserTab) {
-  wait(1s)
-  tab.click("Cross the courtyard")
-  wait(3s)
 }
 
 test "whatever the page says, the strip and the loom are uncovered, and just where they'd be" {

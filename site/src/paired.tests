@@ -7,7 +7,7 @@ import ./rules/dye { is_same_pattern }
 import ./rules/letters { strip }
 import ./rules/recipe { shortest_recipe }
 import ./rules/sample { exact_pairs, sample_attempts, sample_cloth, saved_chest }
-import ./saved { open_with, open_with_text }
+import ./saved { open_with, open_with_text, reload_without_strip }
 
 with test_tabs
 
@@ -60,8 +60,7 @@ test "a pair's second strip is guided and unlike its first, however often it's r
     expect model.size == 12 and shortest_recipe(model).size == 6
     expect tab.count(css("#model .guide")) == 1
     expect not is_same_pattern(model, strip("GYRB BRYG GYRB"))
-    tab.store(:local, "unfinished", none, is_heard: false)
-    tab.reload()
+    reload_without_strip(tab)
   }
 }
 

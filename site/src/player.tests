@@ -19,13 +19,17 @@ pub fn drawn(tab: BrowserTab, within: Str) -> List<Dye> {
   blocks
 }
 
+pub fn walk_to_loom(tab: BrowserTab) {
+  wait(1s)
+  tab.click("Cross the courtyard")
+  wait(3s)
+}
+
 // Studies the next strip and walks to the loom. Returns the strip.
 pub fn carry(tab: BrowserTab) -> List<Dye> {
   tab.click("Uncover the strip")
   model = drawn(tab, "#model .warp")
-  wait(1s)
-  tab.click("Cross the courtyard")
-  wait(3s)
+  walk_to_loom(tab)
   model
 }
 

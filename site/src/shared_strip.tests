@@ -7,7 +7,7 @@ import ./rules/dye { Dye }
 import ./rules/letters { strip }
 import ./rules/sample { loom_of, sample_cloth, saved_chest, saved_unfinished }
 import ./said { notices, says }
-import ./saved { open_with }
+import ./saved { open_with, overwrite, saved_text }
 
 with test_tabs
 
@@ -93,10 +93,10 @@ test "a tab that hasn't heard of the kept strip doesn't replace it" {
   cloth = sample_cloth(:nine, each(0, 1))
   model = if cloth.strips.is_empty() { "YGGY YGGY" } else { "RBKB RBKB RBKB RBKB" }
   kept = saved_unfinished(cloth, model, :crossing)
-  tab.store(:local, "chest", saved_chest(cloth), is_heard: false)
-  tab.store(:local, "unfinished", kept, is_heard: false)
+  overwrite(tab, :chest, saved_chest(cloth), is_heard: false)
+  overwrite(tab, :unfinished, kept, is_heard: false)
   tab.click("Uncover the strip")
-  expect tab.stored(:local, "unfinished") == kept
+  expect saved_text(tab, :unfinished) == kept
   expect tab.is_visible(
     if cloth.strips.is_empty() { "Crossing the courtyard…" } else { "Strip 2 of 9" }
   )
@@ -111,10 +111,10 @@ test "a tab that hasn't heard that its strip was set aside can't keep it or sew 
   // The pace was changed and changed back, and then perhaps a new strip was uncovered.
   newer = saved_unfinished(Cloth(:steady), "YGGY YGGY", :weaving(loom_of(8, "")))
   kept: Text = each<Text>("null", newer)
-  tab.store(:local, "unfinished", kept, is_heard: false)
+  overwrite(tab, :unfinished, kept, is_heard: false)
   tab.click(button)
   expect says(tab, :set_aside) and tab.is_visible("Strip 1 of 9")
-  expect tab.stored(:local, "unfinished") == kept and tab.stored(:local, "chest") is none
+  expect saved_text(tab, :unfinished) == kept and saved_text(tab, :chest) is none
 }
 
 type Move = reload | wait | uncover | lay | undo | hand_in

@@ -6,7 +6,7 @@ import ./rules/letters { strip }
 import ./rules/plan { Kind }
 import ./rules/sample { sample_cloth, saved_chest }
 import ./said { notices, says }
-import ./saved { open_with, open_with_text }
+import ./saved { open_with, open_with_text, overwrite, saved_text }
 
 with test_tabs
 
@@ -98,12 +98,12 @@ test "a choice is saved just if the cloth is as the player saw it, and otherwise
   is_heard = choice is not :shelve | :pair and each(true, false)
   tab = open_just_before(choice)
   saved = saved_chest(sample_cloth(:nine, strips, pace: pace))
-  tab.store(:local, "chest", saved, is_heard: is_heard)
+  overwrite(tab, :chest, saved, is_heard: is_heard)
   wait(100ms)
   if tab.is_visible(choice.button) { tab.click(choice.button) }
 
   is_as_seen = pace == :steady and strips == choice.strips
-  expect (tab.stored(:local, "chest") != saved) == is_as_seen
+  expect (saved_text(tab, :chest) != saved) == is_as_seen
   expect (says(tab, :set_aside) or says(tab, :cloth_kept)) == not is_as_seen
 }
 
@@ -126,7 +126,7 @@ test "however the saved text changes, a strip is set aside just if its cloth doe
   tab = open_with_text("\{}")
   tab.click("Uncover the strip")
   wait(each(1s, 11s, 14s))
-  tab.store(:local, "chest", saved)
+  overwrite(tab, :chest, saved)
   wait(100ms)
   expect tab.is_visible("Uncover the strip") == not is_same_cloth
 }
@@ -147,9 +147,9 @@ test "a tab that hasn't heard of the first strip can't change the kind" {
   )
   tab = open_tab("/")
   saved = saved_chest(sample_cloth(kind, 1))
-  tab.store(:local, "chest", saved, is_heard: false)
+  overwrite(tab, :chest, saved, is_heard: false)
   tab.click(button)
-  expect tab.stored(:local, "chest") == saved and tab.is_visible(heading)
+  expect saved_text(tab, :chest) == saved and tab.is_visible(heading)
 }
 
 test "a guided strip can't take the place of the next one, when another tab has sewn its own" {
@@ -159,8 +159,8 @@ test "a guided strip can't take the place of the next one, when another tab has 
 
   // Strip 4 has the same length and steps as this one.
   saved = saved_chest(sample_cloth(:paired, 3))
-  tab.store(:local, "chest", saved, is_heard: false)
+  overwrite(tab, :chest, saved, is_heard: false)
   tab.click("Hand it in")
-  expect tab.stored(:local, "chest") == saved and tab.is_visible("Strip 4 of 8")
+  expect saved_text(tab, :chest) == saved and tab.is_visible("Strip 4 of 8")
   expect says(tab, :set_aside)
 }

@@ -5,14 +5,13 @@ import ./rules/cloth { Cloth }
 import ./rules/letters { strip }
 import ./rules/sample { loom_of, sample_cloth, saved_chest, saved_unfinished }
 import ./said { says }
-import ./saved { open_with, open_with_text }
+import ./saved { damaged, open_with, open_with_text, overwrite, saved_text, unread_chest }
 
 with test_tabs
 
 // Two finished cloths and a new one, with the last character cut off.
 fn damaged_chest() -> Text {
-  sound = saved_chest(Cloth(:steady), shelf: List.filled(2, sample_cloth(:nine, 9)))
-  sound.first_bytes(sound.size - 1)
+  damaged(saved_chest(Cloth(:steady), shelf: List.filled(2, sample_cloth(:nine, 9))))
 }
 
 test "a first strip carries on beside the warning that the cloths can't be read" {
@@ -24,7 +23,7 @@ test "a first strip carries on beside the warning that the cloths can't be read"
   expect says(tab, :unreadable) and on_loom(tab) == strip("YG")
   hand_in(tab)
   expect not says(tab, :unreadable) and drawn(tab, "#wanted") == strip("YGGY YGGY")
-  expect tab.stored(:local, "chest.unread") == damaged_chest()
+  expect unread_chest(tab) == damaged_chest()
   tab.reload()
   expect not says(tab, :unreadable) and tab.count(css(".cloth li")) == 1
 }
@@ -45,14 +44,14 @@ test "on every screen, there's a warning exactly while what's saved of the cloth
   tab = open_with(Cloth(:steady), shelf: [sample_cloth(:nine, 9)])
   for i, (button, heading) in tour {
     if i == damaged_at {
-      tab.store(:local, "chest", damaged_chest())
+      overwrite(tab, :chest, damaged_chest())
       if is_reloaded and button != some("Leave practice") { tab.reload() } else { wait(10ms) }
       expect says(tab, :unreadable)
     }
 
     if button is some(label) { tab.click(label) }
     expect becomes_true(11s, () => tab.has_text(css("h2"), heading))
-    expect says(tab, :unreadable) == (tab.stored(:local, "chest") == damaged_chest())
+    expect says(tab, :unreadable) == (saved_text(tab, :chest) == damaged_chest())
   }
 
   hand_in(tab)
