@@ -1,13 +1,13 @@
 import json
 import test_tabs { BrowserTab, css, open_tab, role, wait }
-import ./player { carry, drawn, follow, hand_in, lay, on_loom }
 import ./rules/cloth { Attempt, Cloth }
 import ./rules/dye { Dye, spell }
 import ./rules/letters { strip }
 import ./rules/plan { plan_of_nine }
 import ./rules/recipe { shortest_recipe }
 import ./rules/sample { cloth_of, sample_attempts, sample_cloth, saved_chest }
-import ./saved { damaged, open_with, open_with_text, overwrite, unread_chest }
+import ./tests/helpers/player { carry, drawn, follow, hand_in, lay, on_loom }
+import ./tests/helpers/saved { damaged, open_with, open_with_text, overwrite, unread_chest }
 
 with test_tabs
 

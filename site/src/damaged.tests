@@ -1,10 +1,10 @@
 // What's kept of an unfinished strip may be damaged, or not fit the cloth.
 import test_tabs { BrowserTab, css, open_tab, wait }
-import ./player { carry, drawn, hand_in, lay, on_loom }
 import ./rules/letters { strip }
 import ./rules/sample { loom_of, sample_cloth, saved_chest, saved_unfinished }
-import ./said { notices, says }
-import ./saved { damage_strip, open_with, open_with_text, overwrite, saved_text }
+import ./tests/helpers/player { carry, drawn, hand_in, lay, on_loom }
+import ./tests/helpers/said { notices, says }
+import ./tests/helpers/saved { damage_strip, open_with, open_with_text, overwrite, saved_text }
 
 with test_tabs
 

@@ -1,11 +1,11 @@
 // What becomes of the strip that a tab has open, whatever happens to its saved copy meanwhile.
 import json
 import test_tabs { BrowserTab, css, open_tab, wait }
-import ./player { carry, drawn, hand_in, lay, on_loom }
 import ./rules/letters { strip }
 import ./rules/sample { loom_of, sample_cloth, saved_unfinished }
-import ./said { Said, says }
-import ./saved { Damage, damage_strip, open_beside, open_with, overwrite, saved_text, take_turn }
+import ./tests/helpers/player { carry, drawn, hand_in, lay, on_loom }
+import ./tests/helpers/said { Said, says }
+import ./tests/helpers/saved { Damage, damage_strip, open_beside, open_with, overwrite, saved_text, take_turn }
 
 with test_tabs
 

@@ -1,13 +1,13 @@
 // Choosing a paired cloth, and weaving it.
 import json
 import test_tabs { css, open_tab }
-import ./player { carry, drawn, hand_in, lay, on_loom }
 import ./rules/cloth { Attempt }
 import ./rules/dye { is_same_pattern }
 import ./rules/letters { strip }
 import ./rules/recipe { shortest_recipe }
 import ./rules/sample { exact_pairs, sample_attempts, sample_cloth, saved_chest }
-import ./saved { open_with, open_with_text, reload_without_strip }
+import ./tests/helpers/player { carry, drawn, hand_in, lay, on_loom }
+import ./tests/helpers/saved { open_with, open_with_text, reload_without_strip }
 
 with test_tabs
 

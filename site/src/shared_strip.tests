@@ -1,13 +1,13 @@
 // All of a browser's tabs share one unfinished strip.
 import random
 import test_tabs { BrowserTab, css, open_tab, role, wait }
-import ./player { carry, drawn, hand_in, lay, on_loom }
 import ./rules/cloth { Cloth }
 import ./rules/dye { Dye }
 import ./rules/letters { strip }
 import ./rules/sample { loom_of, sample_cloth, saved_chest, saved_unfinished }
-import ./said { notices, says }
-import ./saved { open_with, overwrite, saved_text }
+import ./tests/helpers/player { carry, drawn, hand_in, lay, on_loom }
+import ./tests/helpers/said { notices, says }
+import ./tests/helpers/saved { open_with, overwrite, saved_text }
 
 with test_tabs
 

@@ -1,12 +1,12 @@
 // What happens when another tab saves something while this one is in use.
 import test_tabs { BrowserTab, becomes_true, css, open_tab, role, wait }
-import ./player { carry, hand_in, lay }
 import ./rules/cloth { Cloth, Pace }
 import ./rules/letters { strip }
 import ./rules/plan { Kind }
 import ./rules/sample { sample_cloth, saved_chest }
-import ./said { notices, says }
-import ./saved { open_with, open_with_text, overwrite, saved_text }
+import ./tests/helpers/player { carry, hand_in, lay }
+import ./tests/helpers/said { notices, says }
+import ./tests/helpers/saved { open_with, open_with_text, overwrite, saved_text }
 
 with test_tabs
 

@@ -1,11 +1,11 @@
 // The player is told when their saved cloths can't be read.
 import test_tabs { becomes_true, css, wait }
-import ./player { drawn, hand_in, on_loom }
 import ./rules/cloth { Cloth }
 import ./rules/letters { strip }
 import ./rules/sample { loom_of, sample_cloth, saved_chest, saved_unfinished }
-import ./said { says }
-import ./saved { damaged, open_with, open_with_text, overwrite, saved_text, unread_chest }
+import ./tests/helpers/player { drawn, hand_in, on_loom }
+import ./tests/helpers/said { says }
+import ./tests/helpers/saved { damaged, open_with, open_with_text, overwrite, saved_text, unread_chest }
 
 with test_tabs
 

@@ -1,10 +1,10 @@
 // An unfinished strip is kept through a reload.
 import test_tabs { css, open_tab, role, wait }
-import ./player { carry, drawn, hand_in, lay, on_loom }
-import ./rules/letters { strip }
-import ./rules/sample { sample_cloth }
-import ./said { says }
-import ./saved { open_with }
+import ../rules/letters { strip }
+import ../rules/sample { sample_cloth }
+import ./helpers/player { carry, drawn, hand_in, lay, on_loom }
+import ./helpers/said { says }
+import ./helpers/saved { open_with }
 
 with test_tabs
 

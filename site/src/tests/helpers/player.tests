@@ -1,8 +1,8 @@
 // What a player does and sees, for the page's tests.
 import test_tabs { BrowserTab, css, wait }
-import ./rules/dye { Dye }
-import ./rules/step { Step }
-import ./views/words { describe_dyes }
+import ../../rules/dye { Dye }
+import ../../rules/step { Step }
+import ../../views/words { describe_dyes }
 
 // Reads the blocks that are drawn in an element, each of which is a child of it or inside one.
 pub fn drawn(tab: BrowserTab, within: Str) -> List<Dye> {

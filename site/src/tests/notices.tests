@@ -1,11 +1,11 @@
 // What the page says never gets in the way of the strip or the loom.
 import test_tabs { BoundingBox, BrowserTab, css, open_tab, role, wait }
-import ./player { carry, lay, walk_to_loom }
-import ./rules/cloth { Cloth }
-import ./rules/letters { strip }
-import ./rules/sample { sample_cloth, saved_unfinished }
-import ./said { Said, notices, says }
-import ./saved { open_with, overwrite }
+import ../rules/cloth { Cloth }
+import ../rules/letters { strip }
+import ../rules/sample { sample_cloth, saved_unfinished }
+import ./helpers/player { carry, lay, walk_to_loom }
+import ./helpers/said { Said, notices, says }
+import ./helpers/saved { open_with, overwrite }
 
 with test_tabs
 

@@ -1,11 +1,11 @@
 // The guide that's drawn under a guided strip.
 import test_tabs { BoundingBox, BrowserTab, css, role, wait }
-import ./player { carry, drawn }
-import ./rules/dye { spell }
-import ./rules/guide { guide_to }
-import ./rules/letters { strip }
-import ./rules/sample { sample_cloth }
-import ./saved { open_with, reload_without_strip }
+import ../rules/dye { spell }
+import ../rules/guide { guide_to }
+import ../rules/letters { strip }
+import ../rules/sample { sample_cloth }
+import ./helpers/player { carry, drawn }
+import ./helpers/saved { open_with, reload_without_strip }
 
 with test_tabs
 

@@ -1,8 +1,8 @@
 // What a paired cloth shows once its strips are sewn on.
 import test_tabs { BrowserTab, css, open_tab, wait }
-import ./rules/cloth { Cloth, Pace }
-import ./rules/sample { cloth_of, exact_pairs, pairs_carrying, pairs_favoring, sample_cloth }
-import ./saved { open_with }
+import ../rules/cloth { Cloth, Pace }
+import ../rules/sample { cloth_of, exact_pairs, pairs_carrying, pairs_favoring, sample_cloth }
+import ./helpers/saved { open_with }
 
 with test_tabs
 

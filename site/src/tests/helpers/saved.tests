@@ -1,8 +1,8 @@
 // The page's tests read and write the browser's storage only through these.
 import test_tabs { BrowserTab, open_blank_tab, open_tab, wait }
-import ./rules/cloth { Cloth }
-import ./rules/sample { saved_chest, saved_unfinished }
-import ./rules/unfinished { Progress }
+import ../../rules/cloth { Cloth }
+import ../../rules/sample { saved_chest, saved_unfinished }
+import ../../rules/unfinished { Progress }
 
 pub type Key = chest | unfinished | under_way
 
