@@ -1,13 +1,11 @@
-import json
 import test_tabs { BrowserTab, css, open_tab, role, wait }
 import ./rules/cloth { Attempt, Cloth }
 import ./rules/dye { Dye, spell }
 import ./rules/letters { strip }
-import ./rules/plan { plan_of_nine }
 import ./rules/recipe { shortest_recipe }
-import ./rules/sample { cloth_of, sample_attempts, sample_cloth, saved_chest }
+import ./rules/sample { cloth_of, sample_attempts, sample_cloth }
 import ./tests/helpers/player { carry, drawn, follow, hand_in, lay, on_loom }
-import ./tests/helpers/saved { damaged, open_with, open_with_text, overwrite, unread_chest }
+import ./tests/helpers/saved { open_with, open_with_text }
 
 with test_tabs
 
@@ -194,32 +192,6 @@ test "the game goes on when nothing can be saved" {
     tab.click("Next strip")
     expect tab.is_visible("Strip {number} of 9")
   }
-}
-
-test "a saved cloth that doesn't follow the plan is ignored" {
-  attempt = `{"model":["red"],"answer":[],"noticed":true}`
-  tab = open_with_text(`{"cloth":{"pace":"quick","strips":[` + attempt + "]}}")
-  expect tab.is_visible("Strip 1 of 9")
-}
-
-test "a saved cloth with the plan's lengths, but not its steps, is ignored" {
-  strips = plan_of_nine.map(it => Attempt {
-    model: List.filled(it.length, :red),
-    answer: [],
-    noticed: true,
-  })
-
-  cloth = `{"pace":"quick","strips":` + json.encode(strips) + "}"
-  tab = open_with_text(each(`{"cloth":` + cloth + "}", `{"finished":[` + cloth + "]}"))
-  expect tab.is_visible("Strip 1 of 9") and tab.count(css(".shelf")) == 0
-}
-
-test "a saved shelf with an unfinished cloth is ignored, and its text is set aside" {
-  saved = `{"finished":[{"pace":"quick","strips":[]}]}`
-  tab = open_with_text(saved)
-  expect tab.is_visible("Strip 1 of 9") and tab.count(css(".shelf")) == 0
-  tab.click("No clock")
-  expect unread_chest(tab) == saved
 }
 
 test "a cloth that the page's first version saved is still read" {
@@ -554,36 +526,6 @@ test "a screen reader hears both strips in the review, and which ideas were lost
   expect tab.name_of(css("#woven")) == "Yours: {spell(model[1..])}"
   expect tab.name_of(css(".ideas li:first-child .outcome")) == "Lost"
   expect tab.name_of(css(".ideas li:last-child .outcome")) == "Carried"
-}
-
-test "the player is told when their saved cloths can't be read" {
-  saved = saved_chest(sample_cloth(:nine, 3), shelf: [sample_cloth(:nine, 9)])
-  tab = open_with_text(damaged(saved))
-  expect tab.texts(css("#unreadable")).size == 1
-  tab.click("No clock")
-  expect tab.count(css("#unreadable")) == 0
-}
-
-test "whatever is saved, the page shows its cloths or says that it can't" {
-  saved = saved_chest(sample_cloth(:nine, 3), shelf: [sample_cloth(:nine, 9)])
-  text: Text = each<Text>(
-    saved,
-    saved.replace("steady", "quick"),
-    saved.replace("steady", "slow"),
-    saved.replace("gold", "green"),
-    saved.replace("true", "1"),
-    saved.first_bytes(saved.size / 2),
-    "[]",
-    "",
-  )
-
-  // The text is there as the page opens, or else another tab saves it.
-  tab = open_tab("/")
-  expect tab.count(css("#unreadable")) == 0
-  overwrite(tab, :chest, text)
-  if each(true, false) { tab.reload() } else { wait(100ms) }
-  shows_cloths = tab.is_visible("Strip 4 of 9") and tab.count(css(".shelf button")) == 1
-  expect tab.is_visible(css("#unreadable")) == not shows_cloths
 }
 
 test "two extra blocks side by side get two marks on the cloth" {

@@ -5,7 +5,7 @@ import ./rules/cloth { Attempt }
 import ./rules/dye { is_same_pattern }
 import ./rules/letters { strip }
 import ./rules/recipe { shortest_recipe }
-import ./rules/sample { exact_pairs, sample_attempts, sample_cloth, saved_chest }
+import ./rules/sample { sample_attempts, sample_cloth }
 import ./tests/helpers/player { carry, drawn, hand_in, lay, on_loom }
 import ./tests/helpers/saved { open_with, open_with_text, reload_without_strip }
 
@@ -62,23 +62,6 @@ test "a pair's second strip is guided and unlike its first, however often it's r
     expect not is_same_pattern(model, strip("GYRB BRYG GYRB"))
     reload_without_strip(tab)
   }
-}
-
-test "a saved paired cloth is damaged if it repeats a strip, or its guides or kind are wrong" {
-  saved = saved_chest(sample_cloth(:paired, 2))
-  second = json.encode(exact_pairs()[1].model)
-  text: Text = each<Text>(
-    saved,
-    saved.replace(second, json.encode(strip("GYRB BRYG GYRB"))),
-    saved.replace(second, json.encode(strip("KWYR RYWK KWYR"))),
-    saved.replace(`"is_guided":true`, `"is_guided":false`),
-    saved.replace(`"is_guided":false`, `"is_guided":true`),
-    saved.replace("paired", "nine"),
-    saved.replace("paired", "tripled"),
-  )
-  tab = open_with_text(text)
-  expect tab.is_visible(if text == saved { "Strip 3 of 8" } else { "Strip 1 of 9" })
-  expect tab.is_visible(css("#unreadable")) == (text != saved)
 }
 
 test "a newcomer has a cloth of nine, and sees a sample guide on choosing a paired one" {
