@@ -1,43 +1,14 @@
-// What happens when another tab saves something while this one is in use.
-import test_tabs { BrowserTab, becomes_true, css, open_tab, role, wait }
-import ./rules/cloth { Cloth, Pace }
-import ./rules/letters { strip }
-import ./rules/plan { Kind }
-import ./rules/sample { sample_cloth, saved_chest }
-import ./tests/helpers/player { carry, hand_in, lay }
-import ./tests/helpers/said { notices, says }
-import ./tests/helpers/saved { open_with, open_with_text, overwrite, saved_text }
+// Another tab changes the cloth, while this one has a strip or a question open for it.
+import test_tabs { BrowserTab, becomes_true, css, open_tab, wait }
+import ../rules/cloth { Cloth, Pace }
+import ../rules/letters { strip }
+import ../rules/plan { Kind }
+import ../rules/sample { loom_of, sample_cloth, saved_chest, saved_unfinished }
+import ./helpers/player { carry, hand_in, lay }
+import ./helpers/said { notices, says }
+import ./helpers/saved { open_with, open_with_text, overwrite, saved_text }
 
 with test_tabs
-
-test "when two tabs weave the same strip, only the first to finish sews it on" {
-  (first, second) = (open_tab("/"), open_tab("/"))
-  _ = carry(first)
-  second.click("Uncover the strip")
-  lay(second, strip("YG"))
-  second.click(each("Finish the strip", "Recolor"))
-  hand_in(first)
-  expect becomes_true(1s, () => second.is_visible("Strip 2 of 9"))
-  expect says(second, :handed_in)
-  _ = carry(second)
-  expect second.count(role(:dialog)) == 0
-}
-
-test "a tab says that its strip was handed in from another, and shows it on the cloth" {
-  (number, heading) = each((3, "Strip 4 of 9"), (9, "Your cloth is finished"))
-  (first, second) = (open_with(sample_cloth(:nine, number - 1)), open_tab("/"))
-  _ = carry(first)
-  second.click("Uncover the strip")
-
-  // The player isn't looking at it, and comes back much later.
-  second.hide()
-  hand_in(first)
-  wait(1m)
-  second.show()
-  expect notices(second) == [:handed_in]
-  expect second.is_visible(heading) and second.count(css(".cloth li")) == number
-  expect second.is_visible("Ready when you are") == (number == 3)
-}
 
 test "a strip is set aside if another tab changes the pace, wherever the player has got to" {
   (first, second) = (open_tab("/"), open_tab("/"))
@@ -163,4 +134,56 @@ test "a guided strip can't take the place of the next one, when another tab has 
   tab.click("Hand it in")
   expect saved_text(tab, :chest) == saved and tab.is_visible("Strip 4 of 8")
   expect says(tab, :set_aside)
+}
+
+fn has_nothing_to_pick_up(tab: BrowserTab) -> Bool {
+  tab.is_visible("Strip 1 of 9")
+    and tab.is_visible("Ready when you are")
+    and notices(tab).is_empty()
+}
+
+test "a strip that's set aside doesn't come back with its pace or its kind" {
+  set_time_limit(120s)
+  (first, second) = (open_tab("/"), open_tab("/"))
+  _ = carry(first)
+  lay(first, strip("YGR"))
+  (change, change_back) = each(("5 seconds", "10 seconds"), ("Paired cloth", "Cloth of nine"))
+  is_open = each(true, false)
+  if not is_open { first.close() }
+  second.click(change)
+  wait(100ms)
+  if is_open { expect says(first, :set_aside) }
+  second.click(change_back)
+  second.reload()
+  if is_open { first.reload() }
+  expect has_nothing_to_pick_up(second)
+  expect has_nothing_to_pick_up(if is_open { first } else { open_tab("/") })
+}
+
+test "a strip goes with the cloth that another tab discards" {
+  set_time_limit(120s)
+  (first, second) = (open_with(sample_cloth(:nine, 3)), open_tab("/"))
+  _ = carry(first)
+  is_open = each(true, false)
+  if not is_open { first.close() }
+  second.click("Start over")
+  second.click("Discard the cloth")
+  wait(100ms)
+  if is_open { expect says(first, :set_aside) }
+  expect has_nothing_to_pick_up(open_tab("/"))
+}
+
+test "a tab that hasn't heard that its strip was set aside can't keep it or sew it on" {
+  tab = open_tab("/")
+  _ = carry(tab)
+  button = each("Gold", "No, I went block by block")
+  if button != "Gold" { tab.click("Finish the strip") }
+
+  // The pace was changed and changed back, and then perhaps a new strip was uncovered.
+  newer = saved_unfinished(Cloth(:steady), "YGGY YGGY", :weaving(loom_of(8, "")))
+  kept: Text = each<Text>("null", newer)
+  overwrite(tab, :unfinished, kept, is_heard: false)
+  tab.click(button)
+  expect says(tab, :set_aside) and tab.is_visible("Strip 1 of 9")
+  expect saved_text(tab, :unfinished) == kept and saved_text(tab, :chest) is none
 }

@@ -1,52 +1,14 @@
-// All of a browser's tabs share one unfinished strip.
+// All of a browser's tabs share one unfinished strip, and any of them can hand it in.
 import random
-import test_tabs { BrowserTab, css, open_tab, role, wait }
-import ./rules/cloth { Cloth }
-import ./rules/dye { Dye }
-import ./rules/letters { strip }
-import ./rules/sample { loom_of, sample_cloth, saved_chest, saved_unfinished }
-import ./tests/helpers/player { carry, drawn, hand_in, lay, on_loom }
-import ./tests/helpers/said { notices, says }
-import ./tests/helpers/saved { open_with, overwrite, saved_text }
+import test_tabs { BrowserTab, becomes_true, css, open_tab, role, wait }
+import ../rules/dye { Dye }
+import ../rules/letters { strip }
+import ../rules/sample { loom_of, sample_cloth, saved_chest, saved_unfinished }
+import ./helpers/player { carry, drawn, hand_in, lay, on_loom }
+import ./helpers/said { Said, notices, says }
+import ./helpers/saved { open_beside, open_with, overwrite, saved_text, take_turn }
 
 with test_tabs
-
-fn has_nothing_to_pick_up(tab: BrowserTab) -> Bool {
-  tab.is_visible("Strip 1 of 9")
-    and tab.is_visible("Ready when you are")
-    and notices(tab).is_empty()
-}
-
-test "a strip that's set aside doesn't come back with its pace or its kind" {
-  set_time_limit(120s)
-  (first, second) = (open_tab("/"), open_tab("/"))
-  _ = carry(first)
-  lay(first, strip("YGR"))
-  (change, change_back) = each(("5 seconds", "10 seconds"), ("Paired cloth", "Cloth of nine"))
-  is_open = each(true, false)
-  if not is_open { first.close() }
-  second.click(change)
-  wait(100ms)
-  if is_open { expect says(first, :set_aside) }
-  second.click(change_back)
-  second.reload()
-  if is_open { first.reload() }
-  expect has_nothing_to_pick_up(second)
-  expect has_nothing_to_pick_up(if is_open { first } else { open_tab("/") })
-}
-
-test "a strip goes with the cloth that another tab discards" {
-  set_time_limit(120s)
-  (first, second) = (open_with(sample_cloth(:nine, 3)), open_tab("/"))
-  _ = carry(first)
-  is_open = each(true, false)
-  if not is_open { first.close() }
-  second.click("Start over")
-  second.click("Discard the cloth")
-  wait(100ms)
-  if is_open { expect says(first, :set_aside) }
-  expect has_nothing_to_pick_up(open_tab("/"))
-}
 
 test "another tab gets the same loom and no second look, and then each follows the other" {
   (first, second) = (open_tab("/"), open_tab("/"))
@@ -102,21 +64,6 @@ test "a tab that hasn't heard of the kept strip doesn't replace it" {
   )
 }
 
-test "a tab that hasn't heard that its strip was set aside can't keep it or sew it on" {
-  tab = open_tab("/")
-  _ = carry(tab)
-  button = each("Gold", "No, I went block by block")
-  if button != "Gold" { tab.click("Finish the strip") }
-
-  // The pace was changed and changed back, and then perhaps a new strip was uncovered.
-  newer = saved_unfinished(Cloth(:steady), "YGGY YGGY", :weaving(loom_of(8, "")))
-  kept: Text = each<Text>("null", newer)
-  overwrite(tab, :unfinished, kept, is_heard: false)
-  tab.click(button)
-  expect says(tab, :set_aside) and tab.is_visible("Strip 1 of 9")
-  expect saved_text(tab, :unfinished) == kept and saved_text(tab, :chest) is none
-}
-
 type Move = reload | wait | uncover | lay | undo | hand_in
 
 // Does nothing if the tab isn't at a stage for this move.
@@ -160,4 +107,68 @@ test "however two tabs take turns, a place has one strip and one loom, and is se
   }
 
   expect sewn > 0
+}
+
+test "when two tabs weave the same strip, only the first to finish sews it on" {
+  (first, second) = (open_tab("/"), open_tab("/"))
+  _ = carry(first)
+  second.click("Uncover the strip")
+  lay(second, strip("YG"))
+  second.click(each("Finish the strip", "Recolor"))
+  hand_in(first)
+  expect becomes_true(1s, () => second.is_visible("Strip 2 of 9"))
+  expect says(second, :handed_in)
+  _ = carry(second)
+  expect second.count(role(:dialog)) == 0
+}
+
+test "a tab says that its strip was handed in from another, and shows it on the cloth" {
+  (number, heading) = each((3, "Strip 4 of 9"), (9, "Your cloth is finished"))
+  (first, second) = (open_with(sample_cloth(:nine, number - 1)), open_tab("/"))
+  _ = carry(first)
+  second.click("Uncover the strip")
+
+  // The player isn't looking at it, and comes back much later.
+  second.hide()
+  hand_in(first)
+  wait(1m)
+  second.show()
+  expect notices(second) == [:handed_in]
+  expect second.is_visible(heading) and second.count(css(".cloth li")) == number
+  expect second.is_visible("Ready when you are") == (number == 3)
+}
+
+// What another tab does, with this many strips sewn before the one that's under way.
+table Errand   | sewn: Int | model: Str       | is_handed_in: Bool | buttons: List<Text> {
+  hand_in      | 0         | "YGGY YGGY"      | true               | []
+  uncover_next | 3         | "GYRB BRYG GYRB" | true               | ["Next strip", "Uncover the strip"]
+  shelve       | 8         | "YGRBKWGY"       | true               | ["See your cloth", "Weave another cloth"]
+  change_kind  | 0         | "YGGY YGGY"      | false              | ["Paired cloth", "Cloth of nine"]
+  discard      | 3         | "GYRB BRYG GYRB" | false              | ["Start over", "Discard the cloth"]
+}
+
+test "a tab says that its strip was handed in exactly if it was, and otherwise that it's set aside" {
+  set_time_limit(120s)
+  (errand, is_frozen) = (Errand.all[each(0..Errand.all.size)], each(true, false))
+
+  // The cloth on the shelf has the very same strips, which mustn't be taken for this one.
+  cloth = sample_cloth(:nine, errand.sewn)
+  model = errand.model
+  kept = saved_unfinished(cloth, model, :weaving(loom_of(strip(model).size, "")))
+  tab = open_with(cloth, shelf: [sample_cloth(:nine, 9)])
+  other = open_beside(tab, is_frozen)
+  overwrite(tab, :unfinished, kept)
+  tab.reload()
+  take_turn(other, tab, () => {
+    if errand.is_handed_in {
+      other.click("Uncover the strip")
+      hand_in(other)
+    }
+
+    for button in errand.buttons { other.click(button) }
+  })
+
+  if is_frozen { tab.click("Gold") }
+  expect tab.texts(css("#news p"))
+    == [(if errand.is_handed_in { Said.handed_in } else { Said.set_aside }).words]
 }
