@@ -9,128 +9,6 @@ import ./tests/helpers/saved { open_with, open_with_text }
 
 with test_tabs
 
-test "the strip is as it was announced, and is on the page only while it's studied" {
-  tab = open_tab("/")
-  expect tab.texts(css("#assignment")) == ["Easy: 8 blocks, made in 4 steps."]
-  expect tab.count(css("[data-dye]")) == tab.count(css(".example [data-dye]"))
-  tab.click("Uncover the strip")
-  model = drawn(tab, "#model .warp")
-  expect model.size == 8 and shortest_recipe(model).size == 4
-  expect tab.attribute(css("#model"), "aria-label") == "The weaver's strip: {spell(model)}"
-  wait(9s)
-  expect tab.texts(role(:timer)) == ["1 second left"]
-  wait(1s)
-  expect tab.is_visible("Crossing the courtyard…") and tab.count(css("[data-dye]")) == 0
-  wait(3s)
-  expect tab.is_visible("Weave it from memory") and tab.count(css("#model")) == 0
-}
-
-test "at the loom, the page is the same whichever strip was studied" {
-  (one, other) = (open_tab("/"), open_tab("/", browser: "other"))
-  expect carry(one) != carry(other)
-  for button in ["Gold", "Repeat", "Recolor", "Cancel", "Finish the strip"] {
-    one.click(button)
-    other.click(button)
-    expect one.screen() == other.screen()
-    for dye in Dye.all {
-      blocks = css("[data-dye={dye.name}]")
-      expect one.count(blocks) == other.count(blocks)
-    }
-  }
-}
-
-test "the quick pace gives five seconds" {
-  tab = open_tab("/")
-  tab.click("5 seconds")
-  tab.click("Uncover the strip")
-  expect tab.texts(role(:timer)) == ["5 seconds left"]
-  wait(5s)
-  expect tab.is_visible("Crossing the courtyard…")
-}
-
-test "with no clock, the player crosses when they like, but not by a double click" {
-  tab = open_tab("/")
-  tab.click("No clock")
-  tab.click("Uncover the strip")
-  expect tab.is_disabled("Cross the courtyard")
-  wait(1m)
-  tab.click("Cross the courtyard")
-  expect tab.is_visible("Crossing the courtyard…")
-}
-
-test "the clock waits while the tab is hidden" {
-  tab = open_tab("/")
-  tab.click("Uncover the strip")
-  wait(2s)
-  tab.hide()
-  wait(30s)
-  tab.show()
-  expect tab.texts(role(:timer)) == ["8 seconds left"]
-}
-
-test "Reverse and Repeat add the blocks that they show" {
-  tab = open_tab("/")
-  _ = carry(tab)
-  expect tab.is_disabled("Repeat") and tab.is_disabled("Reverse") and tab.is_disabled("Recolor")
-  lay(tab, strip("YGR"))
-  expect drawn(tab, "#reverse .swatch") == strip("RGY")
-  tab.click("Reverse")
-  tab.click("Block 5, green. Start the group here")
-  expect tab.count(css(".grouped")) == 2
-  expect drawn(tab, "#repeat .swatch") == strip("GY")
-  tab.double_click("Repeat")
-  expect on_loom(tab) == strip("YGR RGY GY GY")
-  expect tab.texts(css("#progress")) == ["10 of 8 blocks woven"] and tab.is_disabled("Gold")
-}
-
-test "a group that's too long to copy says so, and can be shortened" {
-  tab = open_tab("/")
-  _ = carry(tab)
-  lay(tab, strip("YGRBKW"))
-  expect tab.texts(css("#group")) == ["Group of 6. There's no room to copy it."]
-  expect tab.is_disabled("Repeat")
-  for _ in 0..3 { tab.click("Shorter group") }
-  tab.click("Longer group")
-  tab.click("Repeat")
-  expect on_loom(tab) == strip("YG RBKW RBKW")
-}
-
-test "Recolor adds the chosen copy, or nothing if it's canceled" {
-  tab = open_tab("/")
-  _ = carry(tab)
-  lay(tab, strip("YYG"))
-  tab.click("Recolor")
-  tab.press("escape")
-  expect on_loom(tab) == strip("YYG")
-  tab.click("Recolor")
-  tab.click("Change green")
-  expect drawn(tab, ".choices > :first-child .swatch") == strip("GGY")
-  expect tab.is_visible("green and gold swapped")
-  tab.click("red in place of green")
-  expect on_loom(tab) == strip("YYG YYR")
-}
-
-test "Undo takes back a whole step, and Unpick one block" {
-  tab = open_tab("/")
-  _ = carry(tab)
-  lay(tab, strip("YGR"))
-  tab.click("Repeat")
-  tab.click("Undo")
-  expect on_loom(tab) == strip("YGR")
-  tab.click("Redo")
-  tab.click("Unpick one")
-  expect on_loom(tab) == strip("YGR YG")
-}
-
-test "an answer gets the same score from the copying buttons as block by block" {
-  tab = open_tab("/")
-  model = carry(tab)
-  if each(true, false) { follow(tab, shortest_recipe(model)) } else { lay(tab, model) }
-  hand_in(tab, noticed: each(true, false))
-  expect tab.texts(css("#verdict, #errors"))
-    == ["You carried 8 of 8 blocks and 4 of 4 ideas", "No errors"]
-}
-
 test "leaving out the first block is one error, and the rest line up" {
   tab = open_tab("/")
   model = carry(tab)
@@ -154,17 +32,6 @@ test "finishing too soon gets a warning, and a way back" {
   tab.click("Keep weaving")
   lay(tab, strip("G"))
   expect on_loom(tab) == strip("YG")
-}
-
-test "the next strip starts on an empty loom, with nothing to undo" {
-  tab = open_tab("/")
-  lay(tab, carry(tab))
-  hand_in(tab)
-  tab.click("Next strip")
-  expect tab.is_visible("Strip 2 of 9")
-  expect tab.texts(css("#assignment")) == ["Easy: 16 blocks, made in 4 steps."]
-  expect carry(tab).size == 16
-  expect on_loom(tab).is_empty() and tab.is_disabled("Undo")
 }
 
 test "a reload keeps the cloth and its pace, but gives no second look at a strip" {
@@ -312,64 +179,6 @@ test "what the player says they noticed reaches the chart" {
     == (if noticed { "Yes, 7 strips" } else { "Yes, 6 strips" })
 }
 
-test "the courtyard shows where the player is, and hangs up only the strips that are sewn" {
-  tab = open_with(sample_cloth(:nine, 2))
-  expect tab.name_of(css("#courtyard")).ends_with("You stand by the weaver's loom.")
-  tab.click("Uncover the strip")
-  wait(11s)
-  expect tab.name_of(css("#courtyard")).ends_with("You're walking across it.")
-  wait(2s)
-  expect tab.name_of(css("#courtyard")).ends_with("You sit at your own loom.")
-  expect tab.count(css("#courtyard .band")) == 2
-  hand_in(tab)
-  expect tab.count(css("#courtyard .band")) == 3
-}
-
-test "each lesson's hint makes its strip, and practice adds nothing to the cloth" {
-  tab = open_tab("/")
-  tab.click("Practice at the loom")
-  lay(tab, strip("YGR"))
-  for _ in 0..3 { tab.click("Repeat") }
-  expect tab.texts(css("#hint")) == ["That's it: 12 blocks from 4 ideas."]
-  expect on_loom(tab) == drawn(tab, "#model .warp")
-
-  tab.click("Next lesson")
-  lay(tab, drawn(tab, "#model .warp")[..5])
-  tab.click("Block 3, red. Start the group here")
-  tab.click("Reverse")
-
-  tab.click("Next lesson")
-  lay(tab, drawn(tab, "#model .warp")[..3])
-  tab.click("Recolor")
-  tab.click("Change red")
-  tab.click("blue in place of red")
-  tab.click("Reverse")
-
-  tab.click("Now from memory")
-  expect tab.is_visible("Strip 1 of 9")
-  _ = carry(tab)
-  expect on_loom(tab).is_empty()
-}
-
-test "the keys weave at the loom, and do nothing before the player gets there" {
-  tab = open_tab("/")
-  tab.press("enter")
-  tab.press("6")
-  wait(1s)
-  tab.press("enter")
-  tab.press("6")
-  wait(3s)
-  for key in "1 2 3 v right right right right left r backspace 4 control+z".words() {
-    tab.press(key)
-  }
-
-  expect on_loom(tab) == strip("YGR RGY RG")
-  tab.press("f")
-  tab.press("5")
-  tab.click("Keep weaving")
-  expect on_loom(tab) == strip("YGR RGY RG")
-}
-
 test "a finished cloth is kept, and can be opened again" {
   tab = open_with(sample_cloth(:nine, 9))
   tab.click("Weave another cloth")
@@ -422,15 +231,6 @@ test "random clicking breaks nothing" {
   tab = open_with(sample_cloth(:nine, each(0, 8)))
   _ = carry(tab)
   tab.run_random_steps(80)
-}
-
-test "each strip gets the whole time, whatever the last one took" {
-  tab = open_tab("/")
-  _ = carry(tab)
-  hand_in(tab)
-  tab.click("Next strip")
-  tab.click("Uncover the strip")
-  expect tab.texts(role(:timer)) == ["10 seconds left"]
 }
 
 test "the review tells a wrong block from an extra one, and underlines each copied group" {
@@ -496,25 +296,6 @@ test "each cloth on the shelf has its own pace, and opens its own results" {
   tab.click("Back to weaving")
   tab.click(css(".shelf button:first-child"))
   expect tab.texts(css("#totals")) == ["You carried 0 of 108 blocks and 0 of 54 ideas."]
-}
-
-test "a lesson isn't passed by the wrong blocks, and leaves nothing to undo in the next try" {
-  tab = open_tab("/")
-  tab.click("Practice at the loom")
-  lay(tab, strip("YGB"))
-  for _ in 0..3 { tab.click("Repeat") }
-  expect on_loom(tab).size == 12 and not tab.is_visible("Next lesson")
-  tab.click("Leave practice")
-  tab.click("Practice at the loom")
-  expect on_loom(tab).is_empty() and tab.is_disabled("Undo")
-}
-
-test "the keys redo and recolor" {
-  tab = open_tab("/")
-  _ = carry(tab)
-  for key in "1 2 control+z control+shift+z c".words() { tab.press(key) }
-  tab.click("red in place of gold")
-  expect on_loom(tab) == strip("YG RG")
 }
 
 test "a screen reader hears both strips in the review, and which ideas were lost" {

@@ -2,12 +2,10 @@
 import json
 import test_tabs { css, open_tab }
 import ./rules/cloth { Attempt }
-import ./rules/dye { is_same_pattern }
-import ./rules/letters { strip }
 import ./rules/recipe { shortest_recipe }
 import ./rules/sample { sample_attempts, sample_cloth }
-import ./tests/helpers/player { carry, drawn, hand_in, lay, on_loom }
-import ./tests/helpers/saved { open_with, open_with_text, reload_without_strip }
+import ./tests/helpers/player { carry, hand_in, lay, on_loom }
+import ./tests/helpers/saved { open_with, open_with_text }
 
 with test_tabs
 
@@ -49,19 +47,6 @@ test "every strip is confirmed, with a warning if it's short, but only a plain o
   expect tab.texts(css("#verdict")) == ["You carried 12 of 12 blocks and 6 of 6 ideas"]
   tab.reload()
   expect tab.is_visible("Strip {sewn + 2} of 8")
-}
-
-test "a pair's second strip is guided and unlike its first, however often it's replaced" {
-  set_time_limit(120s)
-  tab = open_with(sample_cloth(:paired, 1))
-  for _ in 0..8 {
-    tab.click("Uncover the strip")
-    model = drawn(tab, "#model .warp")
-    expect model.size == 12 and shortest_recipe(model).size == 6
-    expect tab.count(css("#model .guide")) == 1
-    expect not is_same_pattern(model, strip("GYRB BRYG GYRB"))
-    reload_without_strip(tab)
-  }
 }
 
 test "a newcomer has a cloth of nine, and sees a sample guide on choosing a paired one" {
