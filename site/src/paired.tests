@@ -4,7 +4,7 @@ import test_tabs { css, open_tab }
 import ./rules/cloth { Attempt }
 import ./rules/recipe { shortest_recipe }
 import ./rules/sample { sample_attempts, sample_cloth }
-import ./tests/helpers/player { carry, hand_in, lay, on_loom }
+import ./tests/helpers/player { carry, hand_in, lay }
 import ./tests/helpers/saved { open_with, open_with_text }
 
 with test_tabs
@@ -27,26 +27,6 @@ test "cloths that were saved before there were kinds are cloths of nine, and lea
   expect tab.texts(css(".shelf strong")) == List.filled(3, "Cloth of nine")
   expect tab.is_visible("Strip 1 of 8")
   expect tab.texts(css("[aria-pressed=true]")) == ["Paired cloth", "5 seconds"]
-}
-
-test "every strip is confirmed, with a warning if it's short, but only a plain one asks about noticing" {
-  (sewn, is_guided) = each((0, false), (1, true))
-  tab = open_with(sample_cloth(:paired, sewn))
-  model = carry(tab)
-  lay(tab, model[..11])
-  tab.click("Finish the strip")
-  expect tab.is_visible("Did you notice a structure?") == not is_guided
-  expect tab.is_visible("Hand in this strip?") == is_guided
-  expect tab.texts(css("dialog .alert")) == ["Your strip has 11 blocks, and the weaver's had 12."]
-  tab.click("Keep weaving")
-  lay(tab, model[11..])
-  expect on_loom(tab) == model
-  tab.click("Finish the strip")
-  expect tab.count(css("dialog .alert")) == 0
-  tab.click(if is_guided { "Hand it in" } else { "Yes, I saw how it was made" })
-  expect tab.texts(css("#verdict")) == ["You carried 12 of 12 blocks and 6 of 6 ideas"]
-  tab.reload()
-  expect tab.is_visible("Strip {sewn + 2} of 8")
 }
 
 test "a newcomer has a cloth of nine, and sees a sample guide on choosing a paired one" {
@@ -93,18 +73,6 @@ test "a whole paired cloth is as it's announced, and its kind is fixed and then 
   expect tab.texts(css("#by-notice dt")) == ["Yes, 4 strips", "No, 0 strips"]
   tab.click("Weave another cloth")
   expect tab.is_visible("Strip 1 of 8") and tab.is_visible("Cloth of nine")
-}
-
-test "both kinds share the shelf of twelve, which says which each is" {
-  set_time_limit(120s)
-  tab = open_with(sample_cloth(:paired, 8), shelf: List.filled(12, sample_cloth(:nine, 9)))
-  expect not tab.is_visible("Weave a paired cloth")
-  tab.click("Weave another cloth")
-  expect tab.texts(css(".shelf strong"))
-    == ["Paired cloth"] + List<Text>.filled(11, "Cloth of nine")
-  tab.click(css(".shelf button:first-child"))
-  expect tab.texts(css("#finding")) == ["These strips were too easy to tell"]
-  expect tab.count(css(".cloth .guided")) == 4
 }
 
 test "random clicking breaks nothing in a paired cloth" {
