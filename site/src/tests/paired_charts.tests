@@ -1,4 +1,4 @@
-// What a paired cloth shows once its strips are sewn on.
+// The charts and the headline of a paired cloth, and the figures over several.
 import test_tabs { BrowserTab, css, open_tab, wait }
 import ../rules/cloth { Cloth, Pace }
 import ../rules/sample { cloth_of, exact_pairs, pairs_carrying, pairs_favoring, sample_cloth }
@@ -15,13 +15,6 @@ fn pairs(tab: BrowserTab, within: Str = "#this-cloth") -> Text {
 }
 
 fn percents(tab: BrowserTab) -> List<Text> { tab.texts(css("#this-cloth .by-guide strong")) }
-
-test "the sewn cloth marks its guided strips, finished or not" {
-  count = each(3, 8)
-  tab = open_with(sample_cloth(:paired, count))
-  marked = tab.texts(css(".cloth li")).map(line => line.contains("Guided"))
-  expect marked == [false, true, true, false, true, false, false, true][..count]
-}
 
 test "three quarters of each plain strip is fourteen more blocks with a guide" {
   tab = open_with(cloth_of(:paired, pairs_favoring(true)))

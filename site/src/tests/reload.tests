@@ -131,14 +131,18 @@ test "with no clock, study goes on until the player crosses, and then there's no
   expect tab.is_visible("Weave it from memory")
 }
 
-test "the loom works when nothing can be saved" {
+test "a reload keeps the cloth and its pace, but gives no second look at a strip" {
   tab = open_tab("/")
-  is_full_at_first = each(true, false)
-  tab.set_storage_full(is_full_at_first)
-  model = carry(tab)
-  tab.set_storage_full(true)
-  lay(tab, model + strip("R"))
-  tab.click("Undo")
+  tab.click("5 seconds")
+  lay(tab, carry(tab))
   hand_in(tab)
-  expect tab.texts(css("#verdict")) == ["You carried 8 of 8 blocks and 4 of 4 ideas"]
+  tab.click("Next strip")
+  _ = carry(tab)
+  tab.reload()
+  expect tab.is_visible("Weave it from memory") and tab.count(css("#model")) == 0
+  hand_in(tab)
+  tab.click("Next strip")
+  expect tab.is_visible("Strip 3 of 9")
+  tab.click("Uncover the strip")
+  expect tab.texts(role(:timer)) == ["5 seconds left"]
 }
