@@ -2,6 +2,7 @@
 import test_tabs { BrowserTab, css, open_tab, wait }
 import ../rules/cloth { Cloth, Pace }
 import ../rules/sample { cloth_of, exact_pairs, pairs_carrying, pairs_favoring, sample_cloth }
+import ./helpers/player { look_back }
 import ./helpers/saved { open_with }
 
 with test_tabs
@@ -77,8 +78,6 @@ fn pooled(tab: BrowserTab) -> List<Text> {
   tab.texts(css("#pool-size, #pooled .by-guide dd, #pooled .by-pair dd"))
 }
 
-fn look_back(tab: BrowserTab, place: Int) { tab.click(css(".shelf button:nth-child({place})")) }
-
 test "each paired cloth also shows all those at its pace, before and after the newest is shelved" {
   set_time_limit(120s)
   var short = pairs_favoring(true)
@@ -134,16 +133,4 @@ test "a full shelf and the newest are thirteen cloths, until another tab pushes 
   open_tab("/").click("Weave another cloth")
   wait(100ms)
   expect percents(tab) == ["2%", "0%"] and pooled(tab).is_empty()
-}
-
-test "no screen of a paired cloth is cut off at the narrowest width of each layout" {
-  set_time_limit(120s)
-  tab = open_with(sample_cloth(:nine, 9), shelf: List.filled(2, sample_cloth(:paired, 8)))
-  tab.resize(each(320, 700), 740)
-  panels = css("html, .panel, figure")
-  expect not tab.overflows_horizontally(panels)
-  tab.click("Weave a paired cloth")
-  expect not tab.overflows_horizontally(panels)
-  look_back(tab, 2)
-  expect not pooled(tab).is_empty() and not tab.overflows_horizontally(panels)
 }

@@ -63,3 +63,6 @@ pub fn follow(tab: BrowserTab, recipe: [Step]) {
     }
   }
 }
+
+// Opens a cloth on the shelf, counting from 1.
+pub fn look_back(tab: BrowserTab, place: Int) { tab.click(css(".shelf button:nth-child({place})")) }

@@ -1,8 +1,9 @@
+// Every screen fits its window. The scripts in test/ also try large fonts and contrast themes.
 import test_tabs { BrowserTab, css, open_tab, wait }
-import ./rules/letters { strip }
-import ./rules/sample { sample_cloth }
-import ./tests/helpers/player { carry, hand_in, lay }
-import ./tests/helpers/saved { open_with }
+import ../rules/letters { strip }
+import ../rules/sample { sample_cloth }
+import ./helpers/player { carry, hand_in, lay, look_back }
+import ./helpers/saved { open_with }
 
 with test_tabs
 
@@ -18,6 +19,15 @@ test "the longest strip fits a phone at every stage" {
   expect not tab.overflows_horizontally(css("html"))
 }
 
+test "Redo is all in sight on the narrowest phone" {
+  set_time_limit(120s)
+  tab = open_tab("/")
+  tab.resize(320, 568)
+  _ = carry(tab)
+  (redo, panel) = (tab.bounding_box("Redo"), tab.bounding_box(css(".framed .panel")))
+  expect redo.x + redo.width <= panel.x + panel.width
+}
+
 test "in a low window, the strip is in sight when its clock starts" {
   set_time_limit(120s)
   tab = open_tab("/")
@@ -26,22 +36,6 @@ test "in a low window, the strip is in sight when its clock starts" {
   wait(500ms)
   box = tab.bounding_box(css("#model .warp"))
   expect box.y >= 0.0 and box.y + box.height <= 340.0
-}
-
-test "random clicking breaks nothing" {
-  set_time_limit(120s)
-  tab = open_with(sample_cloth(:nine, each(0, 8)))
-  _ = carry(tab)
-  tab.run_random_steps(80)
-}
-
-test "Redo is all in sight on the narrowest phone" {
-  set_time_limit(120s)
-  tab = open_tab("/")
-  tab.resize(320, 568)
-  _ = carry(tab)
-  (redo, panel) = (tab.bounding_box("Redo"), tab.bounding_box(css(".framed .panel")))
-  expect redo.x + redo.width <= panel.x + panel.width
 }
 
 fn is_cut_off(tab: BrowserTab) -> Bool { tab.overflows_horizontally(css("html, .panel")) }
@@ -65,4 +59,16 @@ test "no screen is cut off at the narrowest width of each layout" {
   expect not is_cut_off(tab)
   tab.click("Weave another cloth")
   expect not is_cut_off(tab)
+}
+
+test "no screen of a paired cloth is cut off at the narrowest width of each layout" {
+  set_time_limit(120s)
+  tab = open_with(sample_cloth(:nine, 9), shelf: List.filled(2, sample_cloth(:paired, 8)))
+  tab.resize(each(320, 700), 740)
+  panels = css("html, .panel, figure")
+  expect not tab.overflows_horizontally(panels)
+  tab.click("Weave a paired cloth")
+  expect not tab.overflows_horizontally(panels)
+  look_back(tab, 2)
+  expect tab.is_visible(css("#pooled")) and not tab.overflows_horizontally(panels)
 }

@@ -1,0 +1,21 @@
+// The page neither panics nor hangs, whatever is pressed.
+import test_tabs
+import ../rules/sample { sample_cloth }
+import ./helpers/player { carry }
+import ./helpers/saved { open_with }
+
+with test_tabs
+
+test "random clicking breaks nothing" {
+  set_time_limit(120s)
+  tab = open_with(sample_cloth(:nine, each(0, 8)))
+  _ = carry(tab)
+  tab.run_random_steps(80)
+}
+
+test "random clicking breaks nothing in a paired cloth" {
+  set_time_limit(120s)
+  tab = open_with(sample_cloth(:paired, each(1, 7)))
+  _ = carry(tab)
+  tab.run_random_steps(80)
+}
