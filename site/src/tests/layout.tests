@@ -19,7 +19,7 @@ test "the longest strip fits a phone at every stage" {
   expect not tab.overflows_horizontally(css("html"))
 }
 
-test "Redo is all in sight on the narrowest phone" {
+test "Redo is all in sight on a phone 320 px wide" {
   set_time_limit(120s)
   tab = open_tab("/")
   tab.resize(320, 568)
@@ -38,12 +38,15 @@ test "in a low window, the strip is in sight when its clock starts" {
   expect box.y >= 0.0 and box.y + box.height <= 340.0
 }
 
+// The page fits 240 px, and its styles change at each of the other widths.
+fn narrowest_width() -> Int { each(240, 320, 400, 700, 860) }
+
 fn is_cut_off(tab: BrowserTab) -> Bool { tab.overflows_horizontally(css("html, .panel")) }
 
 test "no screen is cut off at the narrowest width of each layout" {
   set_time_limit(120s)
   tab = open_with(sample_cloth(:nine, 8), shelf: [sample_cloth(:nine, 9)])
-  tab.resize(each(320, 700, 860), 740)
+  tab.resize(narrowest_width(), 740)
   expect not is_cut_off(tab)
   tab.click("Practice at the loom")
   expect not is_cut_off(tab)
@@ -64,7 +67,7 @@ test "no screen is cut off at the narrowest width of each layout" {
 test "no screen of a paired cloth is cut off at the narrowest width of each layout" {
   set_time_limit(120s)
   tab = open_with(sample_cloth(:nine, 9), shelf: List.filled(2, sample_cloth(:paired, 8)))
-  tab.resize(each(320, 700), 740)
+  tab.resize(narrowest_width(), 740)
   panels = css("html, .panel, figure")
   expect not tab.overflows_horizontally(panels)
   tab.click("Weave a paired cloth")
