@@ -193,3 +193,20 @@ test "a stale copy from the time of study gives no second look, and the loom is 
   tab.reload()
   expect tab.count(css("#model")) == 0 and on_loom(tab) == strip("YG")
 }
+
+test "damage to the mark of which strip is under way loses nothing, and isn't reported" {
+  tab = open_tab("/")
+  _ = carry(tab)
+  lay(tab, strip("YG"))
+  always(
+    () => notices(tab).all(said => said == :picked_up),
+    () => {
+      overwrite(tab, :under_way, "\{")
+      wait(100ms)
+      lay(tab, strip("R"))
+      tab.reload()
+      expect says(tab, :picked_up) and on_loom(tab) == strip("YGR")
+      wait(10s)
+    },
+  )
+}

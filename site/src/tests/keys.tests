@@ -1,5 +1,5 @@
 // Weaving from the keyboard.
-import test_tabs { open_tab, wait }
+import test_tabs { BrowserTab, css, open_tab, role, wait }
 import ../rules/letters { strip }
 import ./helpers/player { carry, on_loom }
 
@@ -30,4 +30,26 @@ test "the keys redo and recolor" {
   for key in "1 2 control+z control+shift+z c".words() { tab.press(key) }
   tab.click("red in place of gold")
   expect on_loom(tab) == strip("YG RG")
+}
+
+fn listed_commands(tab: BrowserTab) -> List<Text> {
+  tab.click("Keys")
+  commands = tab.texts(css("dialog dt"))
+  tab.click("Close")
+  commands
+}
+
+test "the keys weave in practice too, but only a real strip has one to finish it" {
+  tab = open_tab("/")
+  tab.click("Practice at the loom")
+  for key in "1 2 3 r r r".words() { tab.press(key) }
+  expect tab.texts(css("#hint")) == ["That's it: 12 blocks from 4 ideas."]
+  tab.press("f")
+  expect tab.count(role(:dialog)) == 0
+  in_practice = listed_commands(tab)
+  expect in_practice.size == 14
+
+  tab.reload()
+  _ = carry(tab)
+  expect listed_commands(tab) == in_practice + ["Finish the strip"]
 }

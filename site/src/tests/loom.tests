@@ -79,3 +79,20 @@ test "the next strip starts on an empty loom, with nothing to undo" {
   expect carry(tab).size == 16
   expect on_loom(tab).is_empty() and tab.is_disabled("Undo")
 }
+
+test "Undo brings a step's group back with it, and picking a block is no step to undo" {
+  tab = open_tab("/")
+  _ = carry(tab)
+  lay(tab, strip("YGR"))
+  tab.click("Block 2, green. Start the group here")
+  for (button, woven, group) in [
+    ("Repeat", "YGRGR", "GR"),
+    ("Undo", "YGR", "GR"),
+    ("Undo", "YG", "YG"),
+    ("Redo", "YGR", "GR"),
+  ] {
+    tab.click(button)
+    expect on_loom(tab) == strip(woven) and tab.texts(css("#group strong")) == ["Group of 2."]
+    expect drawn(tab, "#repeat .swatch") == strip(group)
+  }
+}

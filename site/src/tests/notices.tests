@@ -1,11 +1,11 @@
-// What the page says never gets in the way of the strip or the loom.
+// Where notices go and how long they stay. None gets in the way of the strip or the loom.
 import test_tabs { BoundingBox, BrowserTab, css, open_tab, role, wait }
 import ../rules/cloth { Cloth }
 import ../rules/letters { strip }
 import ../rules/sample { sample_cloth, saved_unfinished }
 import ./helpers/player { carry, lay, walk_to_loom }
 import ./helpers/said { Said, notices, says }
-import ./helpers/saved { open_with, overwrite }
+import ./helpers/saved { open_with, open_with_text, overwrite, unread_chest }
 
 with test_tabs
 
@@ -127,4 +127,28 @@ test "whatever the page says, the strip and the loom are uncovered, and just whe
   expect is_clear(tab, loom_and_buttons, at_loom)
   wait(10s)
   expect is_clear(tab, loom_and_buttons, at_loom)
+}
+
+test "the notice of picking a strip up gives its place back to the hint after five seconds" {
+  tab = open_tab("/")
+  _ = carry(tab)
+  lay(tab, strip("GYR"))
+  tab.reload()
+  wait(4500ms)
+  expect tab.texts(css("#group")) == ["Group of 3. {Said.picked_up.words}"]
+  wait(1s)
+  expect tab.texts(css("#group")) == ["Group of 3. Pick a block to start it there."]
+}
+
+test "a warning comes before news, and outlasts it below the loom in practice" {
+  set_time_limit(120s)
+  tab = open_with_text("\{", unfinished: "\{")
+  expect notices(tab) == [:unreadable, :dropped]
+  tab.click("Practice at the loom")
+  expect notices(tab) == [:unreadable]
+  warning = boxes_of(tab, :unreadable)[0]
+  expect tab.bounding_boxes(css(loom_and_buttons)).all(box => box.y + box.height <= warning.y)
+  tab.click("Leave practice")
+  tab.click("No clock")
+  expect notices(tab).is_empty() and unread_chest(tab) == "\{"
 }

@@ -1,5 +1,5 @@
 // Handing a strip in, and the review of it.
-import test_tabs { css, open_tab }
+import test_tabs { css, open_tab, wait }
 import ../rules/dye { Dye, spell }
 import ../rules/letters { strip }
 import ../rules/recipe { shortest_recipe }
@@ -96,4 +96,20 @@ test "a screen reader hears both strips in the review, and which ideas were lost
   expect tab.name_of(css("#woven")) == "Yours: {spell(model[1..])}"
   expect tab.name_of(css(".ideas li:first-child .outcome")) == "Lost"
   expect tab.name_of(css(".ideas li:last-child .outcome")) == "Carried"
+}
+
+test "a full loom takes no more blocks, and its two extra ones cost only the last idea" {
+  tab = open_with(sample_cloth(:nine, 2), unfinished: ("YKR YKR YKR YKR", :crossing))
+  wait(3s)
+  lay(tab, strip("YKR"))
+  for _ in 0..3 { tab.click("Repeat") }
+  lay(tab, strip("GG"))
+  tab.press("1")
+  expect on_loom(tab) == strip("YKR YKR YKR YKR GG")
+  tab.click("Finish the strip")
+  expect tab.is_visible("Your strip has 14 blocks, and the weaver's had 12.")
+  tab.click("Yes, I saw how it was made")
+  expect tab.texts(css("#verdict, #errors"))
+    == ["You carried 12 of 12 blocks and 3 of 4 ideas", "2 errors: 2 extra"]
+  expect tab.texts(css(".ideas .lost .step")) == ["Repeat the last 3 another 3 times"]
 }

@@ -1,10 +1,11 @@
 // Storage that's full, and cloths that earlier versions of the page saved.
 import json
-import test_tabs { css, open_tab }
+import test_tabs { css, open_tab, wait }
 import ../rules/cloth { Attempt }
 import ../rules/letters { strip }
 import ../rules/sample { cloth_of, sample_attempts }
-import ./helpers/player { carry, drawn, hand_in, lay }
+import ./helpers/player { carry, drawn, hand_in, lay, on_loom }
+import ./helpers/said { notices }
 import ./helpers/saved { open_with, open_with_text }
 
 with test_tabs
@@ -30,6 +31,21 @@ test "the loom works when nothing can be saved" {
   tab.click("Undo")
   hand_in(tab)
   expect tab.texts(css("#verdict")) == ["You carried 8 of 8 blocks and 4 of 4 ideas"]
+}
+
+test "the warning of a failed save stays until a save succeeds, and that one has every block" {
+  tab = open_tab("/")
+  _ = carry(tab)
+  tab.set_storage_full(true)
+  lay(tab, strip("Y"))
+  expect notices(tab) == [:unsaved]
+  tab.set_storage_full(false)
+  wait(10s)
+  expect notices(tab) == [:unsaved]
+  lay(tab, strip("G"))
+  expect notices(tab).is_empty()
+  tab.reload()
+  expect on_loom(tab) == strip("YG")
 }
 
 test "a cloth that the page's first version saved is still read" {

@@ -4,7 +4,7 @@ import test_tabs { BrowserTab, becomes_true, css, open_tab, role, wait }
 import ../rules/dye { Dye }
 import ../rules/letters { strip }
 import ../rules/sample { loom_of, sample_cloth, saved_chest, saved_unfinished }
-import ./helpers/player { carry, drawn, hand_in, lay, on_loom }
+import ./helpers/player { carry, drawn, hand_in, lay, look_back, on_loom }
 import ./helpers/said { Said, notices, says }
 import ./helpers/saved { open_beside, open_with, overwrite, saved_text, take_turn }
 
@@ -171,4 +171,23 @@ test "a tab says that its strip was handed in exactly if it was, and otherwise t
   if is_frozen { tab.click("Gold") }
   expect tab.texts(css("#news p"))
     == [(if errand.is_handed_in { Said.handed_in } else { Said.set_aside }).words]
+}
+
+test "news of a hand-in outlasts a canceled question, and goes when the player moves on" {
+  first = open_with(sample_cloth(:nine, 2), shelf: [sample_cloth(:nine, 9)])
+  _ = carry(first)
+  second = open_tab("/")
+  expect second.is_visible("Weave it from memory")
+  hand_in(first)
+  wait(100ms)
+  expect notices(second) == [:handed_in]
+  second.click("Start over")
+  second.click("Cancel")
+  expect notices(second) == [:handed_in]
+  wait(1m)
+  expect notices(second) == [:handed_in]
+  look_back(second, 1)
+  expect notices(second).is_empty()
+  second.click("Back to weaving")
+  expect second.is_visible("Strip 4 of 9") and notices(second).is_empty()
 }
