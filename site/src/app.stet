@@ -3,6 +3,7 @@ import widgets/shortcuts
 import ./game
 import ./keys
 import ./rules/apprentice { Apprentice }
+import ./saves
 import ./views/courtyard { Courtyard, Spot }
 import ./views/notices { Notices }
 import ./views/practice { Practice }
@@ -19,9 +20,9 @@ claim never uses Storage.set except [
   game.set_kind,
   game.sew,
   game.start_cloth,
-  game.change_kept,
-  game.set_under_way,
-  game.drop_if_damaged,
+  saves.change_copy,
+  saves.set_mark,
+  saves.drop_copy,
 ]
 
 // Nothing else can bring the weaver's strip into sight.

@@ -1,19 +1,17 @@
 // Where the player is, and the cloth so far.
-import storage
 import ./bench
 import ./notice { Notice }
 import ./rules/apprentice { Apprentice, catch_up }
-import ./rules/chest { Chest }
 import ./rules/cloth { Cloth, Pace }
 import ./rules/contrast { Pool, pool_with }
-import ./rules/fate { Found, UnderWay, carry_on, was_handed_in }
+import ./rules/fate { carry_on, was_handed_in }
 import ./rules/lesson { Lesson }
 import ./rules/loom { Loom }
 import ./rules/plan { Kind }
 import ./rules/unfinished { Unfinished }
+import ./saves
 
 const crossing_time = 3s
-const kept_key = "unfinished"
 
 var apprentice = Apprentice()
 pub var is_finishing = false
@@ -27,32 +25,29 @@ pub live loom = @apprentice.loom
 pub live is_guided = @apprentice.is_guided
 live is_carrying = @stage is :studying(_, _) | :crossing(_) | :weaving(_)
 
-// The unfinished strip has a slot of its own, so that damage to it can't hide the cloths, and
-// laying a block doesn't save them all again.
-live kept =
-  storage.slot<Unfinished?>(kept_key, none, shows_notice: false, on.outside_change: follow_strip())
+pub live cloth = saves.chest.cloth
+pub live earlier_cloths = saves.chest.finished
+pub live is_chest_unreadable = saves.is_chest_unreadable
+pub live has_save_failed = saves.has_failed
 
-live under_way = storage.slot("under_way", UnderWay {}, shows_notice: false)
-live seconds_studied = if @kept.value?.progress is some(:studying(seconds)) { seconds } else { 0 }
+live seconds_studied = match saves.last_copy?.progress {
+  some(:studying(seconds)) => seconds
+  else => 0
+}
 
-live chest = storage.slot("chest", Chest(), shows_notice: false, on.outside_change: follow_strip())
-pub live cloth = @chest.value.cloth
-pub live earlier_cloths = @chest.value.finished
-pub live is_chest_unreadable = @chest.is_unreadable
-pub live has_save_failed = @chest.has_failed or @kept.has_failed
 pub live seconds_left = @cloth.pace.seconds.map(seconds => seconds - @seconds_studied)
 
 // A double click on Uncover mustn't send the player off before they've seen anything.
 pub live can_cross = @seconds_studied >= 1
 
-pub fn pool(shown: Cloth) -> Pool? { pool_with(shown, @chest.value) }
+pub fn pool(shown: Cloth) -> Pool? { pool_with(shown, saves.chest) }
 
 pub fn set_pace(pace: Pace) {
-  if @chest.change(it => it.set_pace(pace)) { forget_strip() }
+  if saves.change_chest(it => it.set_pace(pace)) { saves.end_strip() }
 }
 
 pub fn set_kind(kind: Kind) {
-  if @chest.change(it => it.set_kind(kind)) { forget_strip() }
+  if saves.change_chest(it => it.set_kind(kind)) { saves.end_strip() }
 }
 
 pub fn uncover() {
@@ -60,44 +55,46 @@ pub fn uncover() {
 
   // A tab that hasn't heard of a newer cloth mustn't replace the strip that's kept for it.
   seen = copy @cloth
-  @chest.read_again()
+  saves.read_again()
   if @cloth != seen or seen.is_finished() { return }
 
   // Another tab may still have the strip, and needs a moment to save it again.
   if drop_if_damaged() { return }
 
   seed = Random.below(1_000_000_000)
-  if change_kept(it => unfinished.uncover(edit it, seen, seed)) { take_up() } else { pick_up() }
+  if saves.change_copy(it => unfinished.uncover(edit it, seen, seed)) {
+    take_up()
+  } else {
+    pick_up()
+  }
 }
 
 task open_where_left_off {
-  if not drop_if_damaged() and @kept.value is not none { pick_up() }
+  if not drop_if_damaged() and saves.last_copy is not none { pick_up() }
 }
 
 // Returns whether it did.
 fn drop_if_damaged() -> Bool {
-  @kept.read_again()
-  is_misfit = @kept.value is some(strip) and strip.cloth != @cloth
-  if not (@kept.is_unreadable or is_misfit) { return false }
+  if not saves.found_copy.is_damaged(@cloth) { return false }
 
-  // The slot leaves text that it can't read where it is, and that would be reported at every visit.
-  _ = Storage.set(:local, kept_key, none)
+  // If it were left where it is, it would be reported at every visit.
+  saves.drop_copy()
   notice.give(:dropped)
   true
 }
 
 fn pick_up() {
-  change_kept(it => if edit it is some(strip) { strip.pick_up() })
+  saves.change_copy(it => if edit it is some(strip) { strip.pick_up() })
   take_up()
   notice.give(:picked_up)
 }
 
 fn take_up() {
-  strip = @kept.value else return
+  strip = saves.last_copy else return
   bench.clear()
   @held = strip
   @shelf_before = @earlier_cloths
-  set_under_way(strip.id)
+  saves.set_mark(strip.id)
   @apprentice.study(strip.model, strip.is_guided())
   follow_strip()
 }
@@ -120,12 +117,12 @@ pub fn sew(noticed: Bool) {
   strip = check_strip() else return
 
   // The cloth is saved first, so that a tab which finds the strip gone can see where it went.
-  is_sewn = @chest.change(it => it.sew(attempt, strip.cloth))
-  forget_strip()
+  is_sewn = saves.change_chest(it => it.sew(attempt, strip.cloth))
+  saves.end_strip()
   if not is_sewn { return leave_strip(:set_aside) }
 
-  // In storage that's full, forgetting the strip may have made room for it.
-  if @chest.has_failed { @chest.set(copy @chest.value) }
+  // In storage that's full, ending the strip may have made room for it.
+  saves.retry_chest()
 }
 
 pub fn move_on() { @apprentice.move_on() }
@@ -143,23 +140,13 @@ pub fn look_back(earlier: Cloth) {
 
 // `seen` is the cloth that the player chose to shelve or discard.
 pub fn start_cloth(seen: Cloth, kind: Kind? = none) {
-  is_started = @chest.change(it => it.start_cloth(seen, kind: kind))
+  is_started = saves.change_chest(it => it.start_cloth(seen, kind: kind))
   if is_started {
-    forget_strip()
+    saves.end_strip()
     notice.clear()
   } else {
     notice.give(:cloth_kept)
   }
-}
-
-fn change_kept<R: Owned>(change: pure fn(edit Unfinished?) -> R) -> R { @kept.change(change) }
-
-fn set_under_way(id: Int?) { @under_way.set(UnderWay { id }) }
-
-// Whichever tab has the strip, it mustn't come back if the cloth is changed back.
-fn forget_strip() {
-  change_kept(it => it = none)
-  set_under_way(none)
 }
 
 // A move is made on the kept strip, and then every tab that has that strip follows it.
@@ -167,11 +154,11 @@ fn change_strip(change: pure fn(edit Unfinished)) {
   var strip = check_strip() else return
   change(edit strip)
   @held = strip
-  change_kept(it => it = copy strip)
+  saves.change_copy(it => it = copy strip)
   follow_strip()
 }
 
-fn follow_strip() {
+pub fn follow_strip() {
   if not @is_carrying { return }
 
   strip = check_strip() else return
@@ -184,22 +171,13 @@ fn follow_strip() {
 // changed its cloth. If the strip is over, this tells the player and gives none.
 fn check_strip() -> Unfinished? {
   mine = try copy @held
-  @chest.read_again()
-  @kept.read_again()
-  @under_way.read_again()
-  found: Found = match @kept.found {
-    some(some(strip)) if not @kept.is_unreadable => :kept(strip)
-    some(none) if not @kept.is_unreadable => :ended
-    else => :lost
-  }
-
-  @held = carry_on(mine, found, @under_way.value, @cloth)
+  saves.read_again()
+  @held = carry_on(mine, saves.found_copy, saves.mark, @cloth)
   if @held is some(strip) {
-    if found != :kept(strip) { change_kept(it => it = copy strip) }
+    if saves.found_copy != :kept(strip) { saves.change_copy(it => it = copy strip) }
   } else {
-    if found is :kept(strip) and strip.id == mine.id { change_kept(it => it = none) }
-    if @under_way.value.id == mine.id { set_under_way(none) }
-    is_handed_in = was_handed_in(mine, @shelf_before, @chest.value)
+    saves.end_strip(only_id: mine.id)
+    is_handed_in = was_handed_in(mine, @shelf_before, saves.chest)
     leave_strip(if is_handed_in { :handed_in } else { :set_aside })
   }
 

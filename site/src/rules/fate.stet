@@ -11,8 +11,18 @@ pub data UnderWay { id: Int? = none }
 
 pub UnderWay is Json
 
-// What's saved in the strip's place. It's `lost` if there's nothing there that can be read.
-pub type Found = kept(Unfinished) | ended | lost
+// What's saved in the strip's place. `ended` was put there on purpose, as a strip was handed in or
+// set aside.
+pub type Found = kept(Unfinished) | ended | missing | unreadable
+
+// A copy is of use only for the cloth that it was uncovered for.
+pub fn Found.usable(self, cloth: Cloth) -> Unfinished? {
+  if self is :kept(strip) and strip.cloth == cloth { strip } else { none }
+}
+
+pub fn Found.is_damaged(self, cloth: Cloth) -> Bool {
+  self is :kept(_) | :unreadable and @usable(cloth) is none
+}
 
 table is_behind(one: Progress, other: Progress) -> Bool {
   :studying(seconds) | :studying(later) => seconds < later
@@ -52,7 +62,7 @@ pub fn carry_on(held: Unfinished, found: Found, under_way: UnderWay, cloth: Clot
 
   if cloth != held.cloth or found is :ended { return none }
 
-  if found is :kept(strip) and strip.cloth == cloth {
+  if found.usable(cloth) is some(strip) {
     (has_id, has_model) = (strip.id == held.id, strip.model == held.model)
     if not has_id and not has_model { return none }
     if has_id and has_model and not is_behind(strip.progress, held.progress) { return strip }
