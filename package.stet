@@ -5,7 +5,8 @@ limits site
   may connect to self
 
   // The views reach what's saved only through the game's moves.
-  only site/src/game may use site/src/saves.stet
+  only site/src/game, site/src/tabs may use site/src/saves.stet
+  only site/src/game may use site/src/tabs.stet
   only site/src/saves may use site/src/game.follow_strip
 
 ui site/

@@ -26,7 +26,7 @@ claim never uses Storage.set except [
 ]
 
 // Nothing else can bring the weaver's strip into sight.
-claim never uses Apprentice.study except [game.take_up]
+claim never uses Apprentice.study except [game.show_saved_strip]
 claim never uses Apprentice.hand_in except [game.sew]
 
 // Practice shows two looms, which leaves no room for the courtyard.

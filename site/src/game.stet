@@ -4,21 +4,17 @@ import ./notice { Notice }
 import ./rules/apprentice { Apprentice, catch_up }
 import ./rules/cloth { Cloth, Pace }
 import ./rules/contrast { Pool, pool_with }
-import ./rules/fate { carry_on, was_handed_in }
 import ./rules/lesson { Lesson }
 import ./rules/loom { Loom }
 import ./rules/plan { Kind }
 import ./rules/unfinished { Unfinished }
 import ./saves
+import ./tabs
 
 const crossing_time = 3s
 
 var apprentice = Apprentice()
 pub var is_finishing = false
-
-// The strip that this tab last took up, as it last saw it, and the shelf as it was back then.
-var held: Unfinished? = none
-var shelf_before: List<Cloth> = []
 
 pub live stage = @apprentice.stage
 pub live loom = @apprentice.loom
@@ -59,52 +55,37 @@ pub fn uncover() {
   if @cloth != seen or seen.is_finished() { return }
 
   // Another tab may still have the strip, and needs a moment to save it again.
-  if drop_if_damaged() { return }
+  if tabs.drop_damaged_copy() { return notice.give(:dropped) }
 
-  seed = Random.below(1_000_000_000)
-  if saves.change_copy(it => unfinished.uncover(edit it, seen, seed)) {
-    take_up()
-  } else {
-    pick_up()
-  }
+  if tabs.start_strip(seen) { show_saved_strip() } else { resume() }
 }
 
 task open_where_left_off {
-  if not drop_if_damaged() and saves.last_copy is not none { pick_up() }
+  if tabs.drop_damaged_copy() { return notice.give(:dropped) }
+
+  if saves.last_copy is not none { resume() }
 }
 
-// Returns whether it did.
-fn drop_if_damaged() -> Bool {
-  if not saves.found_copy.is_damaged(@cloth) { return false }
-
-  // If it were left where it is, it would be reported at every visit.
-  saves.drop_copy()
-  notice.give(:dropped)
-  true
-}
-
-fn pick_up() {
-  saves.change_copy(it => if edit it is some(strip) { strip.pick_up() })
-  take_up()
+fn resume() {
+  tabs.charge_for_resuming()
+  show_saved_strip()
   notice.give(:picked_up)
 }
 
-fn take_up() {
-  strip = saves.last_copy else return
+// Every strip begins in study. One that has got further is caught up before anything is drawn.
+fn show_saved_strip() {
+  strip = tabs.open_saved_strip() else return
   bench.clear()
-  @held = strip
-  @shelf_before = @earlier_cloths
-  saves.set_mark(strip.id)
   @apprentice.study(strip.model, strip.is_guided())
   follow_strip()
 }
 
-pub fn cross() { change_strip(it => it.cross()) }
+pub fn cross() { make_move(it => it.cross()) }
 
 pub fn set_loom(changed: Loom) {
   seen = copy @loom
   @apprentice.set_loom(changed)
-  if @stage is :weaving(_) { change_strip(it => it.set_loom(changed, seen)) }
+  if @stage is :weaving(_) { make_move(it => it.set_loom(changed, seen)) }
 }
 
 pub fn finish() { @is_finishing = @stage is :weaving(_) }
@@ -114,7 +95,7 @@ pub fn keep_weaving() { @is_finishing = false }
 pub fn sew(noticed: Bool) {
   attempt = @apprentice.hand_in(noticed) else return
   @is_finishing = false
-  strip = check_strip() else return
+  strip = reconcile_or_leave() else return
 
   // The cloth is saved first, so that a tab which finds the strip gone can see where it went.
   is_sewn = saves.change_chest(it => it.sew(attempt, strip.cloth))
@@ -149,39 +130,33 @@ pub fn start_cloth(seen: Cloth, kind: Kind? = none) {
   }
 }
 
-// A move is made on the kept strip, and then every tab that has that strip follows it.
-fn change_strip(change: pure fn(edit Unfinished)) {
-  var strip = check_strip() else return
+// A move is made on the shared strip, and then every tab that has it open follows it.
+fn make_move(change: pure fn(edit Unfinished)) {
+  var strip = reconcile_or_leave() else return
   change(edit strip)
-  @held = strip
-  saves.change_copy(it => it = copy strip)
+  tabs.share_move(strip)
   follow_strip()
 }
 
+// Takes the player to where the shared strip has got to. It also runs when another tab saves.
 pub fn follow_strip() {
   if not @is_carrying { return }
 
-  strip = check_strip() else return
+  strip = reconcile_or_leave() else return
   seen = copy @loom
   catch_up(edit @apprentice, strip.progress)
   if @loom != seen { bench.clear() }
 }
 
-// Another tab may have gone on with this strip, dropped a damaged copy of it, handed it in, or
-// changed its cloth. If the strip is over, this tells the player and gives none.
-fn check_strip() -> Unfinished? {
-  mine = try copy @held
-  saves.read_again()
-  @held = carry_on(mine, saves.found_copy, saves.mark, @cloth)
-  if @held is some(strip) {
-    if saves.found_copy != :kept(strip) { saves.change_copy(it => it = copy strip) }
-  } else {
-    saves.end_strip(only_id: mine.id)
-    is_handed_in = was_handed_in(mine, @shelf_before, saves.chest)
-    leave_strip(if is_handed_in { :handed_in } else { :set_aside })
+// Gives the strip to go on with. If it has ended elsewhere, the player is sent away and told why.
+fn reconcile_or_leave() -> Unfinished? {
+  match try tabs.reconcile() {
+    :goes_on(strip) => return strip
+    :handed_in => leave_strip(:handed_in)
+    :set_aside => leave_strip(:set_aside)
   }
 
-  @held
+  none
 }
 
 fn leave_strip(why: Notice) {
@@ -197,7 +172,7 @@ task time_the_study {
     // This is read before the wait, so that two tabs don't both count the same second.
     seconds = @seconds_studied + 1
     await sleep(1s)
-    if Window.is_visible() { change_strip(it => it.study_until(seconds)) }
+    if Window.is_visible() { make_move(it => it.study_until(seconds)) }
   }
 }
 
@@ -205,5 +180,5 @@ task walk_across {
   run while @stage is :crossing(_)
 
   await sleep(crossing_time)
-  change_strip(it => it.sit_down())
+  make_move(it => it.sit_down())
 }

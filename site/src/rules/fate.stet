@@ -5,8 +5,8 @@ import ./cloth { Attempt, Cloth, Pace }
 import ./plan { Kind }
 import ./unfinished { Progress, Unfinished }
 
-// Which strip has been taken up, and not yet handed in or set aside. It's saved apart from the
-// strip, so that a copy that was damaged can be told from one that has ended.
+// Marks the strip that has been opened, and not yet handed in or set aside. It's saved apart from
+// the strip, so that a copy that was damaged can be told from one that has ended.
 pub data UnderWay { id: Int? = none }
 
 pub UnderWay is Json
@@ -31,44 +31,44 @@ table is_behind(one: Progress, other: Progress) -> Bool {
   _                  | _                => false
 }
 
-// Gives the strip to go on with, if the one that the tab has `held` isn't over.
-pub fn carry_on(held: Unfinished, found: Found, under_way: UnderWay, cloth: Cloth) -> Unfinished? {
+// Gives the strip to go on with, if the one that the tab has `open` isn't over.
+pub fn carry_on(open: Unfinished, found: Found, mark: UnderWay, cloth: Cloth) -> Unfinished? {
   spec is_replaced = found is :kept(other)
     and other.cloth == cloth
-    and other.id != held.id
-    and other.model != held.model
+    and other.id != open.id
+    and other.model != open.model
 
   // No damage loses a strip that's under way, and a strip that has ended is never saved again.
-  claim if cloth != held.cloth or found is :ended or is_replaced {
+  claim if cloth != open.cloth or found is :ended or is_replaced {
     result is none
   } else {
-    if under_way.id == held.id { result is not none }
+    if mark.id == open.id { result is not none }
   }
 
   claim if result is some(strip) {
-    found == :kept(strip) or (strip == held and under_way.id == held.id)
+    found == :kept(strip) or (strip == open and mark.id == open.id)
   }
 
   // It's the same strip for the same cloth, and the player gets no more time and no second look.
   claim if result is some(strip) {
-    strip.id == held.id
-      and strip.model == held.model
+    strip.id == open.id
+      and strip.model == open.model
       and strip.cloth == cloth
       and (if strip.progress is :studying(now) {
-        held.progress is :studying(before) and before <= now
+        open.progress is :studying(before) and before <= now
       })
-      and (if held.progress is :weaving(_) { strip.progress is :weaving(_) })
+      and (if open.progress is :weaving(_) { strip.progress is :weaving(_) })
   }
 
-  if cloth != held.cloth or found is :ended { return none }
+  if cloth != open.cloth or found is :ended { return none }
 
   if found.usable(cloth) is some(strip) {
-    (has_id, has_model) = (strip.id == held.id, strip.model == held.model)
+    (has_id, has_model) = (strip.id == open.id, strip.model == open.model)
     if not has_id and not has_model { return none }
-    if has_id and has_model and not is_behind(strip.progress, held.progress) { return strip }
+    if has_id and has_model and not is_behind(strip.progress, open.progress) { return strip }
   }
 
-  if under_way.id == held.id { held } else { none }
+  if mark.id == open.id { open } else { none }
 }
 
 fn is_sewn_on(strip: Unfinished, cloth: Cloth) -> Bool {
@@ -79,7 +79,7 @@ fn is_sewn_on(strip: Unfinished, cloth: Cloth) -> Bool {
     and attempt.model == strip.model
 }
 
-// `shelf` is as it was when the strip was taken up. A cloth that was already on it may happen to
+// `shelf` is as it was when the strip was opened. A cloth that was already on it may happen to
 // have the same strip.
 pub fn was_handed_in(strip: Unfinished, shelf: [Cloth], chest: Chest) -> Bool {
   is_sewn_on(strip, chest.cloth)
