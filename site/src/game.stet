@@ -1,4 +1,4 @@
-// Where the player is, and the cloth so far.
+// Where the player is, and the moves that they can make from there.
 import ./bench
 import ./notice { Notice }
 import ./rules/apprentice { Apprentice, catch_up }
@@ -10,8 +10,6 @@ import ./rules/plan { Kind }
 import ./rules/unfinished { Unfinished }
 import ./saves
 import ./tabs
-
-const crossing_time = 3s
 
 var apprentice = Apprentice()
 pub var is_finishing = false
@@ -26,15 +24,10 @@ pub live earlier_cloths = saves.chest.finished
 pub live is_chest_unreadable = saves.is_chest_unreadable
 pub live has_save_failed = saves.has_failed
 
-live seconds_studied = match saves.last_copy?.progress {
+pub live seconds_studied = match saves.last_copy?.progress {
   some(:studying(seconds)) => seconds
   else => 0
 }
-
-pub live seconds_left = @cloth.pace.seconds.map(seconds => seconds - @seconds_studied)
-
-// A double click on Uncover mustn't send the player off before they've seen anything.
-pub live can_cross = @seconds_studied >= 1
 
 pub fn pool(shown: Cloth) -> Pool? { pool_with(shown, saves.chest) }
 
@@ -80,7 +73,11 @@ fn show_saved_strip() {
   follow_strip()
 }
 
+pub fn study_until(seconds: Int) { make_move(it => it.study_until(seconds)) }
+
 pub fn cross() { make_move(it => it.cross()) }
+
+pub fn sit_down() { make_move(it => it.sit_down()) }
 
 pub fn set_loom(changed: Loom) {
   seen = copy @loom
@@ -163,22 +160,4 @@ fn leave_strip(why: Notice) {
   move_on()
   @is_finishing = false
   notice.give(why)
-}
-
-task time_the_study {
-  run while @stage is :studying(_, _)
-
-  while @seconds_left is not none or not @can_cross {
-    // This is read before the wait, so that two tabs don't both count the same second.
-    seconds = @seconds_studied + 1
-    await sleep(1s)
-    if Window.is_visible() { make_move(it => it.study_until(seconds)) }
-  }
-}
-
-task walk_across {
-  run while @stage is :crossing(_)
-
-  await sleep(crossing_time)
-  make_move(it => it.sit_down())
 }

@@ -4,6 +4,7 @@ import ../rules/cloth { Pace }
 import ../rules/dye { Strip }
 import ../rules/guide { Guide, guide_to }
 import ../rules/plan { Assignment, Kind, difficulty }
+import ../timers
 import ./block { Swatch }
 import ./frame { CoveredModel, Model }
 import ./guided { GuidedStrip }
@@ -135,8 +136,8 @@ pub view Study(model: Strip, guide: Guide?) {
       </hgroup>
       <button
         class="primary"
-        disabled={not game.can_cross}
-        autofocus={game.can_cross}
+        disabled={not timers.can_cross}
+        autofocus={timers.can_cross}
         on.click={game.cross()}
       >
         "Cross the courtyard"
@@ -147,7 +148,7 @@ pub view Study(model: Strip, guide: Guide?) {
     } else {
       <Model blocks={model}/>
     }
-    if (game.seconds_left, game.cloth.pace.seconds) is (some(left), some(total)) {
+    if (timers.seconds_left, game.cloth.pace.seconds) is (some(left), some(total)) {
       <Countdown left={left} total={total}/>
     }
   </section>
