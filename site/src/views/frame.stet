@@ -11,11 +11,16 @@ pub view Frame(places: Int, children: view(), below: view() = view() {}, ...div)
   </div>
 }
 
+// The weaver's strip has this id, whether or not it's drawn with a guide.
+pub const model_id = "model"
+
+pub fn scroll_to_model() { Window.scroll_into_view(model_id) }
+
 // With `spare` places after it, a model lines up with a loom that's drawn below.
 pub view Model(blocks: [Dye], spare: Int = 0) {
   <Frame
     places={blocks.size + spare}
-    id="model"
+    id={model_id}
     role="img"
     aria-label="The weaver's strip: {spell(blocks)}"
   >

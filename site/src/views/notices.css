@@ -32,20 +32,20 @@
   color: var(--wrong);
 }
 
-.slot {
+.hint-or-notice {
   display: inline-grid;
 }
 
-.slot > *, .slot::after {
+.hint-or-notice > *, .hint-or-notice::after {
   grid-area: 1 / 1;
 }
 
 /* This keeps room for the notice, so that nothing moves as it comes or goes. */
-.slot::after {
+.hint-or-notice::after {
   content: attr(data-room);
 }
 
-.slot::after, .replaced {
+.hint-or-notice::after, .replaced {
   visibility: hidden;
 }
 

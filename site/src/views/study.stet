@@ -6,9 +6,9 @@ import ../rules/guide { Guide, guide_to }
 import ../rules/plan { Assignment, Kind, difficulty }
 import ../timers
 import ./block { Swatch }
-import ./frame { CoveredModel, Model }
+import ./frame { CoveredModel, Model, model_id, scroll_to_model }
 import ./guided { GuidedStrip }
-import ./notices { PickedUpOr }
+import ./notices { HintOrNotice }
 
 pub view Ready(assignment: Assignment) {
   live sewn = game.cloth.strips.size
@@ -120,7 +120,7 @@ view PaceChoice() {
 }
 
 pub view Study(model: Strip, guide: Guide?) {
-  task bring_into_sight { Window.scroll_into_view("model") }
+  task bring_into_sight { scroll_to_model() }
 
   <section class="panel">
     <header>
@@ -128,9 +128,9 @@ pub view Study(model: Strip, guide: Guide?) {
         <h2>"Study the strip"</h2>
         <p>
           if guide is none {
-            <PickedUpOr hint="Does anything repeat, reverse or change color?"/>
+            <HintOrNotice hint="Does anything repeat, reverse or change color?"/>
           } else {
-            <PickedUpOr hint="The marks under it show how it's made."/>
+            <HintOrNotice hint="The marks under it show how it's made."/>
           }
         </p>
       </hgroup>
@@ -144,7 +144,7 @@ pub view Study(model: Strip, guide: Guide?) {
       </button>
     </header>
     if guide is some(hints) {
-      <GuidedStrip id="model" name="The weaver's strip" blocks={model} guide={hints}/>
+      <GuidedStrip id={model_id} name="The weaver's strip" blocks={model} guide={hints}/>
     } else {
       <Model blocks={model}/>
     }
@@ -168,7 +168,7 @@ pub view Crossing(length: Int) {
     <header>
       <hgroup>
         <h2 tabindex="-1" autofocus>"Crossing the courtyard…"</h2>
-        <p><PickedUpOr hint="The strip stays behind."/></p>
+        <p><HintOrNotice hint="The strip stays behind."/></p>
       </hgroup>
     </header>
     <CoveredModel length={length} words="Hold it in mind"/>

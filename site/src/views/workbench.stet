@@ -9,7 +9,7 @@ import ../rules/loom { spare_room }
 import ../rules/step { Step }
 import ./block { Block, Gap, Swatch }
 import ./frame { Frame }
-import ./notices { PickedUpOr }
+import ./notices { HintOrNotice }
 import ./recolor { RecolorDialog }
 
 pub view Workbench() {
@@ -66,13 +66,13 @@ view GroupSize() {
     </button>
     <p id="group" class="muted" role="status">
       if size == 0 {
-        <PickedUpOr hint="Lay a block to begin."/>
+        <HintOrNotice hint="Lay a block to begin."/>
       } else {
         <strong>"Group of {size}. "</strong>
         if bench.copyable is none {
-          <PickedUpOr hint="There's no room to copy it."/>
+          <HintOrNotice hint="There's no room to copy it."/>
         } else {
-          <PickedUpOr hint="Pick a block to start it there."/>
+          <HintOrNotice hint="Pick a block to start it there."/>
         }
       }
     </p>
