@@ -2,10 +2,9 @@
 import ./chest { Chest }
 import ./cloth { Attempt, Cloth }
 import ./dye { is_same_pattern }
-import ./findings { least_telling_percent }
 import ./recipe { shortest_recipe }
 import ./score { score }
-import ./tally { Tally, is_tally_of, tally }
+import ./tally { Tally, is_tally_of, is_too_little, tally }
 
 pub data Pair { guided: Attempt, plain: Attempt }
 
@@ -83,13 +82,6 @@ pub fn pool_with(cloth: Cloth, chest: Chest) -> Pool? {
   Pool { cloths: cloths.size, contrast: Contrast(cloths.flat_map(pairs_of)) }
 }
 
-// The player isn't asked about a guided strip, so it has neither answer.
-pub fn tally_by_notice(cloth: Cloth, noticed: Bool) -> Tally {
-  claim is_tally_of(result, cloth.strips.filter(it => not it.is_guided and it.noticed == noticed))
-
-  tally(cloth.strips.filter(it => not it.is_guided and it.noticed == noticed))
-}
-
 // What the guide was worth. A difference is in blocks.
 pub type Worth = more_guided(Int) | more_plain(Int) | too_little | too_easy | unclear
 
@@ -110,8 +102,9 @@ pub fn Contrast.worth(self) -> Worth {
   if lead >= least_clear_lead { return :more_guided(lead) }
   if -lead >= least_clear_lead { return :more_plain(-lead) }
 
+  if is_too_little([@guided, @plain]) { return :too_little }
+
   percents = [@guided, @plain].filter_map(Tally.percent)
-  if percents.all(percent => percent < least_telling_percent) { return :too_little }
   if percents.all(percent => percent >= least_easy_percent) { return :too_easy }
 
   :unclear

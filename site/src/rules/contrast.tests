@@ -33,10 +33,3 @@ test "a pair goes to the strip that carried more blocks, whichever came first" {
   expect (found.guided.blocks_carried, found.guided.ideas_carried) == (55, 26)
   expect (found.plain.blocks_carried, found.plain.ideas_carried) == (54, 26)
 }
-
-test "guided strips count toward neither answer about noticing" {
-  var attempts = exact_pairs()
-  for place in [0, 1] { attempts[place].noticed = true }
-  expect tally_by_notice(cloth_of(:paired, attempts), true).blocks == 12
-  expect tally_by_notice(cloth_of(:paired, attempts), false).blocks == 44
-}

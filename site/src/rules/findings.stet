@@ -3,17 +3,12 @@ import ./cloth { Attempt, Cloth }
 import ./plan { lengths, step_counts }
 import ./recipe { shortest_recipe }
 import ./score { score }
-import ./tally { Tally, is_tally_of, tally }
+import ./tally { Tally, is_tally_of, is_too_little, tally, tally_by_notice }
 
 part proofs/findings
 
 // Each length is tallied over every number of steps, and each number of steps over every length.
-pub data Findings {
-  by_length: List<Tally>,
-  by_steps: List<Tally>,
-  noticed: Tally,
-  unnoticed: Tally,
-}
+pub data Findings { by_length: List<Tally>, by_steps: List<Tally> }
 
 pub fn Findings.new(cloth: Cloth) -> Findings {
   claim result.by_length.size == lengths.size and result.by_steps.size == step_counts.size
@@ -28,16 +23,11 @@ pub fn Findings.new(cloth: Cloth) -> Findings {
     )
   }
 
-  claim is_tally_of(result.noticed, cloth.strips.filter(it => it.noticed))
-  claim is_tally_of(result.unnoticed, cloth.strips.filter(it => not it.noticed))
-
   Findings {
     by_length: lengths.map(length => tally_where(cloth, it => it.model.size == length)),
     by_steps: step_counts.map(
       steps => tally_where(cloth, it => shortest_recipe(it.model).size == steps)
     ),
-    noticed: tally_where(cloth, it => it.noticed),
-    unnoticed: tally_where(cloth, it => not it.noticed),
   }
 }
 
@@ -50,9 +40,6 @@ pub type Burden = nothing_dropped | too_little | neither | steps | length | both
 
 // A smaller fall, in percentage points, can come from a single block.
 const least_fall = 5
-
-// A lower bar isn't far from what random guesses carry.
-pub const least_telling_percent = 55
 
 // How many points a chart's last bar is below its first.
 spec fn drop(bars: [Tally]) -> Int? { (try bars.first()?.percent()) - (try bars.last()?.percent()) }
@@ -73,7 +60,7 @@ pub fn Findings.burden(self) -> Burden {
   }
 
   if @by_steps.all(it => it.blocks_carried == it.blocks) { return :nothing_dropped }
-  if are_low(@by_length) and are_low(@by_steps) { return :too_little }
+  if is_too_little(@by_length + @by_steps) { return :too_little }
 
   (length_cost, steps_cost) = (fall(@by_length), fall(@by_steps))
   (smaller, larger) = (min(length_cost, steps_cost), max(length_cost, steps_cost))
@@ -81,10 +68,6 @@ pub fn Findings.burden(self) -> Burden {
   if smaller >= least_fall and larger < 2 * smaller { return :both }
 
   if steps_cost > length_cost { :steps } else { :length }
-}
-
-fn are_low(tallies: [Tally]) -> Bool {
-  tallies.filter_map(Tally.percent).all(percent => percent < least_telling_percent)
 }
 
 // How many percentage points were lost from the first tally to the last.

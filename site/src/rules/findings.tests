@@ -34,12 +34,7 @@ fn chart(percents: [Int]) -> List<Tally> {
 }
 
 fn burden_of(by_length: [Int], by_steps: [Int]) -> Burden {
-  Findings {
-    by_length: chart(by_length),
-    by_steps: chart(by_steps),
-    noticed: tally([]),
-    unnoticed: tally([]),
-  }.burden()
+  Findings { by_length: chart(by_length), by_steps: chart(by_steps) }.burden()
 }
 
 test burden_of {

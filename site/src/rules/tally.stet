@@ -1,5 +1,5 @@
 // Adds up the scores of several strips.
-import ./cloth { Attempt }
+import ./cloth { Attempt, Cloth }
 import ./recipe { shortest_recipe }
 import ./score { score }
 
@@ -36,6 +36,19 @@ pub fn tally(attempts: [Attempt]) -> Tally {
   total
 }
 
+// The player isn't asked about a guided strip, so it has neither answer.
+pub fn tally_by_notice(cloth: Cloth, noticed: Bool) -> Tally {
+  claim is_tally_of(
+    result,
+    cloth.strips.filter(it => not it.is_guided).filter(it => it.noticed == noticed),
+  )
+  claim if cloth.kind == :nine {
+    is_tally_of(result, cloth.strips.filter(it => it.noticed == noticed))
+  }
+
+  tally(cloth.strips.filter(it => not it.is_guided).filter(it => it.noticed == noticed))
+}
+
 // The share of blocks carried, as a bar shows it. It's none if there were no strips.
 pub fn Tally.percent(self) -> Int? {
   claim (result is none) == (@blocks == 0)
@@ -64,4 +77,12 @@ pub fn Tally.percent(self) -> Int? {
   if nearest == 0 and @blocks_carried > 0 { return 1 }
 
   nearest
+}
+
+// A lower bar isn't far from what random guesses carry.
+const least_telling_percent = 55
+
+// Whether too little came across, in all of these bars, to tell anything by them.
+pub fn is_too_little(bars: [Tally]) -> Bool {
+  bars.filter_map(Tally.percent).all(percent => percent < least_telling_percent)
 }

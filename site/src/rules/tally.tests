@@ -3,6 +3,7 @@ import ./dye { Dye }
 import ./invent { invent }
 import ./letters { strip }
 import ./plan { plan_of_nine }
+import ./sample { cloth_of, exact_pairs }
 
 fn percent_of(model: Str, answer: Str) -> Int? {
   tally([Attempt { model: strip(model), answer: strip(answer), noticed: true }]).percent()
@@ -34,4 +35,11 @@ test "random guesses carry about 40% of the blocks, as the page says" {
 
   percent = tally(attempts).percent() else panic("there were strips")
   expect 35 <= percent < 45
+}
+
+test "guided strips count toward neither answer about noticing" {
+  var attempts = exact_pairs()
+  for place in [0, 1] { attempts[place].noticed = true }
+  expect tally_by_notice(cloth_of(:paired, attempts), true).blocks == 12
+  expect tally_by_notice(cloth_of(:paired, attempts), false).blocks == 44
 }

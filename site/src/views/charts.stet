@@ -2,11 +2,11 @@
 // whether a structure was noticed.
 import ../game
 import ../rules/cloth { Cloth, Pace }
-import ../rules/contrast { Contrast, Pool, Worth, pairs_of, tally_by_notice }
-import ../rules/findings { Burden, Findings }
+import ../rules/contrast { Contrast, Pool, pairs_of }
+import ../rules/findings { Findings }
 import ../rules/plan { lengths, step_counts }
-import ../rules/tally { Tally }
-import ./words { describe_tally }
+import ../rules/tally { Tally, tally_by_notice }
+import ./words { describe_burden, describe_tally, describe_worth }
 
 // The cloth is a finished one.
 pub view Charts(cloth: Cloth) {
@@ -16,24 +16,12 @@ pub view Charts(cloth: Cloth) {
   }
 }
 
-table headline(burden: Burden) -> Str {
-  :nothing_dropped => "You didn't drop a single block"
-  :too_little      => "Too little came across to tell what weighed on you"
-  :neither         => "Neither length nor steps weighed you down"
-  :steps           => "Steps weighed on you more than length did"
-  :length          => "Length weighed on you more than steps did"
-  :both            => "Both length and steps weighed on you"
-}
-
 view ChartsOfNine(cloth: Cloth) {
   live findings = Findings(cloth)
 
   <hgroup>
-    <h3 id="finding">{headline(@findings.burden())}</h3>
-    <p>
-      "Each bar is the share of blocks that you carried. Random guesses carry about 40% of the blocks. "
-      "Nine strips give a hint, and not a measurement."
-    </p>
+    <h3 id="finding">{describe_burden(@findings.burden())}</h3>
+    <HowToRead evidence="Nine strips"/>
   </hgroup>
   <div class="charts">
     <Chart id="by-length" title="Longer, with the same steps">
@@ -46,22 +34,8 @@ view ChartsOfNine(cloth: Cloth) {
         <Bar label="{steps} steps" tally={@findings.by_steps[i]}/>
       }
     </Chart>
-    <NoticeChart
-      title="Did you notice a structure?"
-      yes={@findings.noticed}
-      no={@findings.unnoticed}
-    />
+    <NoticeChart title="Did you notice a structure?" cloth={cloth}/>
   </div>
-}
-
-fn describe_worth(worth: Worth) -> Text {
-  match worth {
-    :more_guided(blocks) => "You carried {blocks} more blocks with a guide"
-    :more_plain(blocks) => "You carried {blocks} more blocks without a guide"
-    :too_little => "Too little came across to tell"
-    :too_easy => "These strips were too easy to tell"
-    :unclear => "No clear difference this time"
-  }
 }
 
 view ChartsOfPairs(cloth: Cloth) {
@@ -72,20 +46,20 @@ view ChartsOfPairs(cloth: Cloth) {
     if @contrast.worth() == :too_easy and cloth.pace.quicker() is some(pace) {
       <p id="advice">"Try a paired cloth with less time: {pace.label} for each strip."</p>
     }
-    <p>
-      "Each bar is the share of blocks that you carried. Random guesses carry about 40% of the blocks. "
-      "Four pairs give a hint, and not a measurement."
-    </p>
+    <HowToRead evidence="Four pairs"/>
   </hgroup>
   <div id="this-cloth" class="charts">
     <Sides contrast={@contrast}/>
-    <NoticeChart
-      title="On plain strips, did you notice a structure?"
-      yes={tally_by_notice(cloth, true)}
-      no={tally_by_notice(cloth, false)}
-    />
+    <NoticeChart title="On plain strips, did you notice a structure?" cloth={cloth}/>
   </div>
   if game.pool(cloth) is some(pool) { <PooledCharts pool={pool} pace={cloth.pace}/> }
+}
+
+view HowToRead(evidence: Str) {
+  <p>
+    "Each bar is the share of blocks that you carried. Random guesses carry about 40% of the blocks. "
+    "{evidence} give a hint, and not a measurement."
+  </p>
 }
 
 view PooledCharts(pool: Pool, pace: Pace) {
@@ -117,7 +91,9 @@ view PairCount(label: Str, count: Int) {
   <dd class="count">{count.with_noun("pair", "pairs")}</dd>
 }
 
-view NoticeChart(title: Str, yes: Tally, no: Tally) {
+view NoticeChart(title: Str, cloth: Cloth) {
+  (yes, no) = (tally_by_notice(cloth, true), tally_by_notice(cloth, false))
+
   <Chart id="by-notice" title={title}>
     <Bar label="Yes, {yes.strips.with_noun("strip", "strips")}" tally={yes}/>
     <Bar label="No, {no.strips.with_noun("strip", "strips")}" tally={no}/>

@@ -2,7 +2,8 @@
 import widgets/dialog
 import ../game
 import ./charts { Charts }
-import ./sewn { SewnCloth, describe_totals }
+import ./sewn { SewnCloth }
+import ./words { describe_totals }
 
 pub view ClothSoFar() {
   action start_over() {

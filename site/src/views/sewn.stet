@@ -1,12 +1,8 @@
 // The assembled cloth, with the blocks carried on one side of each strip, and the ideas on the
 // other.
 import ../rules/cloth { Attempt, Cloth }
-import ../rules/tally { tally }
 import ./band { Band, band_length }
 import ./block { block_height }
-import ./words { describe_tally }
-
-pub fn describe_totals(cloth: Cloth) -> Text { describe_tally(tally(cloth.strips)) }
 
 pub view SewnCloth(cloth: Cloth) {
   <figure class.paired={cloth.kind == :paired}>

@@ -5,7 +5,8 @@ import ../rules/cloth { Cloth }
 import ./band { Bands, band_length }
 import ./block { block_height }
 import ./charts { Charts }
-import ./sewn { SewnCloth, describe_totals }
+import ./sewn { SewnCloth }
+import ./words { describe_totals }
 
 pub view Shelf(cloths: [Cloth]) {
   <section class="panel framed">

@@ -1,9 +1,13 @@
-// The page's words for a pattern say only how it's made, and never give it a name or a meaning.
+// Puts patterns, scores and results into words. The words for a pattern say only how it's made, and
+// never give it a name or a meaning.
+import ../rules/cloth { Cloth }
+import ../rules/contrast { Worth }
 import ../rules/dye { Dye }
+import ../rules/findings { Burden }
 import ../rules/guide { Hint }
 import ../rules/score { Score, StandIn }
 import ../rules/step { Step }
-import ../rules/tally { Tally }
+import ../rules/tally { Tally, tally }
 
 pub fn describe_dyes(group: [Dye], one: Dye, other: Dye) -> Text {
   if not group.has(other) { return "{other.name} in place of {one.name}" }
@@ -59,4 +63,23 @@ pub fn describe_errors(score: Score) -> Text {
 
 pub fn describe_tally(total: Tally) -> Text {
   "{total.blocks_carried} of {total.blocks} blocks and {total.ideas_carried} of {total.ideas} ideas"
+}
+
+pub fn describe_totals(cloth: Cloth) -> Text { describe_tally(tally(cloth.strips)) }
+
+pub table describe_burden(burden: Burden) -> Text {
+  :nothing_dropped => "You didn't drop a single block"
+  :too_little      => "Too little came across to tell what weighed on you"
+  :neither         => "Neither length nor steps weighed you down"
+  :steps           => "Steps weighed on you more than length did"
+  :length          => "Length weighed on you more than steps did"
+  :both            => "Both length and steps weighed on you"
+}
+
+pub table describe_worth(worth: Worth) -> Text {
+  :more_guided(blocks) => "You carried {blocks} more blocks with a guide"
+  :more_plain(blocks)  => "You carried {blocks} more blocks without a guide"
+  :too_little          => "Too little came across to tell"
+  :too_easy            => "These strips were too easy to tell"
+  :unclear             => "No clear difference this time"
 }

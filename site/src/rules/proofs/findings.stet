@@ -19,10 +19,17 @@ pub proof fn each_chart_adds_up_to_the_cloth(cloth: Cloth) {
     bars_add_up(found.by_steps, cloth.strips, step_counts, it => shortest_recipe(it.model).size)
     filter_all(cloth.strips, it => step_counts.has(shortest_recipe(it.model).size))
   }
+}
 
-  claim add_up_to([found.noticed, found.unnoticed], cloth.strips) by {
-    both_answers_add_up(found.noticed, found.unnoticed, cloth.strips)
-  }
+// The chart of noticing has the plain strips, which in a cloth of nine is all of them.
+pub proof fn the_chart_of_noticing_adds_up(cloth: Cloth, yes: Tally, no: Tally) {
+  require yes == tally_by_notice(cloth, true) and no == tally_by_notice(cloth, false)
+
+  spec plain = cloth.strips.filter(it => not it.is_guided)
+  claim add_up_to([yes, no], plain)
+  claim if cloth.kind == :nine { add_up_to([yes, no], cloth.strips) }
+
+  both_answers_add_up(yes, no, plain)
 }
 
 pub proof fn nothing_dropped_means_every_block_carried(cloth: Cloth) {
