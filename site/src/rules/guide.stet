@@ -1,40 +1,25 @@
 // A guide shows how a strip is made, while it's studied.
 import ./dye { Dye, Strip }
+import ./placed { PlacedStep, steps_in_place }
 import ./recipe { shortest_recipe, weaves }
 import ./score { score, steps_add_up }
 import ./step { Step }
 
-// A step that copies a group. The group ends at `start`, which is where the copy begins.
-pub data Hint { step: Step, start: Int }
-
-pub type Guide = List<Hint>
-
-pub fn Hint.group_start(self) -> Int { @start - @step.group_size() }
-
-pub fn Hint.end(self) -> Int { @start + @step.size() }
+// Each hint is a step that copies a group.
+pub type Guide = List<PlacedStep>
 
 pub fn guide_to(model: Strip) -> Guide {
   steps_in_place(shortest_recipe(model)).filter(hint => hint.step is not :block(_))
 }
 
-fn steps_in_place(recipe: [Step]) -> List<Hint> {
-  claim result.size == recipe.size
-  claim every i, hint in result {
-    hint.step == recipe[i] and hint.start == recipe[..i].sum(Step.size)
-  }
-
-  List.filled_by(recipe.size, i => Hint { step: recipe[i], start: recipe[..i].sum(Step.size) })
-}
-
 // Whatever is woven, the guide had just the copies among the ideas that it's scored by, in order.
 pub proof fn a_guide_shows_the_scored_ideas(model: Strip, answer: Strip) {
-  claim guide_to(model)
-    == score(model, answer).ideas
-      .map(idea => Hint { step: idea.step, start: idea.start })
-      .filter(hint => hint.step is not :block(_))
+  claim guide_to(model) == score(model, answer).ideas
+    .map(idea => idea.placed)
+    .filter(hint => hint.step is not :block(_))
 
   prove steps_in_place(shortest_recipe(model))
-    == score(model, answer).ideas.map(idea => Hint { step: idea.step, start: idea.start })
+    == score(model, answer).ideas.map(idea => idea.placed)
 }
 
 // A guide never misleads: following a hint gives the very blocks that it marks.

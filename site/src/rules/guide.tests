@@ -5,10 +5,12 @@ import ./plan { plan_of_pairs }
 expect guide_to(strip("YGRBKWGY")).is_empty()
 
 test "a guide has each copy and where it begins, and no single blocks" {
-  expect guide_to(strip("YGRB YKRB BRKY BRGY"))
-    == [Hint { step: :recolor(4, :green, :black), start: 4 }, Hint { step: :reverse(8), start: 8 }]
+  expect guide_to(strip("YGRB YKRB BRKY BRGY")) == [
+    PlacedStep { step: :recolor(4, :green, :black), start: 4 },
+    PlacedStep { step: :reverse(8), start: 8 },
+  ]
   expect guide_to(strip("YG YG YG R W WRG"))
-    == [Hint { step: :repeat(2, 2), start: 2 }, Hint { step: :reverse(3), start: 8 }]
+    == [PlacedStep { step: :repeat(2, 2), start: 2 }, PlacedStep { step: :reverse(3), start: 8 }]
 }
 
 test "a strip can be woven from its guide and the blocks that it doesn't mark" (seed: u32) {

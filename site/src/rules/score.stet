@@ -4,6 +4,7 @@ import ./compare {
   only_an_exact_copy_has_no_errors,
 }
 import ./dye { Dye, Strip }
+import ./placed { PlacedStep, steps_in_place }
 import ./recipe { shortest_recipe, weaves }
 import ./step { Step }
 
@@ -12,9 +13,9 @@ part proofs/score
 // A color that the answer has only in place of one other color of the weaver's.
 pub data StandIn { woven: Dye, wanted: Dye }
 
-// An idea is a step of the model's shortest recipe. Its blocks begin at `start`. It's carried if
-// there's no error among them, or none but its `stand_ins`.
-pub data Idea { step: Step, start: Int, is_carried: Bool, stand_ins: List<StandIn> }
+// An idea is a step of the model's shortest recipe. It's carried if there's no error among its
+// blocks, or none but its `stand_ins`.
+pub data Idea { placed: PlacedStep, is_carried: Bool, stand_ins: List<StandIn> }
 
 pub data Score { marks: List<Mark>, ideas: List<Idea> }
 
@@ -32,10 +33,16 @@ pub spec fn falls_on(marks: [Mark], column: Int, model_size: Int) -> Int {
   min(marks[..column].filter_map(Mark.wanted).size, model_size - 1)
 }
 
+// Claims use this, so that they don't share a slip with `PlacedStep.end`.
+pub spec fn end_of(placed: PlacedStep) -> Int { placed.start + placed.step.size() }
+
+pub spec fn is_within(place: Int, idea: Idea) -> Bool {
+  idea.placed.start <= place < end_of(idea.placed)
+}
+
 pub spec fn has_error(idea: Idea, marks: [Mark], model_size: Int) -> Bool {
   any column, mark in marks {
-    mark is not :kept(_)
-      and idea.start <= falls_on(marks, column, model_size) < idea.start + idea.step.size()
+    mark is not :kept(_) and is_within(falls_on(marks, column, model_size), idea)
   }
 }
 
@@ -50,18 +57,18 @@ pub spec fn stands_in(woven: Dye, wanted: Dye, marks: [Mark]) -> Bool {
 pub spec fn is_excused(column: Int, idea: Idea, marks: [Mark], model_size: Int) -> Bool {
   require 0 <= column < marks.size
 
-  idea.step is not :block(_)
+  idea.placed.step is not :block(_)
     and marks[column] is :changed(wanted, woven)
     and stands_in(woven, wanted, marks)
     and any earlier, mark in marks {
-      mark.woven() == some(woven) and falls_on(marks, earlier, model_size) < idea.start
+      mark.woven() == some(woven) and falls_on(marks, earlier, model_size) < idea.placed.start
     }
 }
 
 pub spec fn is_lost(idea: Idea, marks: [Mark], model_size: Int) -> Bool {
   any column, mark in marks {
     mark is not :kept(_)
-      and idea.start <= falls_on(marks, column, model_size) < idea.start + idea.step.size()
+      and is_within(falls_on(marks, column, model_size), idea)
       and not is_excused(column, idea, marks, model_size)
   }
 }
@@ -71,19 +78,23 @@ pub spec fn names_its_stand_ins(idea: Idea, marks: [Mark], model_size: Int) -> B
     idea.stand_ins.has(named)
       == (idea.is_carried and any column, mark in marks {
         mark == :changed(named.wanted, named.woven)
-          and idea.start <= falls_on(marks, column, model_size) < idea.start + idea.step.size()
+          and is_within(falls_on(marks, column, model_size), idea)
       })
   }
 }
 
 pub fn score(model: Strip, answer: Strip) -> Score {
-  claim result.marks == compare(model, answer, starts_of(shortest_recipe(model)))
+  spec starts = steps_in_place(shortest_recipe(model)).map(placed => placed.start)
+  claim result.marks == compare(model, answer, starts)
   claim result.errors() == distance(model, answer)
-  claim result.ideas.map(idea => idea.step) == shortest_recipe(model)
+  claim result.ideas.map(idea => idea.placed.step) == shortest_recipe(model)
 
   // Each idea begins where the one before it ends, and is carried just if all its errors are
   // excused.
-  claim every i, idea in result.ideas { idea.start == shortest_recipe(model)[..i].sum(Step.size) }
+  claim every i, idea in result.ideas {
+    idea.placed.start == shortest_recipe(model)[..i].sum(Step.size)
+  }
+
   claim every idea in result.ideas {
     idea.is_carried == not is_lost(idea, result.marks, model.size)
   }
@@ -107,8 +118,8 @@ pub fn score(model: Strip, answer: Strip) -> Score {
     }
   } by {
     recipe = shortest_recipe(model)
-    compare_counts_the_ideas(result.marks, result.ideas, recipe, starts_of(recipe), model)
-    compare_counts_the_ideas(other, result.ideas, recipe, starts_of(recipe), model)
+    compare_counts_the_ideas(result.marks, result.ideas, recipe, starts, model)
+    compare_counts_the_ideas(other, result.ideas, recipe, starts, model)
   }
 
   // The two figures that the player sees count just those blocks and ideas.
@@ -122,11 +133,11 @@ pub fn score(model: Strip, answer: Strip) -> Score {
   // Nobody is credited with more blocks than they saw, or than they wove.
   claim result.blocks_carried() <= min(model.size, answer.size)
 
-  recipe = shortest_recipe(model)
-  marks = compare(model, answer, starts_of(recipe))
+  steps = steps_in_place(shortest_recipe(model))
+  marks = compare(model, answer, steps.map(placed => placed.start))
   proof kept_blocks_are_in_both(marks)
   slips = find_slips(marks, model.size)
-  ideas = judge_ideas(recipe, slips)
+  ideas = judge_ideas(steps, slips)
   prove every idea in ideas {
     idea.is_carried == not is_lost(idea, marks, model.size)
       and names_its_stand_ins(idea, marks, model.size)
@@ -135,11 +146,6 @@ pub fn score(model: Strip, answer: Strip) -> Score {
   }
 
   Score { marks, ideas }
-}
-
-// The place of each step's first block.
-fn starts_of(recipe: [Step]) -> List<Int> {
-  List.filled_by(recipe.size, i => recipe[..i].sum(Step.size))
 }
 
 // An error, and the block of the model that it falls on.
@@ -170,39 +176,40 @@ fn as_stand_in(mark: Mark, marks: [Mark]) -> StandIn? {
   StandIn { woven, wanted }
 }
 
-fn judge_ideas(recipe: [Step], slips: [Slip]) -> List<Idea> {
-  claim result.map(idea => idea.step) == recipe
+fn judge_ideas(steps: [PlacedStep], slips: [Slip]) -> List<Idea> {
+  proved require every i in 1..steps.size { steps[i].start == end_of(steps[i - 1]) }
+  claim result.map(idea => idea.placed) == steps
   claim result.count(idea => idea.is_carried) >= result.size - slips.size
-  claim every i, idea in result { idea.start == recipe[..i].sum(Step.size) }
   claim every idea in result { is_judged_by(idea, slips) }
 
-  var ideas = List<Idea>(), start = 0
-  for step in recipe {
-    invariant ideas.count(idea => idea.is_carried)
-      >= ideas.size - slips.count(it => it.place < start)
+  var ideas = List<Idea>()
+  for placed in steps {
+    invariant if ideas.last() is some(last) {
+      ideas.count(idea => idea.is_carried)
+        >= ideas.size - slips.count(it => it.place < end_of(last.placed))
+    }
 
-    ideas.push(judge_idea(step, start, slips))
-    start += step.size()
+    ideas.push(judge_idea(placed, slips))
   }
 
   ideas
 }
 
-fn judge_idea(step: Step, start: Int, slips: [Slip]) -> Idea {
-  claim result.step == step and result.start == start and is_judged_by(result, slips)
+fn judge_idea(placed: PlacedStep, slips: [Slip]) -> Idea {
+  claim result.placed == placed and is_judged_by(result, slips)
 
   var stand_ins = List<StandIn>()
   for slip in slips {
-    if not (start <= slip.place < start + step.size()) { continue }
+    if not (placed.start <= slip.place < placed.end()) { continue }
 
     // A copy only passes on a wrong color, which has been paid for where it first appeared.
-    was_met = slips.any(it => it.place < start and it.stand_in == slip.stand_in)
-    if slip.stand_in is some(stand_in) and was_met and step is not :block(_) {
+    was_met = slips.any(it => it.place < placed.start and it.stand_in == slip.stand_in)
+    if slip.stand_in is some(stand_in) and was_met and placed.step is not :block(_) {
       if not stand_ins.has(stand_in) { stand_ins.push(stand_in) }
     } else {
-      return Idea { step, start, is_carried: false, stand_ins: [] }
+      return Idea { placed, is_carried: false, stand_ins: [] }
     }
   }
 
-  Idea { step, start, is_carried: true, stand_ins }
+  Idea { placed, is_carried: true, stand_ins }
 }

@@ -84,8 +84,8 @@ test "a new color for an old one, throughout, loses no copy of a group that has 
   unused = Dye.all.first_where(dye => not seen.has(dye)) else return
   for forgotten in seen {
     for idea in score(seen, seen.map(dye => dye.swapped(forgotten, unused))).ideas {
-      has_it = seen[idea.start..idea.start + idea.step.size()].has(forgotten)
-      is_copy = idea.step.size() > 1 and seen[..idea.start].has(forgotten)
+      has_it = seen[idea.placed.start..idea.placed.start + idea.placed.step.size()].has(forgotten)
+      is_copy = idea.placed.step.size() > 1 and seen[..idea.placed.start].has(forgotten)
       expect idea.is_carried == (not has_it or is_copy)
     }
   }

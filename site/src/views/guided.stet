@@ -1,13 +1,13 @@
 // The marks that show how a strip is made, and the same in words for a screen reader.
 import icons { Icon }
 import ../rules/dye { Dye, spell }
-import ../rules/guide { Hint }
+import ../rules/placed { PlacedStep }
 import ./block { Block }
 import ./frame { Frame }
 import ./words { describe_hint }
 
 // `name` is what a screen reader calls the strip.
-pub view GuidedStrip(name: Str, blocks: [Dye], guide: [Hint], ...div) {
+pub view GuidedStrip(name: Str, blocks: [Dye], guide: [PlacedStep], ...div) {
   <div ...>
     <Frame places={blocks.size} role="img" aria-label="{name}: {spell(blocks)}">
       for i, dye in blocks key i { <Block dye={dye}/> }
@@ -24,7 +24,7 @@ pub view GuidedStrip(name: Str, blocks: [Dye], guide: [Hint], ...div) {
 }
 
 // The loom's bracket under the group, and a striped bar under each copy of it.
-view HintRow(hint: Hint, blocks: [Dye]) {
+view HintRow(hint: PlacedStep, blocks: [Dye]) {
   size = hint.step.group_size()
 
   <div class="hint">
@@ -43,7 +43,7 @@ view HintRow(hint: Hint, blocks: [Dye]) {
 }
 
 // The words and icons are those of the loom's buttons.
-view Label(hint: Hint, blocks: [Dye]) {
+view Label(hint: PlacedStep, blocks: [Dye]) {
   match hint.step {
     :block(_) => {}
     :repeat(_, times) => {

@@ -40,7 +40,9 @@ pub view Review(attempt: Attempt) {
       </p>
     </hgroup>
     <ol class="ideas">
-      for idea in @score.ideas key idea.start { <IdeaRow idea={idea} model={attempt.model}/> }
+      for idea in @score.ideas key idea.placed.start {
+        <IdeaRow idea={idea} model={attempt.model}/>
+      }
     </ol>
   </section>
 }
@@ -83,16 +85,16 @@ view IdeaRow(idea: Idea, model: [Dye]) {
       <Icon name={if idea.is_carried { icons.check } else { icons.x }}/>
     </span>
     <span class="step">
-      {describe_step(idea.step, model[..idea.start])}
+      {describe_step(idea.placed.step, model[..idea.placed.start])}
       if not idea.stand_ins.is_empty() {
         " " <small class="stand-ins muted">"Carried {describe_stand_ins(idea.stand_ins)}"</small>
       }
     </span>
     <span class="so-far">
-      for i, dye in model[..idea.start + idea.step.size()] key i {
+      for i, dye in model[..idea.placed.end()] key i {
         <span
-          class.earlier={i < idea.start}
-          class.source={idea.start - idea.step.group_size() <= i < idea.start}
+          class.earlier={i < idea.placed.start}
+          class.source={idea.placed.group_start() <= i < idea.placed.start}
         >
           <Block dye={dye}/>
         </span>

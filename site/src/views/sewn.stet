@@ -37,7 +37,9 @@ view SewnStrip(attempt: Attempt) {
         "{@score.ideas_carried()}/{@score.ideas.size}"<span class="sr-only">" ideas"</span>
       </span>
       <span class="beads">
-        for idea in @score.ideas key idea.start { <span class.carried={idea.is_carried}></span> }
+        for idea in @score.ideas key idea.placed.start {
+          <span class.carried={idea.is_carried}></span>
+        }
       </span>
     </span>
   </li>

@@ -4,7 +4,7 @@ import ../rules/cloth { Cloth }
 import ../rules/contrast { Worth }
 import ../rules/dye { Dye }
 import ../rules/findings { Burden }
-import ../rules/guide { Hint }
+import ../rules/placed { PlacedStep }
 import ../rules/score { Score, StandIn }
 import ../rules/step { Step }
 import ../rules/tally { Tally, tally }
@@ -29,7 +29,7 @@ pub fn describe_step(step: Step, woven: [Dye]) -> Text {
 }
 
 // Such as "Blocks 9 to 16 are blocks 1 to 8 reversed".
-pub fn describe_hint(hint: Hint, model: [Dye]) -> Text {
+pub fn describe_hint(hint: PlacedStep, model: [Dye]) -> Text {
   how = match hint.step {
     :block(_) => panic("a guide has only copies")
     :repeat(_, 1) => "repeated"

@@ -30,7 +30,8 @@ test "a guide has the same steps as the review" {
   ]
 
   model = strip("YGRB YKRB BRKY BRGY")
-  expect score(model, []).ideas[4..].map(idea => describe_step(idea.step, model[..idea.start]))
+  expect score(model, []).ideas[4..]
+      .map(idea => describe_step(idea.placed.step, model[..idea.placed.start]))
     == ["Recolor the last 4, black in place of green", "Reverse the last 8"]
 }
 
@@ -58,7 +59,9 @@ test "an invented strip is described only by how it's made" (seed: u32) {
   model = invent(plan_of_nine[Int(seed) % plan_of_nine.size], seed)
   how = "Lay Repeat Reverse Recolor the last twice another times in place of and swapped"
   for idea in score(model, []).ideas {
-    for word in describe_step(idea.step, model[..idea.start]).replace(",", "").words() {
+    for word in describe_step(idea.placed.step, model[..idea.placed.start])
+        .replace(",", "")
+        .words() {
       expect how.words().any(it => it == word)
         or Dye.from_name(word) is not none
         or word.to_int() is not none

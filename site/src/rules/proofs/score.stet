@@ -37,13 +37,9 @@ spec fn lists_errors(slips: [Slip], marks: [Mark], count: Int, model_size: Int) 
     }
 }
 
-spec fn is_within(place: Int, idea: Idea) -> Bool {
-  idea.start <= place < idea.start + idea.step.size()
-}
-
 spec fn is_let_off(slip: Slip, idea: Idea, slips: [Slip]) -> Bool {
-  idea.step is not :block(_) and slip.stand_in is not none and any earlier in slips {
-    earlier.place < idea.start and earlier.stand_in == slip.stand_in
+  idea.placed.step is not :block(_) and slip.stand_in is not none and any earlier in slips {
+    earlier.place < idea.placed.start and earlier.stand_in == slip.stand_in
   }
 }
 
@@ -76,11 +72,11 @@ proof fn slips_tell_all(idea: Idea, slips: [Slip], marks: [Mark], model_size: In
 spec fn tile(ideas: [Idea], starts: [Int], model_size: Int) -> Bool {
   ideas.size > 0
     and starts.size == ideas.size
-    and ideas[0].start == 0
+    and ideas[0].placed.start == 0
     and (every i, idea in ideas {
-      idea.start == starts[i]
-        and idea.start + idea.step.size()
-          == (if i + 1 < ideas.size { ideas[i + 1].start } else { model_size })
+      idea.placed.start == starts[i]
+        and end_of(idea.placed)
+          == (if i + 1 < ideas.size { ideas[i + 1].placed.start } else { model_size })
     })
 }
 
@@ -88,8 +84,7 @@ spec fn has_error_before(column: Int, idea: Idea, marks: [Mark], model_size: Int
   require column <= marks.size
 
   any earlier in 0..column {
-    marks[earlier].is_error()
-      and idea.start <= falls_on(marks, earlier, model_size) < idea.start + idea.step.size()
+    marks[earlier].is_error() and is_within(falls_on(marks, earlier, model_size), idea)
   }
 }
 
@@ -105,9 +100,7 @@ proof fn spoiled_ideas_have_errors(
 ) {
   require tile(ideas, starts, model_size) and marks.filter_map(Mark.wanted).size == model_size
   require 0 <= column <= marks.size and 0 <= index < ideas.size
-  require ideas[index].start
-    <= falls_on(marks, column, model_size)
-    < ideas[index].start + ideas[index].step.size()
+  require is_within(falls_on(marks, column, model_size), ideas[index])
 
   spec place = marks[..column].filter_map(Mark.wanted).size
   spec is_spoiled = has_error_before(column, ideas[index], marks, model_size)
@@ -116,7 +109,7 @@ proof fn spoiled_ideas_have_errors(
 
   decreases marks.size - column
 
-  end = ideas[index].start + ideas[index].step.size()
+  end = end_of(ideas[index].placed)
   prove every i in 0..ideas.size {
     (if i < index { starts[i] < starts[index] })
       and (if i > index { end <= starts[i] < model_size })
@@ -141,9 +134,9 @@ proof fn compare_counts_the_ideas(
   model: [Dye],
 ) {
   require weaves(recipe, model, model.size) and marks.filter_map(Mark.wanted) == model
-  require ideas.map(idea => idea.step) == recipe and starts.size == recipe.size
+  require ideas.map(idea => idea.placed.step) == recipe and starts.size == recipe.size
   require every i, idea in ideas {
-    idea.start == recipe[..i].sum(Step.size) and idea.start == starts[i]
+    idea.placed.start == recipe[..i].sum(Step.size) and idea.placed.start == starts[i]
   }
 
   claim if ideas.size > 0 {
@@ -223,7 +216,7 @@ pub proof fn a_carried_idea_was_woven(model: Strip, answer: Strip, index: Int) {
   spec idea = score(model, answer).ideas[index]
   claim if idea.is_carried {
     appears_in(
-      model[idea.start..idea.start + idea.step.size()],
+      model[idea.placed.start..end_of(idea.placed)],
       answer.map(dye => meant(dye, idea.stand_ins)),
     )
   }
@@ -279,24 +272,23 @@ proof fn is_copied_up_to(
   require lines_up(marks, model, answer) and is_paired(idea, marks, model.size)
   require righted.size == answer.size
     and every at, dye in answer { righted[at] == meant(dye, idea.stand_ins) }
-  require 0 <= column <= marks.size
-    and 0 <= idea.start
-    and idea.start + idea.step.size() <= model.size
+  require 0 <= column <= marks.size and 0 <= idea.placed.start and end_of(idea.placed) <= model.size
 
-  spec end = idea.start + idea.step.size()
+  spec end = end_of(idea.placed)
   spec i = marks[..column].filter_map(Mark.wanted).size
   spec j = marks[..column].filter_map(Mark.woven).size
   claim i <= model.size and j <= answer.size
-  claim if idea.start <= i < end {
-    i - idea.start <= j and righted[j - (i - idea.start)..j] == model[idea.start..i]
+  claim if idea.placed.start <= i < end {
+    i - idea.placed.start <= j
+      and righted[j - (i - idea.placed.start)..j] == model[idea.placed.start..i]
   }
 
-  claim if i >= end { appears_in(model[idea.start..end], righted) }
+  claim if i >= end { appears_in(model[idea.placed.start..end], righted) }
 
   if column > 0 {
     is_copied_up_to(column - 1, idea, marks, model, answer, righted)
     prove marks == marks[..column - 1] + [marks[column - 1]] + marks[column..]
-    prove if idea.start <= falls_on(marks, column - 1, model.size) < end {
+    prove if idea.placed.start <= falls_on(marks, column - 1, model.size) < end {
       marks[column - 1] is :kept(_) | :changed(_, _)
         and i == marks[..column - 1].filter_map(Mark.wanted).size + 1
         and j == marks[..column - 1].filter_map(Mark.woven).size + 1
