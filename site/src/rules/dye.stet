@@ -1,5 +1,7 @@
 import json { Json }
 
+part proofs/dye
+
 // A block is known by its dye alone.
 pub table Dye | label: Str {
   gold        | "Gold"
@@ -37,16 +39,6 @@ pub fn is_same_pattern(one: [Dye], other: [Dye]) -> Bool {
   }
 
   true
-}
-
-// No way of giving each color a different one of its own can disguise a strip.
-pub proof fn new_colors_make_no_new_pattern(strip: [Dye], changed: [Dye], change: fn(Dye) -> Dye) {
-  require changed == strip.map(change)
-  require every one: Dye {
-    every other: Dye { one == other or change(one) != change(other) }
-  }
-
-  claim is_same_pattern(strip, changed)
 }
 
 // A strip in words, as a screen reader says it.

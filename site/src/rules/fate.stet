@@ -5,6 +5,8 @@ import ./cloth { Attempt, Cloth, Pace }
 import ./plan { Kind }
 import ./unfinished { Progress, Unfinished }
 
+part proofs/fate
+
 // Marks the strip that has been opened, and not yet handed in or set aside. It's saved apart from
 // the strip, so that a copy that was damaged can be told from one that has ended.
 pub data UnderWay { id: Int? = none }
@@ -84,28 +86,4 @@ fn is_sewn_on(strip: Unfinished, cloth: Cloth) -> Bool {
 pub fn was_handed_in(strip: Unfinished, shelf: [Cloth], chest: Chest) -> Bool {
   is_sewn_on(strip, chest.cloth)
     or chest.finished.any(cloth => is_sewn_on(strip, cloth) and not shelf.has(cloth))
-}
-
-pub type Choice = sew(Attempt) | pace(Pace) | kind(Kind) | start_over
-
-spec fn after(before: Chest, choice: Choice) -> Chest {
-  var chest = before
-  match choice {
-    :sew(attempt) => _ = chest.sew(attempt, before.cloth)
-    :pace(pace) => chest.set_pace(pace)
-    :kind(kind) => chest.set_kind(kind)
-    :start_over => _ = chest.start_cloth(before.cloth)
-  }
-
-  chest
-}
-
-// Whatever another tab does next to the cloth, the strip counts as handed in just if it was sewn
-// on.
-pub proof fn only_a_sewn_strip_was_handed_in(strip: Unfinished, chest: Chest, choice: Choice) {
-  require chest.cloth == strip.cloth
-  claim was_handed_in(strip, chest.finished, after(chest, choice))
-    == (choice is :sew(attempt)
-      and attempt.model == strip.model
-      and attempt.is_guided == strip.is_guided())
 }

@@ -2,6 +2,8 @@
 // the same ones.
 import ./dye { Dye, max_blocks }
 
+part proofs/step
+
 pub type Count = Int where 1 <= it <= max_blocks
 
 // A group is always the last so many blocks woven, and a step adds a copy of it.
@@ -71,24 +73,8 @@ spec fn is_exchanged(was: Dye, now: Dye, one: Dye, other: Dye) -> Bool {
     or (was != one and was != other and now == was)
 }
 
-// Two blocks of a recolored group match just when they did before, so it can still be recognized.
-pub proof fn recoloring_keeps_the_shape(woven: [Dye], size: Count, from: Dye, to: Dye) {
-  require size <= woven.size
-
-  spec group = woven[woven.size - size..]
-  spec added = Step.recolor(size, from, to).blocks_after(woven)
-  claim every i in 0..size {
-    every j in 0..size { (added[i] == added[j]) == (group[i] == group[j]) }
-  }
-}
-
 pub fn Step.adds(self, woven: [Dye], added: [Dye]) -> Bool {
   @group_size() <= woven.size and @size() == added.size and @blocks_after(woven) == added
-}
-
-pub proof fn a_step_adds_just_its_blocks(step: Step, woven: [Dye], added: [Dye]) {
-  claim step.adds(woven, added)
-    == (step.group_size() <= woven.size and step.blocks_after(woven) == added)
 }
 
 // Finds a single step that adds these blocks, if there is one.
