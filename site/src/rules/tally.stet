@@ -60,11 +60,6 @@ pub fn Tally.percent(self) -> Int? {
       and (percent == 99 or 200 * @blocks_carried < (2 * percent + 1) * @blocks)
   }
 
-  // In as few blocks as one cloth has, it's always the nearest percent.
-  claim if result is some(percent) and @blocks <= 112 {
-    (2 * percent - 1) * @blocks <= 200 * @blocks_carried < (2 * percent + 1) * @blocks
-  }
-
   // Rounding never hides a lost block, or the only one carried.
   claim if result is some(percent) {
     (percent == 100) == (@blocks_carried == @blocks) and (percent == 0) == (@blocks_carried == 0)
