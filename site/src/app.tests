@@ -1,8 +1,8 @@
-// The page neither panics nor hangs, whatever is pressed.
+// The page as a whole neither panics nor hangs, whatever is pressed. tests/ has each subject.
 import test_tabs
-import ../rules/sample { sample_cloth }
-import ./helpers/player { carry }
-import ./helpers/saved { open_with }
+import ./rules/sample { sample_cloth }
+import ./tests/helpers/player { carry }
+import ./tests/helpers/saved { open_with }
 
 with test_tabs
 
